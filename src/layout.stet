@@ -1,0 +1,22 @@
+// What a sound file looks like: a header, which may be empty, and then records of one size.
+import ./fields { Field }
+
+// The fields of a header or of a record, in order and with no gaps.
+pub data Shape { fields: List<Field> = [], size: Size = 0 }
+
+pub data Layout {
+  header: Shape,
+  record: Shape,
+  household: Field,          // the record's field that says whose it is
+  count: Field?,             // the header's field that says how many records follow
+  allows_spare_zeros: Bool,  // true if a file may be filled out with zeros after its last record
+} where record.size > 0
+
+pub fn Shape.accepts(self, part: [u8]) -> Bool { @fields.all(field => field.accepts(part)) }
+
+// Returns how many records the header promises, or none if the layout has no count.
+pub fn Layout.promised_records(self, header: [u8]) -> i128? {
+  count = try @count
+  :number(number) = count.kind else panic("a count is a number")
+  number.decode(header[count.start..count.end])
+}
