@@ -105,3 +105,5 @@ pub fn without_final_zeros(bytes: [u8]) -> [u8] {
   last = bytes.find_last_where(byte => byte != 0) else return bytes[..0]
   bytes[..last + 1]
 }
+
+pub fn is_all_zeros(bytes: [u8]) -> Bool { bytes.all(byte => byte == 0) }

@@ -1,5 +1,5 @@
 // What a sound file looks like: a header, which may be empty, and then records of one size.
-import ./fields { Field }
+import ./fields { Field, is_all_zeros }
 
 // The fields of a header or of a record, in order and with no gaps.
 pub data Shape { fields: List<Field> = [], size: Size = 0 }
@@ -19,4 +19,13 @@ pub fn Layout.promised_records(self, header: [u8]) -> i128? {
   count = try @count
   :number(number) = count.kind else panic("a count is a number")
   number.decode(header[count.start..count.end])
+}
+
+pub fn Layout.has_record_at(self, bytes: [u8], offset: Size) -> Bool {
+  offset + @record.size <= bytes.size and @record.accepts(bytes[offset..offset + @record.size])
+}
+
+// Returns whether a file may have these bytes after its last record.
+pub fn Layout.allows_after_records(self, rest: [u8]) -> Bool {
+  rest.is_empty() or (@allows_spare_zeros and is_all_zeros(rest))
 }

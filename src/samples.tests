@@ -1,0 +1,66 @@
+// Layouts and files that the tests share.
+import crc
+import ./layout { Layout }
+import ./layout_file
+
+// A header of 4 bytes, and records of 12 with a checksum.
+pub const checked_text = """
+  header
+    magic    marker PC
+    records  u16le count
+  record
+    home     text 4 household
+    sockets  u8 0..40
+    meter    text 3 zero-padded optional
+    check    crc32le
+  """
+
+// The same records without the checksum, so they have 8 bytes and may end in zeros, and no header.
+pub const plain_text = """
+  record
+    home     text 4 household
+    sockets  u8 0..40
+    meter    text 3 zero-padded optional
+  """
+
+pub const checked: Layout = layout_of(checked_text)
+pub const plain: Layout = layout_of(plain_text)
+
+pub fn layout_of(text: Str) -> Layout {
+  layout_file.parse(text) catch e { panic("a sample layout is invalid: {e.problem}") }
+}
+
+pub fn plain_record(home: Str, sockets: u8 = 1, meter: Str = "M12") -> List<u8> {
+  concat([home.pad_end(4), [sockets], meter.pad_end(3, '\0')])
+}
+
+pub fn checked_record(home: Str, sockets: u8 = 1) -> List<u8> {
+  body = plain_record(home, sockets)
+  concat([body, crc.crc32(0, body).le_bytes()])
+}
+
+pub fn header(records: Int) -> List<u8> { concat(["PC", u16(records).le_bytes()]) }
+
+// `homes` has a word for each record. "B=7" is household B with 7 sockets, and "B" has 1.
+fn records_of(homes: Str, make: fn(Str, u8) -> List<u8>) -> List<u8> {
+  homes.words().list().flat_map(word => {
+    (home, sockets) = word.cut('=')
+    make(home, u8(sockets?.to_int() else 1))
+  })
+}
+
+pub fn plain_file(homes: Str) -> List<u8> {
+  records_of(homes, (home, sockets) => plain_record(home, sockets))
+}
+
+pub fn checked_file(homes: Str) -> List<u8> {
+  header(homes.words().count()) + records_of(homes, checked_record)
+}
+
+pub fn zeros(size: Size) -> List<u8> { List.filled(size, u8(0)) }
+
+// Returns the file with zeros from `start` to just before `end`, or to its own end.
+pub fn zeroed(bytes: [u8], start: Size, end: Size? = none) -> List<u8> {
+  stop = end else bytes.size
+  concat([bytes[..start], zeros(stop - start), bytes[stop..]])
+}
