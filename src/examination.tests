@@ -37,7 +37,8 @@ test "a damaged header leaves no good portion" {
 
 test "zeros that the layout allows aren't damage" {
   expect examine(plain, plain_file("A") + plain_record("B", 0, "")) == found(16, 2, none)
-  expect examine(layout_of("record\nhome u16le household"), zeros(6)) == found(6, 3, none)
+  expect examine(layout_of("current *\nrecord\nhome u16le household"), zeros(6))
+    == found(6, 3, none)
 }
 
 test "zeros that the layout allows aren't blamed for another field's fault" {

@@ -1,10 +1,12 @@
 // What a sound file looks like: a header, which may be empty, and then records of one size.
 import ./fields { Field, is_all_zeros }
+import ./names { Pattern }
 
 // The fields of a header or of a record, in order and with no gaps.
 pub data Shape { fields: List<Field> = [], size: Size = 0 }
 
 pub data Layout {
+  patterns: List<Pattern>,
   header: Shape,
   record: Shape,
   household: Field,          // the record's field that says whose it is

@@ -2,6 +2,7 @@
 import codec
 import ./fields { ByteOrder, Field, Kind, Number, TextRule }
 import ./layout { Layout, Shape }
+import ./names { Pattern, Role }
 
 // `line` is none if no one line is at fault.
 pub data InvalidLayout { line: Int?, problem: Text }
@@ -10,6 +11,7 @@ data BadLine { problem: Text }
 type Section = header | record
 
 data Draft {
+  patterns: List<Pattern> = [],
   section: Section? = none,
   header: Shape = Shape {},
   record: Shape = Shape {},
@@ -47,7 +49,12 @@ pub fn parse(text: Str) -> Layout {
 
   household = draft.household
     else fail InvalidLayout { line: none, problem: "no field of the record is marked `household`" }
+  if not draft.patterns.any(pattern => pattern.role == :current) {
+    fail InvalidLayout { line: none, problem: "no line names the files, as `current *.dat` would" }
+  }
+
   Layout {
+    patterns: draft.patterns,
     header: draft.header,
     record: draft.record,
     household,
@@ -62,22 +69,34 @@ fn Draft.add_line(edit self, words: [Str]) {
     ["header"] => @section = :header
     ["record"] => @section = :record
     ["spare", "zeros"] => @allows_spare_zeros = true
+    [word, _, ..] if @section is none and Role.from_name(word) is some(role) => {
+      @add_patterns(role, words[1..])
+    }
     [name, _, ..] => @add_field(name, words[1..])
-    [word] => fail BadLine { problem: "`{word}` needs a type" }
+    [word] => fail BadLine { problem: "the line ends too soon after `{word}`" }
+  }
+}
+
+fn Draft.add_patterns(edit self, role: Role, words: [Str]) {
+  for word in words {
+    pattern = Pattern.parse(role, word)
+      else fail BadLine { problem: "`{word}` isn't a file's name with one `*` in it" }
+    @patterns.push(pattern)
   }
 }
 
 fn Draft.add_field(edit self, name: Str, words: [Str]) {
-  section = @section else fail BadLine { problem: "a field must come after `header` or `record`" }
-  role = words[words.size - 1]
-  has_role = role == "household" or role == "count"
-  (kind, size) = parse_type(if has_role { words[..words.size - 1] } else { words })
+  section = @section
+    else fail BadLine { problem: "expected `current`, `temporary`, `backup`, `header` or `record`" }
+  mark = words[words.size - 1]
+  is_marked = mark == "household" or mark == "count"
+  (kind, size) = parse_type(if is_marked { words[..words.size - 1] } else { words })
   field = match section {
     :header => append_field(edit @header, name, kind, size)
     :record => append_field(edit @record, name, kind, size)
   }
 
-  if role == "household" {
+  if mark == "household" {
     if section != :record or not can_name_a_household(field.kind) {
       fail BadLine { problem: "`household` is for a record's number, or text that isn't optional" }
     }
@@ -87,7 +106,7 @@ fn Draft.add_field(edit self, name: Str, words: [Str]) {
     }
 
     @household = field
-  } else if role == "count" {
+  } else if mark == "count" {
     if section != :header or not can_count(field.kind) {
       fail BadLine { problem: "`count` is for a header's number that can't be negative" }
     }

@@ -1,6 +1,8 @@
 const every_kind = """
   # A comment, and a blank line.
 
+  current  *.dat
+  backup   *.bak *.dat~
   header
     magic    marker WIRE
     records  u16be 0..500 count
@@ -28,7 +30,7 @@ test "fields are laid end to end" {
 }
 
 test "a layout needs no header" {
-  layout = parse("record\nhome u8 household")
+  layout = parse("current *\nrecord\nhome u8 household")
   expect layout.header.size == 0 and not layout.allows_spare_zeros
   expect layout.promised_records("") is none
 }
@@ -62,7 +64,7 @@ test "a wrong field is refused with its line" {
   expect parse("record\nhome u8 household\n{line}") fails InvalidLayout { line: some(3), .. }
 }
 
-test "a role is refused on a field that can't have it" {
+test "a mark is refused on a field that can't have it" {
   text = each(
     "header\nx u8 household",
     "header\nx i8 count",
@@ -74,8 +76,15 @@ test "a role is refused on a field that can't have it" {
   expect parse(text) fails InvalidLayout { line: some(2), .. }
 }
 
-test "a layout has to say whose a record is" {
-  expect parse(each("", "record\nx u8")) fails InvalidLayout { line: none, .. }
+test "a layout has to say whose a record is, and which files to examine" {
+  text = each("", "current *\nrecord\nx u8", "backup *\nrecord\nx u8 household")
+  expect parse(text) fails InvalidLayout { line: none, .. }
+}
+
+test "patterns come first, so a field may be named for the electric current" {
+  expect parse(every_kind).patterns.map(pattern => pattern.role) == [:current, :backup, :backup]
+  expect parse("current *\nrecord\ncurrent u8 household").household.name == "current"
+  expect parse(each("current day.dat", "files *.dat")) fails InvalidLayout { line: some(1), .. }
 }
 
 test "a damaged layout is read or refused, and never panics" (position: u16, byte: u8) {

@@ -5,6 +5,9 @@ import ./layout_file
 
 // A header of 4 bytes, and records of 12 with a checksum.
 pub const checked_text = """
+  current    *.dat
+  temporary  *.tmp
+  backup     *.bak
   header
     magic    marker PC
     records  u16le count
@@ -17,6 +20,9 @@ pub const checked_text = """
 
 // The same records without the checksum, so they have 8 bytes and may end in zeros, and no header.
 pub const plain_text = """
+  current    *.dat
+  temporary  *.tmp
+  backup     *.bak
   record
     home     text 4 household
     sockets  u8 0..40

@@ -1,0 +1,40 @@
+// Tells from a file's name which group of related files it's in, and what part it plays there.
+
+// In the order of a save: the old file is backed up, and a temporary twin is to take its place.
+pub type Role = backup | current | temporary
+
+// A pattern such as `*.dat.tmp`. The `*` stands for the group's name, and `?` for one character.
+pub data Pattern { role: Role, before: List<Char>, after: List<Char> }
+
+pub data Membership { group: Text, role: Role }
+
+// Returns none unless the text is a file's name with exactly one `*`.
+pub fn Pattern.parse(role: Role, text: Str) -> Pattern? {
+  (before, some(after)) = text.cut('*') else return none
+  if after.has('*') or text.has('/') { return none }
+  Pattern { role, before: before.char_list(), after: after.char_list() }
+}
+
+// If several patterns match, the one that spells out more of the name wins, and then the first.
+pub fn membership(patterns: [Pattern], file_name: Str) -> Membership? {
+  name = file_name.char_list()
+  matching = patterns.filter(pattern => pattern.matches(name))
+  best = try matching.min_by(pattern => -(pattern.before.size + pattern.after.size))
+  var group = ""
+  for char in name[best.before.size..name.size - best.after.size] { group.push_char(char) }
+  Membership { group, role: best.role }
+}
+
+fn Pattern.matches(self, name: [Char]) -> Bool {
+  name.size > @before.size + @after.size
+    and begins_with(name, @before)
+    and begins_with(name[name.size - @after.size..], @after)
+}
+
+fn begins_with(name: [Char], wanted: [Char]) -> Bool {
+  for at, char in wanted {
+    if char != '?' and char != name[at] { return false }
+  }
+
+  true
+}
