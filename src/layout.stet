@@ -31,3 +31,8 @@ pub fn Layout.has_record_at(self, bytes: [u8], offset: Size) -> Bool {
 pub fn Layout.allows_after_records(self, rest: [u8]) -> Bool {
   rest.is_empty() or (@allows_spare_zeros and is_all_zeros(rest))
 }
+
+// Returns whether each record has a checksum that covers at least its household.
+pub fn Layout.has_checksum(self) -> Bool {
+  @record.fields.any(field => field.kind is :checksum(_) and field.start >= @household.end)
+}

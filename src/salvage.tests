@@ -1,0 +1,62 @@
+import ./samples { checked, checked_file, checked_record, header, layout_of, plain, plain_file }
+import ./samples { zeroed, zeros }
+
+// Returns the readable households, the ones named in damaged records, and the records expected.
+fn summary(layout: Layout, bytes: [u8]) -> Text {
+  found = salvage(layout, bytes)
+  readable = found.records.map(record => record.household).join(" ")
+  named = found.remnants.map(remnant => remnant.household).join(" ")
+  "{readable} | {named} | {found.expected_records}"
+}
+
+test "records are found beyond a zeroed stretch, and behind a damaged header" {
+  expect summary(checked, zeroed(checked_file("A B C D"), 22, 40)) == "A D | B | 4"
+  expect summary(plain, zeroed(plain_file("A B C"), 8, 16)) == "A C |  | 3"
+  expect summary(checked, zeroed(checked_file("A B"), 0, 4)) == "A B |  | 2"
+}
+
+test "a checksum finds the records that were appended after a torn one" {
+  bytes = checked_file("A B")[..22] + checked_record("C") + checked_record("D")
+  expect summary(checked, bytes) == "A C D | B | 4"
+  expect salvage(checked, bytes).records.map(record => record.offset) == [4, 22, 34]
+}
+
+test "the header's count says how many records were cut off" {
+  expect summary(checked, checked_file("A B C D")[..21]) == "A | B | 4"
+  expect summary(checked, header(4)[..3]) == " |  | 0"
+}
+
+test "spare zeros aren't lost records" {
+  bytes = plain_file("A") + zeros(24)
+  expect summary(plain, bytes) == "A |  | 4"
+  expect summary(layout_of("{samples.plain_text}\nspare zeros"), bytes) == "A |  | 1"
+}
+
+test "part of a name is never taken for another household" {
+  padded = layout_of("current *\nrecord\nhome text 4 zero-padded household\nend marker ;;")
+  expect summary(padded, each("H1", "H12", "H1\0\0\0\0", "H12\0\0\0")) == " |  | 1"
+  expect summary(padded, "H12\0;\0") == " | H12 | 1"
+
+  numbered = layout_of("current *\nrecord\nhome u16le household\ncheck crc32le")
+  expect summary(numbered, zeros(7) + [1, 9, 9, 9, 9]) == " |  | 2"
+}
+
+test "stray data doesn't name a household" {
+  marked = layout_of("current *\nrecord\nstart marker R\nhome u8 household\nend marker ;")
+  expect summary(marked, "xyz") == " |  | 1"
+  expect summary(marked, "Ryz") == " | 121 | 1"
+}
+
+test "a remnant agrees with the record that it's left from" {
+  remnant = salvage(checked, zeroed(checked_file("A=3"), 10)).remnants[0]
+  expect remnant.agrees_with(salvage(checked, checked_file("A=3")).records[0])
+  expect not remnant.agrees_with(salvage(checked, checked_file("A=4")).records[0])
+}
+
+test "every record that zeros leave alone is found, and no other" {
+  original = checked_file("A B C")
+  start = each(0..40)
+  bytes = zeroed(original, start, min(start + each(1, 7, 12, 25), 40))
+  untouched = [4, 16, 28].filter(at => bytes[at..at + 12] == original[at..at + 12])
+  expect salvage(checked, bytes).records.map(record => Int(record.offset)) == untouched
+}
