@@ -1,7 +1,10 @@
 // Layouts and files that the tests share.
 import crc
+import system { FileTime }
 import ./layout { Layout }
 import ./layout_file
+import ./names
+import ./versions { Version }
 
 // A header of 4 bytes, and records of 12 with a checksum.
 pub const checked_text = """
@@ -69,4 +72,9 @@ pub fn zeros(size: Size) -> List<u8> { List.filled(size, u8(0)) }
 pub fn zeroed(bytes: [u8], start: Size, end: Size? = none) -> List<u8> {
   stop = end else bytes.size
   concat([bytes[..start], zeros(stop - start), bytes[stop..]])
+}
+
+pub fn version(layout: Layout, name: Str, seconds: Int, bytes: [u8]) -> Version {
+  member = names.membership(layout.patterns, name) else panic("a sample's name fits no pattern")
+  Version.of(layout, name, member.role, FileTime.from_seconds(seconds), bytes)
 }
