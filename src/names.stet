@@ -16,11 +16,13 @@ pub fn Pattern.parse(role: Role, text: Str) -> Pattern? {
 }
 
 // If several patterns match, the one that spells out more of the name wins, and then the first.
-pub fn membership(patterns: [Pattern], file_name: Str) -> Membership? {
-  name = file_name.char_list()
+// A group's name starts with its folder's path, so files in different folders are never related.
+pub fn membership(patterns: [Pattern], path: Str) -> Membership? {
+  name_start = (path.find_last('/') else -1) + 1
+  name = path[name_start..].char_list()
   matching = patterns.filter(pattern => pattern.matches(name))
   best = try matching.min_by(pattern => -(pattern.before.size + pattern.after.size))
-  var group = ""
+  var group: Text = path[..name_start]
   for char in name[best.before.size..name.size - best.after.size] { group.push_char(char) }
   Membership { group, role: best.role }
 }

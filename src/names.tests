@@ -15,6 +15,7 @@ test "related files get the same group" {
   expect member("día.dat") == "día current"
   expect member(each("día.tmp", "día.dat.tmp", ".día.dat.x7é")) == "día temporary"
   expect member("old-día.dat") == "día backup"
+  expect member("north/old-día.dat") == "north/día backup"
 }
 
 test "other files get none" {

@@ -1,0 +1,102 @@
+// These tests run the real main on a simulated machine.
+import server/scenarios { CommandResult, main_host, run_command, write_file }
+import ./samples { checked_file, checked_text, plain_text, zeroed }
+
+fn with_tool(scene: fn()) {
+  files: List<(Str, [u8])> = [("checked", checked_text.bytes), ("plain", plain_text.bytes)]
+  scenarios.run(main, autostart: false, files: files, scene)
+}
+
+// Each file is written a minute after the one before, from 08:01.
+fn write_files(files: [(Str, List<u8>)]) {
+  for index, file in files {
+    main_host().edit_disk(disk => {
+      disk.time = (1_799_136_060 + index * 60) * 1_000_000_000
+      disk.write_file("crew/{file.0}", file.1)
+    })
+  }
+}
+
+fn printed(exit_code: Int, lines: Str) -> CommandResult {
+  CommandResult { exit_code, stdout: "{lines}\n" }
+}
+
+fn refused(message: Str) -> CommandResult {
+  CommandResult { exit_code: 2, stderr: "powercut: {message}\n" }
+}
+
+test "sound files take a line each" with scenarios {
+  with_tool(() => {
+    write_files([
+      ("a.bak", checked_file("A")),
+      ("a.dat", checked_file("A B")),
+      ("north/a.dat", checked_file("C")),
+      ("photo.jpg", []),
+    ])
+    expect run_command("checked crew") == printed(0, """
+      a.dat: whole, 2 records
+      north/a.dat: whole, 1 record
+
+      Passed over 1 file that no pattern fits: photo.jpg
+      Surveyed 2 groups of files: 2 sound, 0 to look at.
+      """)
+  })
+}
+
+test "each version of a scarred group is described, and the best is recommended" with scenarios {
+  with_tool(() => {
+    write_files([
+      ("a.bak", checked_file("A B")),
+      ("a.dat", zeroed(checked_file("A B"), 16)),
+      ("a.tmp", checked_file("A B")[..3]),
+      ("b.dat", checked_file("C D")[..18]),
+      ("c.dat", []),
+    ])
+    expect run_command("checked crew") == printed(1, """
+      a:
+        a.tmp  2027-01-05T08:03:00Z  cut short; good for 0 of 3 bytes, 0 records
+        a.dat  2027-01-05T08:02:00Z  ends in zeros; good for 16 of 28 bytes, 1 record
+        a.bak  2027-01-05T08:01:00Z  whole, 2 records
+        Keep a.bak.
+
+      b:
+        b.dat  2027-01-05T08:04:00Z  cut short; good for 16 of 18 bytes, 1 record
+        No version is known to be whole. Keep the first 16 bytes of b.dat.
+
+      c:
+        c.dat  2027-01-05T08:05:00Z  cut short; good for 0 of 0 bytes, 0 records
+        No version is worth keeping.
+
+      Surveyed 3 groups of files: 0 sound, 3 to look at.
+      """)
+  })
+}
+
+test "a file or a folder that can't be read makes the survey incomplete" with scenarios {
+  with_tool(() => {
+    write_files([("a.bak", checked_file("A")), ("a.dat", checked_file("A B")), ("shut/b.dat", [])])
+    main_host().edit_disk(disk => { disk.denied = ["crew/a.dat", "crew/shut"] })
+    expect run_command("checked crew") == printed(3, """
+      a:
+        a.bak  2027-01-05T08:01:00Z  whole, 1 record
+        Couldn't judge a.dat: access is denied
+        Keep a.bak, unless a file that wasn't judged is better.
+
+      Couldn't judge shut: access is denied
+      Surveyed 1 group of files: 0 sound, 1 to look at.
+      This survey is incomplete.
+      """)
+  })
+}
+
+test "a survey that can't start says why" with scenarios {
+  with_tool(() => {
+    write_files([("photo.jpg", [])])
+    write_file("typo", "current *.dat\nrecord\nhome")
+    expect run_command("checked crew") == refused("crew: no file fits the layout's patterns")
+    expect run_command("checked gone") == refused("gone: no such file or folder")
+    expect run_command("gone crew") == refused("gone: no such file or folder")
+    expect run_command("typo crew") == refused("typo:3: the line ends too soon after `home`")
+    expect run_command("checked").exit_code == 2
+  })
+}

@@ -1,0 +1,106 @@
+// Puts a survey into words for the crew.
+import printf
+import system { FileTime }
+import time
+import unicode
+import ./examination { Damage }
+import ./survey { Group, Obstacle, Survey }
+import ./versions { Version }
+
+const passed_over_examples = 5
+
+// Names and values come from the files, so every line is made safe for a terminal as it's added.
+data Page { text: Text = "" }
+
+fn Page.line(edit self, line: Str) { @text.add("{printf.replace_control_chars(line)}\n") }
+
+fn Page.columns(edit self, indent: Str, rows: [List<Text>]) {
+  for line in unicode.format_table(rows, []).lines() { @line("{indent}{line}") }
+}
+
+fn Page.end_paragraph(edit self) {
+  if not @text.is_empty() and not @text.ends_with("\n\n") { @text.push('\n') }
+}
+
+pub fn render(survey: Survey) -> Text {
+  var page = Page {}
+  for group in survey.groups {
+    if group.is_sound() { page.add_sound_group(group) } else { page.add_scarred_group(group) }
+  }
+
+  page.end_paragraph()
+  page.add_summary(survey)
+  page.text
+}
+
+fn Page.add_sound_group(edit self, group: Group) {
+  kept = group.versions[group.kept else panic("a sound group has a version to keep")]
+  @line("{kept.name}: {condition(kept)}")
+}
+
+fn Page.add_scarred_group(edit self, group: Group) {
+  @end_paragraph()
+  @line("{group.name}:")
+  @columns("  ", group.versions.map(version => {
+    [version.name, time_text(version.modified), condition(version)]
+  }))
+
+  for obstacle in group.obstacles { @line("  {obstacle_text(obstacle)}") }
+  @line("  {advice(group)}")
+  @end_paragraph()
+}
+
+fn time_text(modified: FileTime) -> Text { time.Timestamp.of(modified.moment()).format_fixed(0) }
+
+fn condition(version: Version) -> Text {
+  found = version.examination
+  records = found.good_records.with_noun("record", "records")
+  if found.damage is some(damage) {
+    return "{damage_text(damage)}; good for {found.good_size} of {version.size} bytes, {records}"
+  }
+
+  match version.doubt {
+    none => "whole, {records}"
+    some(:may_be_unfinished) => "a twin that may be unfinished, {records}"
+    some(:stops_before(older)) => "stops before the older {older} does, {records}"
+  }
+}
+
+fn damage_text(damage: Damage) -> Text {
+  match damage {
+    :cut_short => "cut short"
+    :zero_tail => "ends in zeros"
+    :zeroed_stretch => "has a stretch of zeros"
+    :invalid(field) => "has an invalid `{field}`"
+    :uncounted_data => "has more than its header counts"
+  }
+}
+
+fn obstacle_text(obstacle: Obstacle) -> Text { "Couldn't judge {obstacle.name}: {obstacle.reason}" }
+
+fn advice(group: Group) -> Text {
+  caveat = if group.obstacles.is_empty() {
+    ""
+  } else {
+    ", unless a file that wasn't judged is better"
+  }
+
+  kept = group.versions[group.kept else return "No version is worth keeping{caveat}."]
+  if kept.is_whole() { return "Keep {kept.name}{caveat}." }
+  "No version is known to be whole. Keep the first {kept.examination.good_size} bytes of {kept.name}{caveat}."
+}
+
+fn Page.add_summary(edit self, survey: Survey) {
+  for obstacle in survey.obstacles { @line(obstacle_text(obstacle)) }
+  if not survey.passed_over.is_empty() {
+    files = survey.passed_over.size.with_noun("file", "files")
+    examples = survey.passed_over.first_items(passed_over_examples).join(", ")
+    more = if survey.passed_over.size > passed_over_examples { ", ..." } else { "" }
+    @line("Passed over {files} that no pattern fits: {examples}{more}")
+  }
+
+  sound = survey.groups.count(group => group.is_sound())
+  groups = survey.groups.size.with_noun("group", "groups")
+  @line("Surveyed {groups} of files: {sound} sound, {survey.groups.size - sound} to look at.")
+  if survey.outcome() == :incomplete { @line("This survey is incomplete.") }
+}

@@ -1,0 +1,51 @@
+// What a survey found, before it's put into words.
+import ./layout { Layout }
+import ./versions { Version, compare, recommend }
+
+// A file or a folder that the survey couldn't judge.
+pub data Obstacle { name: Text, reason: Text }
+
+pub data Group {
+  name: Text,
+  versions: List<Version>,  // newest first
+  kept: Int?,               // the position of the version to keep
+  obstacles: List<Obstacle>,
+}
+
+pub data Survey {
+  groups: List<Group> = [],
+  obstacles: List<Obstacle> = [],  // those that belong to no group
+  passed_over: List<Text> = [],    // the files that fit none of the layout's patterns
+}
+
+pub table Outcome | exit_code: u8 {
+  sound           | 0
+  scarred         | 1
+  incomplete      | 3
+}
+
+pub fn Group.judge(
+  layout: Layout,
+  name: Str,
+  take found: List<Version>,
+  take obstacles: List<Obstacle>,
+) -> Group {
+  versions = compare(layout, found)
+  Group { name, kept: recommend(versions), versions, obstacles }
+}
+
+// Returns whether the crew can leave this group as it is.
+pub fn Group.is_sound(self) -> Bool {
+  kept = @kept else return false
+  @obstacles.is_empty()
+    and @versions.all(version => version.is_whole())
+    and @versions[kept].role == :current
+}
+
+pub fn Survey.outcome(self) -> Outcome {
+  if not @obstacles.is_empty() or @groups.any(group => not group.obstacles.is_empty()) {
+    return :incomplete
+  }
+
+  if @groups.all(group => group.is_sound()) { :sound } else { :scarred }
+}
