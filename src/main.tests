@@ -72,6 +72,30 @@ test "each version of a scarred group is described, and the best is recommended"
   })
 }
 
+test "records that the kept version lacks are listed apart from it" with scenarios {
+  with_tool(() => {
+    write_files([
+      ("a.bak", checked_file("A Z")),
+      ("a.dat", checked_file("A B")),
+      ("a.tmp", checked_file("A=12 B C D")[..40]),
+    ])
+    expect run_command("checked crew") == printed(1, """
+      a:
+        a.tmp  2027-01-05T08:03:00Z  cut short; good for 40 of 40 bytes, 3 records
+        a.dat  2027-01-05T08:02:00Z  whole, 2 records
+        a.bak  2027-01-05T08:01:00Z  whole, 2 records
+        Keep a.dat.
+        Newer records that can still be read:
+          a.tmp at byte 4:   home=A  sockets=12  meter=M12
+          a.tmp at byte 28:  home=C  sockets=1   meter=M12
+        Records that only older versions have:
+          a.bak at byte 16:  home=Z  sockets=1  meter=M12
+
+      Surveyed 1 group of files: 0 sound, 1 to look at.
+      """)
+  })
+}
+
 test "a file or a folder that can't be read makes the survey incomplete" with scenarios {
   with_tool(() => {
     write_files([("a.bak", checked_file("A")), ("a.dat", checked_file("A B")), ("shut/b.dat", [])])

@@ -4,6 +4,8 @@ import system { FileTime }
 import time
 import unicode
 import ./examination { Damage }
+import ./extras { Survivor }
+import ./layout { Layout }
 import ./survey { Group, Obstacle, Survey }
 import ./versions { Version }
 
@@ -25,7 +27,11 @@ fn Page.end_paragraph(edit self) {
 pub fn render(survey: Survey) -> Text {
   var page = Page {}
   for group in survey.groups {
-    if group.is_sound() { page.add_sound_group(group) } else { page.add_scarred_group(group) }
+    if group.is_sound() {
+      page.add_sound_group(group)
+    } else {
+      page.add_scarred_group(survey.layout, group)
+    }
   }
 
   page.end_paragraph()
@@ -38,7 +44,7 @@ fn Page.add_sound_group(edit self, group: Group) {
   @line("{kept.name}: {condition(kept)}")
 }
 
-fn Page.add_scarred_group(edit self, group: Group) {
+fn Page.add_scarred_group(edit self, layout: Layout, group: Group) {
   @end_paragraph()
   @line("{group.name}:")
   @columns("  ", group.versions.map(version => {
@@ -47,7 +53,21 @@ fn Page.add_scarred_group(edit self, group: Group) {
 
   for obstacle in group.obstacles { @line("  {obstacle_text(obstacle)}") }
   @line("  {advice(group)}")
+  @add_survivors("Newer records that can still be read:", layout, group, group.extras.newer)
+  @add_survivors("Records that only older versions have:", layout, group, group.extras.older)
   @end_paragraph()
+}
+
+fn Page.add_survivors(edit self, title: Str, layout: Layout, group: Group, survivors: [Survivor]) {
+  if survivors.is_empty() { return }
+  @line("  {title}")
+  @columns("    ", survivors.map(survivor => {
+    values = layout.record.fields.filter_map(field => {
+      field.value(survivor.record.bytes).map(value => "{field.name}={value}")
+    })
+
+    ["{group.versions[survivor.version].name} at byte {survivor.record.offset}:"] + values
+  }))
 }
 
 fn time_text(modified: FileTime) -> Text { time.Timestamp.of(modified.moment()).format_fixed(0) }

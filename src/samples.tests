@@ -4,6 +4,7 @@ import system { FileTime }
 import ./layout { Layout }
 import ./layout_file
 import ./names
+import ./survey { Group }
 import ./versions { Version }
 
 // A header of 4 bytes, and records of 12 with a checksum.
@@ -77,4 +78,11 @@ pub fn zeroed(bytes: [u8], start: Size, end: Size? = none) -> List<u8> {
 pub fn version(layout: Layout, name: Str, seconds: Int, bytes: [u8]) -> Version {
   member = names.membership(layout.patterns, name) else panic("a sample's name fits no pattern")
   Version.of(layout, name, member.role, FileTime.from_seconds(seconds), bytes)
+}
+
+// The files are given oldest first.
+pub fn group_of(layout: Layout, files: [(Str, List<u8>)]) -> Group {
+  var found = List<Version>()
+  for age, file in files { found.push(version(layout, file.0, age, file.1)) }
+  Group.judge(layout, "a", found, [])
 }

@@ -1,4 +1,5 @@
 // What a survey found, before it's put into words.
+import ./extras { Extras, find_extras }
 import ./layout { Layout }
 import ./versions { Version, compare, recommend }
 
@@ -8,11 +9,13 @@ pub data Obstacle { name: Text, reason: Text }
 pub data Group {
   name: Text,
   versions: List<Version>,  // newest first
-  kept: Int?,               // the position of the version to keep
+  kept: Size?,              // the position of the version to keep
+  extras: Extras,
   obstacles: List<Obstacle>,
 }
 
 pub data Survey {
+  layout: Layout,
   groups: List<Group> = [],
   obstacles: List<Obstacle> = [],  // those that belong to no group
   passed_over: List<Text> = [],    // the files that fit none of the layout's patterns
@@ -31,7 +34,9 @@ pub fn Group.judge(
   take obstacles: List<Obstacle>,
 ) -> Group {
   versions = compare(layout, found)
-  Group { name, kept: recommend(versions), versions, obstacles }
+  kept = recommend(versions)
+  extras = find_extras(versions, kept)
+  Group { name, versions, kept, extras, obstacles }
 }
 
 // Returns whether the crew can leave this group as it is.
@@ -40,6 +45,7 @@ pub fn Group.is_sound(self) -> Bool {
   @obstacles.is_empty()
     and @versions.all(version => version.is_whole())
     and @versions[kept].role == :current
+    and @extras.older.is_empty()
 }
 
 pub fn Survey.outcome(self) -> Outcome {

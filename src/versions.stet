@@ -96,7 +96,7 @@ fn carries_on(longer: Version, shorter: Version) -> Bool {
 
 // Returns the position of the version to keep, among versions that are newest first. If none is
 // whole, it's the one with the most good records, or none if there are no good records at all.
-pub fn recommend(versions: [Version]) -> Int? {
+pub fn recommend(versions: [Version]) -> Size? {
   if versions.find_where(version => version.is_whole()) is some(whole) { return whole }
   best = try versions.find_min_by(version => -version.examination.good_records)
   if versions[best].examination.good_records > 0 { best } else { none }

@@ -1,4 +1,4 @@
-import ./samples { checked, checked_file, plain, plain_file, version, zeroed }
+import ./samples { checked, checked_file, group_of, plain, plain_file, version, zeroed }
 
 fn order(times: [(Str, Int)]) -> Text {
   files = times.map(((name, seconds)) => version(plain, name, seconds, []))
@@ -7,10 +7,8 @@ fn order(times: [(Str, Int)]) -> Text {
 
 // The files are given oldest first.
 fn kept(layout: Layout, files: [(Str, List<u8>)]) -> Text {
-  var found = List<Version>()
-  for age, file in files { found.push(version(layout, file.0, age, file.1)) }
-  ordered = compare(layout, found)
-  ordered[recommend(ordered) else return "nothing"].name
+  group = group_of(layout, files)
+  group.versions[group.kept else return "nothing"].name
 }
 
 test "versions are ordered by time, and a tie by the order of a save" {
