@@ -27,6 +27,13 @@ pub fn find_extras(versions: [Version], kept: Size?) -> Extras {
   Extras { newer, older }
 }
 
+// Returns all that the crew ends up with: the good portion of the kept version, and the extras.
+pub fn all_survivors(versions: [Version], kept: Size?, extras: Extras) -> List<Survivor> {
+  position = kept else return extras.newer
+  good = versions[position].good_records().map(record => Survivor { version: position, record })
+  good + extras.newer + extras.older
+}
+
 // Returns the versions' readable records that aren't among the known ones.
 fn records_beyond(known: [Record], versions: [Version]) -> List<Survivor> {
   var seen = Set<List<u8>>(), found = List<Survivor>()

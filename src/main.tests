@@ -67,6 +67,10 @@ test "each version of a scarred group is described, and the best is recommended"
         c.dat  2027-01-05T08:05:00Z  cut short; good for 0 of 0 bytes, 0 records
         No version is worth keeping.
 
+      Lost with no trace of the household:
+        b  at least 1 record
+        c  whatever it held
+
       Surveyed 3 groups of files: 0 sound, 3 to look at.
       """)
   })
@@ -90,6 +94,44 @@ test "records that the kept version lacks are listed apart from it" with scenari
           a.tmp at byte 28:  home=C  sockets=1   meter=M12
         Records that only older versions have:
           a.bak at byte 16:  home=Z  sockets=1  meter=M12
+
+      Lost with no trace of the household:
+        a  at least 1 record
+
+      Surveyed 1 group of files: 0 sound, 1 to look at.
+      """)
+  })
+}
+
+test "each household that lost a record is listed once" with scenarios {
+  with_tool(() => {
+    write_files([
+      ("a.bak", checked_file("Z")),
+      ("a.dat", checked_file("Z=2")[..10]),
+      ("b.dat", zeroed(checked_file("B"), 9)),
+      ("c.dat", zeroed(checked_file("B"), 9)),
+    ])
+    expect run_command("checked crew").stdout.ends_with("""
+      Collect again from 2 households:
+        B  damaged in b.dat at byte 4, c.dat at byte 4
+        Z  damaged in a.dat at byte 4; a.bak has another record of it
+
+      Surveyed 3 groups of files: 0 sound, 3 to look at.
+
+      """)
+  })
+}
+
+test "a finished twin that was never renamed is kept, and nothing is lost" with scenarios {
+  with_tool(() => {
+    write_files([("a.dat", checked_file("A")), ("a.tmp", checked_file("A B"))])
+    expect run_command("checked crew") == printed(1, """
+      a:
+        a.tmp  2027-01-05T08:02:00Z  whole, 2 records
+        a.dat  2027-01-05T08:01:00Z  whole, 1 record
+        Keep a.tmp.
+
+      No household's details are known to be lost.
 
       Surveyed 1 group of files: 0 sound, 1 to look at.
       """)

@@ -6,6 +6,7 @@ import unicode
 import ./examination { Damage }
 import ./extras { Survivor }
 import ./layout { Layout }
+import ./revisits { Revisit, list_revisits }
 import ./survey { Group, Obstacle, Survey }
 import ./versions { Version }
 
@@ -34,6 +35,8 @@ pub fn render(survey: Survey) -> Text {
     }
   }
 
+  page.end_paragraph()
+  page.add_revisits(survey)
   page.end_paragraph()
   page.add_summary(survey)
   page.text
@@ -108,6 +111,47 @@ fn advice(group: Group) -> Text {
   kept = group.versions[group.kept else return "No version is worth keeping{caveat}."]
   if kept.is_whole() { return "Keep {kept.name}{caveat}." }
   "No version is known to be whole. Keep the first {kept.examination.good_size} bytes of {kept.name}{caveat}."
+}
+
+fn Page.add_revisits(edit self, survey: Survey) {
+  revisits = list_revisits(survey)
+  if not revisits.is_empty() {
+    @line("Collect again from {revisits.size.with_noun("household", "households")}:")
+    @columns("  ", revisits.map(revisit => [revisit.household, revisit_reason(revisit)]))
+  }
+
+  var untraced = List<List<Text>>()
+  for group in survey.groups {
+    if nameless_text(group) is some(text) { untraced.push([group.name, text]) }
+  }
+
+  if not untraced.is_empty() {
+    @line("Lost with no trace of the household:")
+    @columns("  ", untraced)
+  } else if revisits.is_empty() and survey.outcome() == :scarred {
+    @line("No household's details are known to be lost.")
+  }
+}
+
+fn nameless_text(group: Group) -> Text? {
+  if group.nameless_losses > 0 {
+    noun = if group.nameless_losses == 1 { "record" } else { "records" }
+    return "at least {group.nameless_losses} {noun}"
+  }
+
+  // Such as an empty file with no other version, which doesn't even say how much it held.
+  is_blank = group.versions.all(version => version.salvage.expected_records == 0)
+  if is_blank and group.kept is none and group.obstacles.is_empty() {
+    "whatever it held"
+  } else {
+    none
+  }
+}
+
+fn revisit_reason(revisit: Revisit) -> Text {
+  places = revisit.lost.map(place => "{place.file} at byte {place.offset}").join(", ")
+  file = revisit.other_record else return "damaged in {places}"
+  "damaged in {places}; {file} has another record of it"
 }
 
 fn Page.add_summary(edit self, survey: Survey) {

@@ -1,6 +1,7 @@
 // What a survey found, before it's put into words.
-import ./extras { Extras, find_extras }
+import ./extras { Extras, Survivor, all_survivors, find_extras }
 import ./layout { Layout }
+import ./losses { Loss, count_nameless, find_losses }
 import ./versions { Version, compare, recommend }
 
 // A file or a folder that the survey couldn't judge.
@@ -11,6 +12,8 @@ pub data Group {
   versions: List<Version>,  // newest first
   kept: Size?,              // the position of the version to keep
   extras: Extras,
+  losses: List<Loss>,
+  nameless_losses: i128,
   obstacles: List<Obstacle>,
 }
 
@@ -36,8 +39,12 @@ pub fn Group.judge(
   versions = compare(layout, found)
   kept = recommend(versions)
   extras = find_extras(versions, kept)
-  Group { name, versions, kept, extras, obstacles }
+  losses = find_losses(versions, all_survivors(versions, kept, extras))
+  nameless_losses = count_nameless(versions)
+  Group { name, versions, kept, extras, losses, nameless_losses, obstacles }
 }
+
+pub fn Group.survivors(self) -> List<Survivor> { all_survivors(@versions, @kept, @extras) }
 
 // Returns whether the crew can leave this group as it is.
 pub fn Group.is_sound(self) -> Bool {

@@ -1,0 +1,80 @@
+// Works out which records in a group are lost for good, and whose they were.
+import ./extras { Survivor }
+import ./salvage { Remnant }
+import ./versions { Version }
+
+// A damaged record that nothing makes up for. `version` is the position of the file that it's in.
+pub data Loss { household: Text, version: Size, offset: Size }
+
+// `versions` are newest first. `survivors` are the records that the crew is told to keep or is
+// shown, since one that it never hears of can't make up for anything.
+pub fn find_losses(versions: [Version], survivors: [Survivor]) -> List<Loss> {
+  var losses = List<Loss>()
+  for position, version in versions {
+    if version.salvage.remnants.is_empty() { continue }
+    stand_ins = stand_ins_for(version, survivors)
+    for remnant in version.salvage.remnants {
+      candidates = stand_ins.get(remnant.household) else []
+      if not candidates.any(survivor => makes_up_for(survivor, remnant, position)) {
+        losses.push(Loss {
+          household: remnant.household,
+          version: position,
+          offset: remnant.offset,
+        })
+      }
+    }
+  }
+
+  losses
+}
+
+// Returns, by household, the survivors that could be one of this version's damaged records. One
+// that the version also has intact is a different record, such as that of an earlier visit.
+fn stand_ins_for(version: Version, survivors: [Survivor]) -> Map<Text, List<Survivor>> {
+  intact = Set.of(version.salvage.records.map(record => record.bytes))
+  var by_household = Map<Text, List<Survivor>>()
+  for survivor in survivors {
+    if intact.has(survivor.record.bytes) { continue }
+    by_household.get_or_insert(survivor.record.household, []).push(survivor)
+  }
+
+  by_household
+}
+
+// A newer record replaces a damaged one. An older one only does if nothing shows a change since.
+fn makes_up_for(survivor: Survivor, remnant: Remnant, remnant_version: Size) -> Bool {
+  survivor.version < remnant_version or remnant.agrees_with(survivor.record)
+}
+
+// Returns how many records, at least, are gone without a trace of whose they were. That's how many
+// more some version was meant to hold than the versions can put a name to.
+pub fn count_nameless(versions: [Version]) -> i128 {
+  var nameless = i128(0)
+  for position, version in versions {
+    if version.is_whole() { continue }
+
+    // It was made from the last whole version before it, so what only earlier ones had wasn't in
+    // it.
+    older_whole = versions[position..].find_where(older => older.is_whole())
+    witnesses = if older_whole is some(steps) { versions[..position + steps + 1] } else { versions }
+    nameless = max(nameless, version.salvage.expected_records - count_named(witnesses))
+  }
+
+  nameless
+}
+
+// Each household counts for as many records as it has in the version that has most of them.
+fn count_named(versions: [Version]) -> Int {
+  var most_mentions = Map<Text, Int>()
+  for version in versions {
+    var mentions = Map<Text, Int>()
+    for record in version.salvage.records { mentions.increment(record.household) }
+    for remnant in version.salvage.remnants { mentions.increment(remnant.household) }
+    for household, count in mentions {
+      edit most = most_mentions.get_or_insert(household, 0)
+      most = max(most, count)
+    }
+  }
+
+  most_mentions.values().sum()
+}
