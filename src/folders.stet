@@ -7,9 +7,9 @@ import ./versions { Version }
 
 data Member { name: Text, role: Role }
 
-pub fn survey_folder(layout: Layout, path: Path) -> Survey {
+pub fn survey_folder(layout: Layout, roster: [Text], path: Path) -> Survey {
   top = io.Folder.open_to_read(path)
-  var survey = Survey { layout }, members = Map<Text, List<Member>>()
+  var survey = Survey { layout, roster }, members = Map<Text, List<Member>>()
   for name in list_files(top, layout, edit survey.obstacles) {
     if membership(layout.patterns, name) is some(found) {
       members.get_or_insert(found.group, []).push(Member { name, role: found.role })

@@ -1,4 +1,4 @@
-// powercut LAYOUT FOLDER
+// powercut LAYOUT FOLDER [--roster FILE]
 import cli
 import io
 import system
@@ -6,6 +6,7 @@ import ./folders
 import ./layout { Layout }
 import ./layout_file
 import ./report
+import ./roster { NotANumber, parse_roster }
 import ./survey { Outcome, Survey }
 
 const could_not_start: u8 = 2
@@ -13,11 +14,14 @@ const could_not_start: u8 = 2
 // Surveys a crew's folders for the scars of power loss, and says which version of each file to
 // keep.
 data Options {
-  layout: cli.File,  // the file that describes the record layout
-  folder: cli.File,  // the folder to survey, with all that's below it
+  layout: cli.File,   // the file that describes the record layout
+  folder: cli.File,   // the folder to survey, with all that's below it
+  roster: cli.File?,  // the households that were visited, one on each line
 }
 
-Options is cli.Cli { layout as "LAYOUT", folder as "FOLDER" }
+Options is cli.Cli {
+  layout as "LAYOUT", folder as "FOLDER", roster as "--roster FILE"
+}
 
 data CouldNotStart { reason: Text }
 
@@ -28,9 +32,16 @@ fn read_layout(file: cli.File) -> Layout {
   }
 }
 
+fn read_roster(layout: Layout, file: cli.File) -> List<Text> {
+  parse_roster(layout, io.read_text(file.path())) catch NotANumber(invalid) {
+    fail CouldNotStart { reason: "{file.text()}:{invalid.line}: expected a household's number" }
+  }
+}
+
 fn run(options: Options) -> Survey {
   layout = read_layout(options.layout)
-  survey = folders.survey_folder(layout, options.folder.path())
+  roster: List<Text> = if options.roster is some(file) { read_roster(layout, file) } else { [] }
+  survey = folders.survey_folder(layout, roster, options.folder.path())
 
   // A wrong folder or pattern mustn't look like a clean bill of health.
   if survey.groups.is_empty() and survey.obstacles.is_empty() {

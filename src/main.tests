@@ -138,6 +138,25 @@ test "a finished twin that was never renamed is kept, and nothing is lost" with 
   })
 }
 
+test "the roster names the households that have no record left" with scenarios {
+  with_tool(() => {
+    write_files([("a.dat", checked_file("A")), ("b.dat", checked_file("B"))])
+    write_file("visited", "B\nA\n")
+    expect run_command("checked crew --roster visited").exit_code == 0
+
+    write_file("visited", "C\nB\nA\nC\n")
+    expect run_command("checked crew --roster visited") == printed(1, """
+      a.dat: whole, 1 record
+      b.dat: whole, 1 record
+
+      Collect again from 1 household:
+        C  on the roster, but no record of it could be read
+
+      Surveyed 2 groups of files: 2 sound, 0 to look at.
+      """)
+  })
+}
+
 test "a file or a folder that can't be read makes the survey incomplete" with scenarios {
   with_tool(() => {
     write_files([("a.bak", checked_file("A")), ("a.dat", checked_file("A B")), ("shut/b.dat", [])])
@@ -163,6 +182,9 @@ test "a survey that can't start says why" with scenarios {
     expect run_command("checked gone") == refused("gone: no such file or folder")
     expect run_command("gone crew") == refused("gone: no such file or folder")
     expect run_command("typo crew") == refused("typo:3: the line ends too soon after `home`")
+    write_file("numbered", "current *.dat\nrecord\nhome u8 household")
+    expect run_command("numbered crew --roster typo")
+      == refused("typo:1: expected a household's number")
     expect run_command("checked").exit_code == 2
   })
 }

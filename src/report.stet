@@ -149,6 +149,7 @@ fn nameless_text(group: Group) -> Text? {
 }
 
 fn revisit_reason(revisit: Revisit) -> Text {
+  if revisit.lost.is_empty() { return "on the roster, but no record of it could be read" }
   places = revisit.lost.map(place => "{place.file} at byte {place.offset}").join(", ")
   file = revisit.other_record else return "damaged in {places}"
   "damaged in {places}; {file} has another record of it"

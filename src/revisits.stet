@@ -5,7 +5,7 @@ pub data Place { file: Text, offset: Size }
 
 pub data Revisit {
   household: Text,
-  lost: List<Place>,
+  lost: List<Place>,    // empty if it's only known from the roster
   other_record: Text?,  // a file that has some readable record of this household
 }
 
@@ -21,6 +21,10 @@ pub fn list_revisits(survey: Survey) -> List<Revisit> {
     for survivor in group.survivors() {
       _ = readable.get_or_insert(survivor.record.household, group.versions[survivor.version].name)
     }
+  }
+
+  for household in survey.roster {
+    if not readable.has(household) { _ = lost.get_or_insert(household, []) }
   }
 
   revisits = lost.map((household, places) => {

@@ -2,6 +2,7 @@
 import ./extras { Extras, Survivor, all_survivors, find_extras }
 import ./layout { Layout }
 import ./losses { Loss, count_nameless, find_losses }
+import ./revisits { list_revisits }
 import ./versions { Version, compare, recommend }
 
 // A file or a folder that the survey couldn't judge.
@@ -19,6 +20,7 @@ pub data Group {
 
 pub data Survey {
   layout: Layout,
+  roster: List<Text>,  // the households that the crew says it visited
   groups: List<Group> = [],
   obstacles: List<Obstacle> = [],  // those that belong to no group
   passed_over: List<Text> = [],    // the files that fit none of the layout's patterns
@@ -60,5 +62,6 @@ pub fn Survey.outcome(self) -> Outcome {
     return :incomplete
   }
 
-  if @groups.all(group => group.is_sound()) { :sound } else { :scarred }
+  is_sound = @groups.all(group => group.is_sound()) and list_revisits(self).is_empty()
+  if is_sound { :sound } else { :scarred }
 }
