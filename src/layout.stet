@@ -36,3 +36,12 @@ pub fn Layout.allows_after_records(self, rest: [u8]) -> Bool {
 pub fn Layout.has_checksum(self) -> Bool {
   @record.fields.any(field => field.kind is :checksum(_) and field.start >= @household.end)
 }
+
+// Returns whether a record's last field would show it if zeros replaced the record's end.
+pub fn Layout.has_sealed_records(self) -> Bool {
+  match @record.fields.last()?.kind {
+    some(:checksum(_)) => true
+    some(:marker(bytes)) => not is_all_zeros(bytes)
+    else => false
+  }
+}

@@ -78,3 +78,21 @@ fn count_named(versions: [Version]) -> Int {
 
   most_mentions.values().sum()
 }
+
+// Returns the survivors that fit the layout, but may have lost their end to the zeros after them.
+// The layout allows those zeros, so they aren't called damage, but the crew should look.
+pub fn find_suspects(versions: [Version], survivors: [Survivor]) -> List<Survivor> {
+  suspects = survivors.filter(survivor => {
+    survivor.record.runs_into_zeros and versions[survivor.version].examination.damage is not none
+  })
+
+  if suspects.is_empty() { return [] }
+  var confirmed = Set<List<u8>>()
+  for version in versions {
+    for record in version.salvage.records {
+      if version.is_whole() or not record.runs_into_zeros { confirmed.add(record.bytes) }
+    }
+  }
+
+  suspects.filter(suspect => not confirmed.has(suspect.record.bytes))
+}

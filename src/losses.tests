@@ -1,4 +1,5 @@
-import ./samples { checked, checked_file, group_of, zeroed }
+import ./samples { checked, checked_file, group_of, layout_of, plain, plain_file }
+import ./samples { plain_record, zeroed, zeros }
 
 // The files are given oldest first. Returns the households that lost a record, and how many more
 // records are gone without a name.
@@ -53,4 +54,23 @@ test "wherever a save stops, each new record is listed, named as lost or counted
   damaged = if each(true, false) { copy newer[..stop] } else { zeroed(newer, stop) }
   group = group_of(checked, [("a.bak", checked_file("A")), ("a.dat", damaged)])
   expect group.extras.newer.size + group.losses.size + group.nameless_losses == 3
+}
+
+test "a record that runs into forbidden zeros is suspect, unless another version confirms it" {
+  damaged = ("a.dat", zeroed(plain_file("A B C"), 14))
+  expect group_of(plain, [damaged]).suspects.map(suspect => suspect.record.household) == ["B"]
+  expect group_of(plain, [("a.bak", damaged.1), damaged]).suspects.size == 1
+
+  backup = ("a.bak", plain_file("A") + plain_record("B", 1, "M"))
+  expect group_of(plain, [backup, damaged]).suspects.is_empty()
+}
+
+test "a record isn't suspect if its end is sure, or the zeros after it are spare" {
+  expect group_of(plain, [("a.dat", zeroed(plain_file("A B"), 8))]).suspects.is_empty()
+
+  spare = layout_of("{samples.plain_text}\nspare zeros")
+  expect group_of(spare, [("a.dat", plain_record("A", 0, "") + zeros(8))]).suspects.is_empty()
+
+  sealed = layout_of("current *.dat\nrecord\nhome u8 household\nend marker 0x3b00")
+  expect group_of(sealed, [("a.dat", concat(["A;", zeros(4)]))]).suspects.is_empty()
 }

@@ -1,6 +1,6 @@
 // These tests run the real main on a simulated machine.
 import server/scenarios { CommandResult, main_host, run_command, write_file }
-import ./samples { checked_file, checked_text, plain_text, zeroed }
+import ./samples { checked_file, checked_text, plain_file, plain_text, zeroed }
 
 fn with_tool(scene: fn()) {
   files: List<(Str, [u8])> = [("checked", checked_text.bytes), ("plain", plain_text.bytes)]
@@ -153,6 +153,35 @@ test "the roster names the households that have no record left" with scenarios {
         C  on the roster, but no record of it could be read
 
       Surveyed 2 groups of files: 2 sound, 0 to look at.
+      """)
+  })
+}
+
+test "with no count or checksum, the report says what it can't be sure of" with scenarios {
+  with_tool(() => {
+    write_files([
+      ("a.bak", plain_file("A B")),
+      ("a.dat", plain_file("A")),
+      ("a.tmp", plain_file("A B")),
+      ("b.dat", zeroed(plain_file("C D"), 6)),
+    ])
+    expect run_command("plain crew") == printed(1, """
+      a:
+        a.tmp  2027-01-05T08:03:00Z  a twin that may be unfinished, 2 records
+        a.dat  2027-01-05T08:02:00Z  stops before the older a.bak does, 1 record
+        a.bak  2027-01-05T08:01:00Z  whole, 2 records
+        Keep a.bak.
+
+      b:
+        b.dat  2027-01-05T08:04:00Z  ends in zeros; good for 8 of 16 bytes, 1 record
+        No version is known to be whole. Keep the first 8 bytes of b.dat.
+        Check these, as the zeros may start inside them:
+          b.dat at byte 0:  home=C  sockets=1  meter=M
+
+      Lost with no trace of the household:
+        b  at least 1 record
+
+      Surveyed 2 groups of files: 0 sound, 2 to look at.
       """)
   })
 }

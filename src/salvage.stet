@@ -3,7 +3,12 @@ import ./fields { without_final_zeros }
 import ./layout { Layout }
 
 // A complete record that fits the layout.
-pub data Record { offset: Size, household: Text, bytes: List<u8> }
+pub data Record {
+  offset: Size,
+  household: Text,
+  bytes: List<u8>,
+  runs_into_zeros: Bool,  // it ends in zeros that it may have, and they go on where no record is
+}
 
 // A damaged record that still says whose it was. `bytes` are those that seem to have survived, and
 // they begin `start` bytes into the record.
@@ -30,7 +35,7 @@ pub fn salvage(layout: Layout, bytes: [u8]) -> Salvage {
     }
 
     found.add_gap(layout, bytes[gap_start..offset], gap_start)
-    found.add_record(layout, bytes[offset..offset + layout.record.size], offset)
+    found.add_record(layout, bytes, offset)
     offset += layout.record.size
     gap_start = offset
   }
@@ -47,9 +52,15 @@ pub fn salvage(layout: Layout, bytes: [u8]) -> Salvage {
   found
 }
 
-fn Salvage.add_record(edit self, layout: Layout, bytes: [u8], offset: Size) {
+fn Salvage.add_record(edit self, layout: Layout, file: [u8], offset: Size) {
+  end = offset + layout.record.size
+  bytes = file[offset..end]
   household = layout.household.value(bytes) else panic("a valid record names its household")
-  @records.push(Record { offset, household, bytes })
+  runs_into_zeros = file[end - 1] == 0
+    and file.get(end) == 0
+    and not layout.has_sealed_records()
+    and not layout.has_record_at(file, end)
+  @records.push(Record { offset, household, bytes, runs_into_zeros })
   @expected_records += 1
 }
 

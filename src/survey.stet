@@ -1,7 +1,7 @@
 // What a survey found, before it's put into words.
 import ./extras { Extras, Survivor, all_survivors, find_extras }
 import ./layout { Layout }
-import ./losses { Loss, count_nameless, find_losses }
+import ./losses { Loss, count_nameless, find_losses, find_suspects }
 import ./revisits { list_revisits }
 import ./versions { Version, compare, recommend }
 
@@ -15,6 +15,7 @@ pub data Group {
   extras: Extras,
   losses: List<Loss>,
   nameless_losses: i128,
+  suspects: List<Survivor>,
   obstacles: List<Obstacle>,
 }
 
@@ -41,9 +42,11 @@ pub fn Group.judge(
   versions = compare(layout, found)
   kept = recommend(versions)
   extras = find_extras(versions, kept)
-  losses = find_losses(versions, all_survivors(versions, kept, extras))
+  survivors = all_survivors(versions, kept, extras)
+  losses = find_losses(versions, survivors)
   nameless_losses = count_nameless(versions)
-  Group { name, versions, kept, extras, losses, nameless_losses, obstacles }
+  suspects = find_suspects(versions, survivors)
+  Group { name, versions, kept, extras, losses, nameless_losses, suspects, obstacles }
 }
 
 pub fn Group.survivors(self) -> List<Survivor> { all_survivors(@versions, @kept, @extras) }
