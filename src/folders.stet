@@ -6,6 +6,7 @@ import ./survey { Group, Obstacle, Survey }
 import ./versions { Version }
 
 data Member { name: Text, role: Role }
+data StillOpen {}
 
 pub fn survey_folder(layout: Layout, roster: [Text], path: Path) -> Survey {
   top = io.Folder.open_to_read(path)
@@ -53,8 +54,11 @@ fn list_files(top: io.Folder, layout: Layout, edit obstacles: List<Obstacle>) ->
 fn read_group(layout: Layout, top: io.Folder, name: Str, members: [Member]) -> Group {
   var versions = List<Version>(), obstacles = List<Obstacle>()
   for member in members {
-    versions.push(read_version(layout, top, member)) catch error {
-      obstacles.push(obstacle(member.name, error))
+    versions.push(read_version(layout, top, member)) catch failure {
+      obstacles.push(match failure {
+        io.Error(error) => obstacle(member.name, error)
+        StillOpen(_) => Obstacle { name: member.name, reason: "a program has it open for writing" }
+      })
     }
   }
 
@@ -63,6 +67,9 @@ fn read_group(layout: Layout, top: io.Folder, name: Str, members: [Member]) -> G
 
 fn read_version(layout: Layout, top: io.Folder, member: Member) -> Version {
   file = top.open(member.name)
+
+  // A save that's under way looks just like one that a power cut stopped.
+  if top.is_open_for_writing(member.name) == true { fail StillOpen {} }
   (modified, bytes) = file.fail_if_changed(() => (file.stat().modified, file.read_all()))
   Version.of(layout, member.name, member.role, modified, bytes)
 }

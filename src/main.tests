@@ -65,7 +65,7 @@ test "each version of a scarred group is described, and the best is recommended"
 
       c:
         c.dat  2027-01-05T08:05:00Z  cut short; good for 0 of 0 bytes, 0 records
-        No version is worth keeping.
+        No version can be recommended.
 
       Lost with no trace of the household:
         b  at least 1 record

@@ -103,13 +103,13 @@ fn damage_text(damage: Damage) -> Text {
 fn obstacle_text(obstacle: Obstacle) -> Text { "Couldn't judge {obstacle.name}: {obstacle.reason}" }
 
 fn advice(group: Group) -> Text {
+  kept = group.versions[group.kept else return "No version can be recommended."]
   caveat = if group.obstacles.is_empty() {
     ""
   } else {
     ", unless a file that wasn't judged is better"
   }
 
-  kept = group.versions[group.kept else return "No version is worth keeping{caveat}."]
   if kept.is_whole() { return "Keep {kept.name}{caveat}." }
   "No version is known to be whole. Keep the first {kept.examination.good_size} bytes of {kept.name}{caveat}."
 }
@@ -127,6 +127,7 @@ fn Page.add_revisits(edit self, survey: Survey) {
   }
 
   if not untraced.is_empty() {
+    @end_paragraph()
     @line("Lost with no trace of the household:")
     @columns("  ", untraced)
   } else if revisits.is_empty() and survey.outcome() == :scarred {

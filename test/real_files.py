@@ -1,0 +1,82 @@
+#!/usr/bin/env python3
+"""Runs the built program on a real disk, for what the simulated one can't show."""
+import os
+import subprocess
+import sys
+from pathlib import Path
+
+EXAMPLE = Path(__file__).resolve().parent.parent / "example"
+sys.dont_write_bytecode = True
+sys.path.insert(0, str(EXAMPLE))
+from make_crew import installs, make_crew, record, write
+
+
+def survey(folder, exit_code, stdout=subprocess.PIPE):
+    command = [os.environ["PROGRAM"], EXAMPLE / "installs.layout", folder]
+    done = subprocess.run(command, stdout=stdout, stderr=subprocess.PIPE, text=True, timeout=60)
+    assert done.returncode == exit_code, done
+    return done.stdout
+
+
+def expect_line(report, line):
+    assert line in report.splitlines(), f"expected {line!r} in:\n{report}"
+
+
+def snapshot(folder):
+    return {
+        path: (path.stat().st_mtime_ns, path.stat().st_ctime_ns, path.is_file() and path.read_bytes())
+        for path in [Path(folder), *Path(folder).rglob("*")]
+    }
+
+
+def the_example_is_reported_and_left_unchanged():
+    make_crew("crew")
+    before = snapshot("crew")
+    assert survey("crew", 1) == (EXAMPLE / "report.txt").read_text()
+    assert snapshot("crew") == before
+
+
+def a_save_under_way_is_not_a_scar():
+    write("busy/a.dat", 0, installs([record(1)]))
+    with open("busy/a.dat.tmp", "wb", buffering=0) as twin:
+        twin.write(installs([record(1), record(2)])[:70])
+        report = survey("busy", 3)
+    expect_line(report, "  Couldn't judge a.dat.tmp: a program has it open for writing")
+    assert "HH-2" not in report
+    expect_line(survey("busy", 1), "  HH-2  damaged in a.dat.tmp at byte 55")
+
+
+def a_hole_is_read_as_zeros():
+    write("holes/a.dat", 0, installs([record(1)]))
+    os.truncate("holes/a.dat", 1 << 20)
+    assert "ends in zeros; good for 55 of 1048576 bytes, 1 record" in survey("holes", 1)
+
+
+def links_and_pipes_are_not_followed():
+    write("outside/b.dat", 0, installs([record(1)]))
+    os.mkdir("odd")
+    os.symlink("../outside/b.dat", "odd/link.dat")
+    os.symlink(".", "odd/loop")
+    os.mkfifo("odd/pipe.dat")
+    report = survey("odd", 3)
+    assert "Couldn't judge link.dat: " in report and "Couldn't judge pipe.dat: " in report, report
+    expect_line(report, "Passed over 1 file that no pattern fits: loop")
+
+
+def odd_names_are_read_and_safe_to_print():
+    write(b"names/\xff\x1b[2J\n.dat", 0, installs([record(1)]))
+    expect_line(survey("names", 0), "\ufffd\ufffd[2J\ufffd.dat: whole, 1 record")
+
+
+def a_lost_report_is_incomplete():
+    write("sound/a.dat", 0, installs([record(1)]))
+    with open("/dev/full", "w") as full:
+        survey("sound", 3, stdout=full)
+
+
+the_example_is_reported_and_left_unchanged()
+a_save_under_way_is_not_a_scar()
+a_hole_is_read_as_zeros()
+links_and_pipes_are_not_followed()
+odd_names_are_read_and_safe_to_print()
+a_lost_report_is_incomplete()
