@@ -138,7 +138,7 @@ fn Page.add_revisits(edit self, survey: Survey) {
 fn nameless_text(group: Group) -> Text? {
   if group.nameless_losses > 0 {
     noun = if group.nameless_losses == 1 { "record" } else { "records" }
-    return "at least {group.nameless_losses} {noun}"
+    return "at least {group.nameless_losses.text().with_commas()} {noun}"
   }
 
   // Such as an empty file with no other version, which doesn't even say how much it held.
@@ -168,6 +168,9 @@ fn Page.add_summary(edit self, survey: Survey) {
 
   sound = survey.groups.count(group => group.is_sound())
   groups = survey.groups.size.with_noun("group", "groups")
-  @line("Surveyed {groups} of files: {sound} sound, {survey.groups.size - sound} to look at.")
+  others = survey.groups.size - sound
+  @line(
+    "Surveyed {groups} of files: {sound.with_commas()} sound, {others.with_commas()} to look at."
+  )
   if survey.outcome() == :incomplete { @line("This survey is incomplete.") }
 }

@@ -1,0 +1,38 @@
+#!/usr/bin/env python3
+"""Surveys far more than a crew could record: one huge group, and thousands of small ones."""
+import os
+import subprocess
+import sys
+from pathlib import Path
+
+EXAMPLE = Path(__file__).resolve().parent.parent / "example"
+sys.dont_write_bytecode = True
+sys.path.insert(0, str(EXAMPLE))
+from make_crew import installs, record, write, zeroed
+
+# The last tenth of the newer version is new, and the second half of that turned to zeros.
+records = [record(home % 100_000, home // 100_000) for home in range(400_000)]
+write("crew/all.dat.bak", 0, installs(records[:360_000]))
+write("crew/all.dat", 1, zeroed(installs(records), 8 + 47 * 380_000 + 20))
+
+for day in range(3_000):
+    saved = installs(records[day * 10 : day * 10 + 10])
+    write(f"crew/village-{day % 50}/day-{day}.dat", 0, saved)
+    if day % 3 == 0:
+        write(f"crew/village-{day % 50}/day-{day}.dat.tmp", 1, saved[:100])
+
+command = [os.environ["PROGRAM"], EXAMPLE / "installs.layout", "crew"]
+done = subprocess.run(command, capture_output=True, text=True, timeout=120)
+assert done.returncode == 1, done.stderr
+assert done.stdout.count("    all.dat at byte ") == 20_000
+assert done.stdout.endswith(
+    """
+Collect again from 1 household:
+  HH-80000  damaged in all.dat at byte 17860008; all.dat.bak has another record of it
+
+Lost with no trace of the household:
+  all  at least 19,999 records
+
+Surveyed 3,001 groups of files: 2,000 sound, 1,001 to look at.
+"""
+), done.stdout[-500:]
