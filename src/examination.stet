@@ -12,7 +12,70 @@ pub type Damage =
 // The good portion is the first `good_size` bytes. It's empty if the header is damaged.
 pub data Examination { good_size: Size, good_records: Size, damage: Damage? }
 
+spec fn has_header(layout: Layout, bytes: [u8]) -> Bool {
+  bytes.size > 0
+    and layout.header.size <= bytes.size
+    and layout.header.accepts(bytes[..layout.header.size])
+}
+
+spec fn start_of_record(layout: Layout, index: Int) -> Int {
+  layout.header.size + index * layout.record.size
+}
+
+// Whether the bytes from `start` hold a complete part, and each of its fields accepts them.
+spec fn is_valid_at(shape: Shape, bytes: [u8], start: Int) -> Bool {
+  0 <= start <= bytes.size - shape.size and shape.accepts(bytes[start..start + shape.size])
+}
+
+// Whether some field of the part at `start` ends in a zero, and is rejected.
+spec fn rejects_zeros_at(shape: Shape, bytes: [u8], start: Int) -> Bool {
+  0 <= start <= bytes.size - shape.size
+    and shape.find_forbidden_zeros(bytes[start..start + shape.size]) is not none
+}
+
 pub fn examine(layout: Layout, bytes: [u8]) -> Examination {
+  spec has_good_header = has_header(layout, bytes)
+  spec count = if has_good_header {
+    layout.promised_records(bytes[..layout.header.size])
+  } else {
+    none
+  }
+
+  // The good portion is a valid header and then complete, valid records.
+  claim result.good_size <= bytes.size
+  claim if has_good_header {
+    result.good_size == start_of_record(layout, result.good_records)
+  } else {
+    result.good_size == 0 and result.good_records == 0
+  }
+
+  claim every index in 0..result.good_records {
+    is_valid_at(layout.record, bytes, start_of_record(layout, index))
+  }
+
+  // It stops only at the header's count, or where there's no valid record.
+  claim if has_good_header and count != result.good_records {
+    not is_valid_at(layout.record, bytes, result.good_size)
+  }
+
+  // A file is undamaged just if it has the records it promises, and at most spare zeros after them.
+  claim (result.damage is none)
+    == (has_good_header
+      and (count is none or count == result.good_records)
+      and every byte in bytes[result.good_size..] { layout.allows_spare_zeros and byte == 0 })
+
+  // Zeros are blamed only if a field forbids them, or they're spare and the layout has none.
+  claim if result.damage is some(:zero_tail | :zeroed_stretch) {
+    rejects_zeros_at(
+      if has_good_header { layout.record } else { layout.header },
+      bytes,
+      result.good_size,
+    )
+      or (count == result.good_records
+        and not layout.allows_spare_zeros
+        and bytes.get(result.good_size) == 0)
+  }
+
   // An empty file is what a power cut leaves most often, so it's never taken for a whole one.
   if bytes.is_empty() or bytes.size < layout.header.size {
     return Examination { good_size: 0, good_records: 0, damage: :cut_short }
@@ -48,8 +111,8 @@ pub fn examine(layout: Layout, bytes: [u8]) -> Examination {
 // Says what's wrong with the header or record at the start of `rest`, which runs to the file's end.
 fn diagnose(shape: Shape, rest: [u8]) -> Damage {
   part = rest[..shape.size]
-  if shape.fields.first_where(field => field.has_forbidden_zeros(part)) is some(zeroed) {
-    return if is_all_zeros(rest[zeroed.end..]) { :zero_tail } else { :zeroed_stretch }
+  if shape.find_forbidden_zeros(part) is some(zeroed) {
+    return if is_all_zeros(rest[shape.fields[zeroed].end..]) { :zero_tail } else { :zeroed_stretch }
   }
 
   rejected = shape.fields.first_where(field => not field.accepts(part))

@@ -16,6 +16,15 @@ pub data Layout {
 
 pub fn Shape.accepts(self, part: [u8]) -> Bool { @fields.all(field => field.accepts(part)) }
 
+// Returns the position of the first field that has zeros where it may not.
+pub fn Shape.find_forbidden_zeros(self, part: [u8]) -> Int? {
+  claim if result is some(at) {
+    part[@fields[at].end - 1] == 0 and not @fields[at].accepts(part)
+  }
+
+  @fields.find_where(field => field.has_forbidden_zeros(part))
+}
+
 // Returns how many records the header promises, or none if the layout has no count.
 pub fn Layout.promised_records(self, header: [u8]) -> i128? {
   count = try @count

@@ -9,6 +9,9 @@ import ./report
 import ./roster { NotANumber, parse_roster }
 import ./survey { Outcome, Survey }
 
+// The survey only ever reads.
+claim never uses files except [files.read]
+
 const could_not_start: u8 = 2
 
 // Surveys a crew's folders for the scars of power loss, and says which version of each file to

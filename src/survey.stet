@@ -61,6 +61,16 @@ pub fn Group.is_sound(self) -> Bool {
 }
 
 pub fn Survey.outcome(self) -> Outcome {
+  // All is never said to be well if anything is damaged, or couldn't be read.
+  claim if result == :sound {
+    every group in @groups {
+      every version in group.versions { version.examination.damage is none }
+    }
+  }
+
+  claim (result == :incomplete)
+    == (@obstacles.size > 0 or any group in @groups { group.obstacles.size > 0 })
+
   if not @obstacles.is_empty() or @groups.any(group => not group.obstacles.is_empty()) {
     return :incomplete
   }

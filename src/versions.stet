@@ -97,6 +97,26 @@ fn carries_on(longer: Version, shorter: Version) -> Bool {
 // Returns the position of the version to keep, among versions that are newest first. If none is
 // whole, it's the one with the most good records, or none if there are no good records at all.
 pub fn recommend(versions: [Version]) -> Size? {
+  // A whole version is never passed over for a damaged one, or for an older one.
+  claim every at, version in versions {
+    if version.examination.damage is none and version.doubt is none {
+      result is some(kept) and kept <= at and versions[kept].is_whole()
+    }
+  }
+
+  // A damaged version is kept only if no other has more good records, and no newer one as many.
+  claim if result is some(kept) and not versions[kept].is_whole() {
+    every at, version in versions {
+      version.examination.good_records < versions[kept].examination.good_records
+        or (version.examination.good_records == versions[kept].examination.good_records
+          and at >= kept)
+    }
+  }
+
+  claim if result is none {
+    every version in versions { version.examination.good_records == 0 }
+  }
+
   if versions.find_where(version => version.is_whole()) is some(whole) { return whole }
   best = try versions.find_min_by(version => -version.examination.good_records)
   if versions[best].examination.good_records > 0 { best } else { none }
