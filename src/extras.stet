@@ -7,9 +7,33 @@ pub data Survivor { version: Size, record: Record }
 
 pub data Extras { newer: List<Survivor>, older: List<Survivor> }
 
+spec fn is_listed(survivors: [Survivor], bytes: [u8]) -> Bool {
+  any survivor in survivors { survivor.record.bytes == bytes }
+}
+
+spec fn is_among(records: [Record], bytes: [u8]) -> Bool {
+  any record in records { record.bytes == bytes }
+}
+
 // `versions` are newest first, and `kept` is the position of the one to keep. A record that's in
 // several versions is listed once, from the newest.
 pub fn find_extras(versions: [Version], kept: Size?) -> Extras {
+  // No readable record that's newer than the kept ones is left out, and none of those is repeated.
+  claim every at, version in versions {
+    every record in version.salvage.records {
+      is_listed(result.newer, record.bytes)
+        or (kept is some(position)
+          and (at > position or is_among(versions[position].good_records(), record.bytes)))
+    }
+  }
+
+  claim if kept is some(position) {
+    every survivor in result.newer {
+      survivor.version <= position
+        and not is_among(versions[position].good_records(), survivor.record.bytes)
+    }
+  }
+
   position = kept else return Extras { newer: records_beyond([], versions), older: [] }
   kept_records = versions[position].good_records()
 
@@ -34,12 +58,52 @@ pub fn all_survivors(versions: [Version], kept: Size?, extras: Extras) -> List<S
   good + extras.newer + extras.older
 }
 
+spec fn is_tally(
+  seen: Set<List<u8>>,
+  known: [Record],
+  found: [Survivor],
+  version_count: Int,
+) -> Bool {
+  (every bytes in seen { is_among(known, bytes) or is_listed(found, bytes) })
+    and (every record in known { seen.has(record.bytes) })
+    and every survivor in found {
+      survivor.version < version_count and not is_among(known, survivor.record.bytes)
+    }
+}
+
 // Returns the versions' readable records that aren't among the known ones.
 fn records_beyond(known: [Record], versions: [Version]) -> List<Survivor> {
+  claim every version in versions {
+    every record in version.salvage.records {
+      is_among(known, record.bytes) or is_listed(result, record.bytes)
+    }
+  }
+
+  claim every survivor in result {
+    survivor.version < versions.size and not is_among(known, survivor.record.bytes)
+  }
+
   var seen = Set<List<u8>>(), found = List<Survivor>()
-  for record in known { seen.add(record.bytes) }
+  for at, record in known {
+    invariant every bytes: List<u8> { seen.has(bytes) == is_among(known[..at], bytes) }
+
+    seen.add(record.bytes)
+  }
+
   for position, version in versions {
-    for record in version.salvage.records {
+    invariant is_tally(seen, known, found, versions.size)
+    invariant every done in versions[..position] {
+      every record in done.salvage.records { seen.has(record.bytes) }
+    }
+
+    for at, record in version.salvage.records {
+      invariant is_tally(seen, known, found, versions.size)
+      invariant every done in versions[..position] {
+        every earlier in done.salvage.records { seen.has(earlier.bytes) }
+      }
+
+      invariant every earlier in version.salvage.records[..at] { seen.has(earlier.bytes) }
+
       if seen.add(record.bytes) { found.push(Survivor { version: position, record }) }
     }
   }

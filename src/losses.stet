@@ -1,14 +1,34 @@
 // Works out which records in a group are lost for good, and whose they were.
 import ./extras { Survivor }
-import ./salvage { Remnant }
+import ./salvage { Record, Remnant }
 import ./versions { Version }
 
 // A damaged record that nothing makes up for. `version` is the position of the file that it's in.
 pub data Loss { household: Text, version: Size, offset: Size }
 
+spec fn is_listed(losses: [Loss], household: Str) -> Bool {
+  any loss in losses { loss.household == household }
+}
+
+spec fn agrees(remnant: Remnant, record: Record) -> Bool {
+  end = remnant.start + remnant.bytes.size
+  end <= record.bytes.size and record.bytes[remnant.start..end] == remnant.bytes
+}
+
 // `versions` are newest first. `survivors` are the records that the crew is told to keep or is
 // shown, since one that it never hears of can't make up for anything.
 pub fn find_losses(versions: [Version], survivors: [Survivor]) -> List<Loss> {
+  // A household that's named in a damaged record is listed, unless a record of it survives that's
+  // newer, or that agrees with all that's left of the damaged one.
+  claim every position, version in versions {
+    every remnant in version.salvage.remnants {
+      is_listed(result, remnant.household) or any survivor in survivors {
+        survivor.record.household == remnant.household
+          and (survivor.version < position or agrees(remnant, survivor.record))
+      }
+    }
+  }
+
   var losses = List<Loss>()
   for position, version in versions {
     if version.salvage.remnants.is_empty() { continue }
@@ -31,6 +51,12 @@ pub fn find_losses(versions: [Version], survivors: [Survivor]) -> List<Loss> {
 // Returns, by household, the survivors that could be one of this version's damaged records. One
 // that the version also has intact is a different record, such as that of an earlier visit.
 fn stand_ins_for(version: Version, survivors: [Survivor]) -> Map<Text, List<Survivor>> {
+  claim every household, stand_ins in result {
+    every stand_in in stand_ins {
+      survivors.has(stand_in) and stand_in.record.household == household
+    }
+  }
+
   intact = Set.of(version.salvage.records.map(record => record.bytes))
   var by_household = Map<Text, List<Survivor>>()
   for survivor in survivors {
