@@ -58,6 +58,7 @@ pub fn all_survivors(versions: [Version], kept: Size?, extras: Extras) -> List<S
   good + extras.newer + extras.older
 }
 
+// Whether `seen` has every known record, and otherwise only new ones, which are in `found`.
 spec fn is_tally(
   seen: Set<List<u8>>,
   known: [Record],
@@ -91,11 +92,6 @@ fn records_beyond(known: [Record], versions: [Version]) -> List<Survivor> {
   }
 
   for position, version in versions {
-    invariant is_tally(seen, known, found, versions.size)
-    invariant every done in versions[..position] {
-      every record in done.salvage.records { seen.has(record.bytes) }
-    }
-
     for at, record in version.salvage.records {
       invariant is_tally(seen, known, found, versions.size)
       invariant every done in versions[..position] {
