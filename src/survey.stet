@@ -51,11 +51,12 @@ pub fn Group.judge(
 
 pub fn Group.survivors(self) -> List<Survivor> { all_survivors(@versions, @kept, @extras) }
 
-// Returns whether the crew can leave this group as it is.
+// Returns whether the crew can leave this group as it is. A twin is a sign of an interrupted save
+// even if it's whole and seems older, since a copied folder's times can't be trusted.
 pub fn Group.is_sound(self) -> Bool {
   kept = @kept else return false
   @obstacles.is_empty()
-    and @versions.all(version => version.is_whole())
+    and @versions.all(version => version.is_whole() and version.role != :temporary)
     and @versions[kept].role == :current
     and @extras.older.is_empty()
 }

@@ -69,6 +69,14 @@ test "the survey agrees with what happened to the files" (backup: Save, current:
   expect Set.of(revisited).has_all(torn.difference(readable))
 }
 
+test "a group is sound only if its current file is the one to keep, and it has no twin" {
+  whole = samples.checked_file("A")
+  expect group_of(checked, [("a.bak", whole), ("a.dat", whole)]).is_sound()
+  expect not group_of(checked, [("a.tmp", whole), ("a.dat", whole)]).is_sound()
+  expect not group_of(checked, [("a.bak", whole)]).is_sound()
+  expect not group_of(checked, [("a.bak", whole), ("a.dat", header(0))]).is_sound()
+}
+
 // Almost any bytes are a record of this one.
 const loose: Layout = layout_of("""
   current *.dat
