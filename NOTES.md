@@ -19,3 +19,30 @@
 5. No newer record that can still be read is left out: it's in the version to keep, or it's listed.
 6. If a household's details are known to be lost, it's on the list to collect again.
 7. A file that couldn't be read is never passed off as whole.
+
+## Other rules
+- Files are related only within one folder, and case matters. If several patterns fit a name, the
+  one that spells out most of it wins. A folder with no file that fits is an error.
+- Versions are ordered by modification time, but a backup is never newer than the current file. In a
+  tie the twin is newest, and the backup oldest. So copy a crew's folder with its times (`cp -a`).
+- An empty file is cut short, even if the layout has no header.
+- A file with more than its header counts is damaged. The valid records past the count are listed.
+- If no version is whole, a tie for most good records goes to the newer. With no good record in any
+  version, none is recommended.
+- Records past the damage are sought at the layout's own offsets. If a checksum covers the
+  household, they're sought at every offset, which finds those appended after a torn one.
+- A household that only older versions have is listed, as it may not have been dropped on purpose.
+  If the kept version isn't whole, so is every older record that it lacks.
+- A damaged record names its household only if that whole field and the ones before it look intact.
+  No checksum vouches for that name.
+- An older record makes up for a torn one if they agree as far as the torn one goes, and the damaged
+  file doesn't also hold it intact. A change in the part that was lost can't be seen.
+- A record in another group doesn't take a household off the list, though the list mentions it.
+- A household on the roster is listed if no group has a readable record of it.
+- A valid record whose allowed zeros run straight into damage is listed to be checked, unless another
+  version confirms it. It still counts as good.
+- A group needs a look if any version isn't whole, it has a twin or no current file, or it has
+  records that only older versions hold.
+- Links below the folder aren't followed. A link or a pipe that's named like a version isn't judged,
+  and nor is a file that a program has open for writing, where Linux can tell.
+- Times are in UTC. The system may update a file's access time when it's read.
