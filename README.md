@@ -94,10 +94,12 @@ These are proved, for any run that doesn't panic:
 - A survey with a damaged file isn't called sound, and one that noted a file or folder it couldn't
   read is called incomplete.
 
-What those rest on is only tested: reading the layout, which bytes each field accepts, finding and
-grouping files, noting the ones that can't be read, ordering versions by age, the doubts about files
-with no count, and salvaging records and names. So are the roster, the count of records with no
-trace, and the printed report. One test scars generated files and compares the survey with what was
+What those rest on is only tested: reading the layout, which bytes each field accepts and whether
+zeros are the reason that it doesn't, finding and grouping files, noting the ones that can't be read,
+ordering versions by age, the doubts about files with no count, salvaging records and names, and
+passing each step's result to the next. So are the roster, the losses with no trace, and the printed
+report.
+One test scars generated files and compares the survey with what was
 done to them, and the scripts in test/ use a real disk.
 
 The survey is held in memory, which takes about six times the size of the files. 760,000 records in

@@ -145,7 +145,7 @@ fn parse_type(words: [Str]) -> (Kind, Size) {
     [name] if NumberType.from_name(name) is some(known) => parse_number(known, "..")
     [name, range] if NumberType.from_name(name) is some(known) => parse_number(known, range)
     else => fail BadLine {
-      problem: "expected a type, such as `text 8`, `u16le 1..40`, `bytes 4`, `marker AB` or `crc32le`",
+      problem: "expected a type, such as `text 8`, `u16le 1..40`, `marker AB` or `crc32le`",
     }
   }
 }

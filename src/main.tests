@@ -68,8 +68,9 @@ test "each version of a scarred group is described, and the best is recommended"
         No version can be recommended.
 
       Lost with no trace of the household:
+        a  anything that a.tmp should have had past byte 3
         b  at least 1 record
-        c  whatever it held
+        c  anything that c.dat should have had past byte 0
 
       Surveyed 3 groups of files: 0 sound, 3 to look at.
       """)
@@ -118,6 +119,18 @@ test "each household that lost a record is listed once" with scenarios {
 
       Surveyed 3 groups of files: 0 sound, 3 to look at.
 
+      """)
+  })
+}
+
+test "an emptied file may have held more than its backup, but a stale twin is past" with scenarios {
+  with_tool(() => {
+    write_files([("a.tmp", []), ("a.bak", checked_file("A")), ("a.dat", [])])
+    expect run_command("checked crew").stdout.contains("""
+      Lost with no trace of the household:
+        a  anything that a.dat should have had past byte 0
+
+      Surveyed
       """)
   })
 }
@@ -179,6 +192,8 @@ test "with no count or checksum, the report says what it can't be sure of" with 
           b.dat at byte 0:  home=C  sockets=1  meter=M
 
       Lost with no trace of the household:
+        a  anything that a.tmp should have had past byte 16
+        a  anything that a.dat should have had past byte 8
         b  at least 1 record
 
       Surveyed 2 groups of files: 0 sound, 2 to look at.

@@ -111,7 +111,8 @@ fn advice(group: Group) -> Text {
   }
 
   if kept.is_whole() { return "Keep {kept.name}{caveat}." }
-  "No version is known to be whole. Keep the first {kept.examination.good_size} bytes of {kept.name}{caveat}."
+  portion = "the first {kept.examination.good_size} bytes of {kept.name}"
+  "No version is known to be whole. Keep {portion}{caveat}."
 }
 
 fn Page.add_revisits(edit self, survey: Survey) {
@@ -123,7 +124,7 @@ fn Page.add_revisits(edit self, survey: Survey) {
 
   var untraced = List<List<Text>>()
   for group in survey.groups {
-    if nameless_text(group) is some(text) { untraced.push([group.name, text]) }
+    for loss in untraced_losses(survey.layout, group) { untraced.push([group.name, loss]) }
   }
 
   if not untraced.is_empty() {
@@ -135,19 +136,21 @@ fn Page.add_revisits(edit self, survey: Survey) {
   }
 }
 
-fn nameless_text(group: Group) -> Text? {
+fn untraced_losses(layout: Layout, group: Group) -> List<Text> {
+  var losses = List<Text>()
   if group.nameless_losses > 0 {
     noun = if group.nameless_losses == 1 { "record" } else { "records" }
-    return "at least {group.nameless_losses.text().with_commas()} {noun}"
+    losses.push("at least {group.nameless_losses.text().with_commas()} {noun}")
   }
 
-  // Such as an empty file with no other version, which doesn't even say how much it held.
-  is_blank = group.versions.all(version => version.salvage.expected_records == 0)
-  if is_blank and group.kept is none and group.obstacles.is_empty() {
-    "whatever it held"
-  } else {
-    none
+  for position, version in group.versions {
+    is_superseded = group.kept is some(kept) and kept < position and group.versions[kept].is_whole()
+    if version.is_open_ended(layout) and not is_superseded {
+      losses.push("anything that {version.name} should have had past byte {version.size}")
+    }
   }
+
+  losses
 }
 
 fn revisit_reason(revisit: Revisit) -> Text {

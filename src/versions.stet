@@ -38,6 +38,12 @@ pub fn Version.of(
 
 pub fn Version.is_whole(self) -> Bool { @examination.damage is none and @doubt is none }
 
+// Returns whether the file may stop early, with nothing to say how much more it should have held.
+pub fn Version.is_open_ended(self, layout: Layout) -> Bool {
+  has_count = layout.count is not none and @examination.good_size > 0
+  @doubt is not none or (@examination.damage == :cut_short and not has_count)
+}
+
 // Returns the records of the good portion.
 pub fn Version.good_records(self) -> [Record] { @salvage.records[..@examination.good_records] }
 
