@@ -1,5 +1,5 @@
 // Finds where the valid data in one file stops, and why.
-import ./fields { is_all_zeros }
+import ./fields { forbids_zeros, is_all_zeros }
 import ./layout { Layout, Shape }
 
 pub type Damage =
@@ -27,10 +27,10 @@ spec fn is_valid_at(shape: Shape, bytes: [u8], start: Int) -> Bool {
   0 <= start <= bytes.size - shape.size and shape.accepts(bytes[start..start + shape.size])
 }
 
-// Whether some field of the part at `start` ends in a zero, and is rejected.
+// Whether some field of the part at `start` ends in zeros that its type forbids.
 spec fn rejects_zeros_at(shape: Shape, bytes: [u8], start: Int) -> Bool {
   0 <= start <= bytes.size - shape.size
-    and shape.find_forbidden_zeros(bytes[start..start + shape.size]) is not none
+    and any field in shape.fields { forbids_zeros(field, bytes[start..start + shape.size]) }
 }
 
 pub fn examine(layout: Layout, bytes: [u8]) -> Examination {
@@ -74,6 +74,15 @@ pub fn examine(layout: Layout, bytes: [u8]) -> Examination {
       or (count == result.good_records
         and not layout.allows_spare_zeros
         and bytes.get(result.good_size) == 0)
+  }
+
+  // And a field is only called invalid if no forbidden zeros would explain it.
+  claim if result.damage is some(:invalid(_)) {
+    not rejects_zeros_at(
+      if has_good_header { layout.record } else { layout.header },
+      bytes,
+      result.good_size,
+    )
   }
 
   // An empty file is what a power cut leaves most often, so it's never taken for a whole one.

@@ -1,5 +1,5 @@
 // What a sound file looks like: a header, which may be empty, and then records of one size.
-import ./fields { Field, is_all_zeros }
+import ./fields { Field, allows, forbids_zeros, is_all_zeros, number_in }
 import ./names { Pattern }
 
 // The fields of a header or of a record, in order and with no gaps.
@@ -14,7 +14,11 @@ pub data Layout {
   allows_spare_zeros: Bool,  // true if a file may be filled out with zeros after its last record
 } where record.size > 0
 
-pub fn Shape.accepts(self, part: [u8]) -> Bool { @fields.all(field => field.accepts(part)) }
+pub fn Shape.accepts(self, part: [u8]) -> Bool {
+  claim result == every field in @fields { allows(field, part) }
+
+  @fields.all(field => field.accepts(part))
+}
 
 // Returns the position of the first field that has zeros where it may not.
 pub fn Shape.find_forbidden_zeros(self, part: [u8]) -> Int? {
@@ -22,11 +26,19 @@ pub fn Shape.find_forbidden_zeros(self, part: [u8]) -> Int? {
     part[@fields[at].end - 1] == 0 and not @fields[at].accepts(part)
   }
 
+  claim (result is not none) == any field in @fields { forbids_zeros(field, part) }
+
   @fields.find_where(field => field.has_forbidden_zeros(part))
 }
 
 // Returns how many records the header promises, or none if the layout has no count.
 pub fn Layout.promised_records(self, header: [u8]) -> i128? {
+  claim (result is none) == (@count is none)
+  claim if @count is some(field) and field.kind is :number(number) {
+    result is some(promised)
+      and promised == number_in(header[field.start..field.end], number.is_signed, number.order)
+  }
+
   count = try @count
   :number(number) = count.kind else panic("a count is a number")
   number.decode(header[count.start..count.end])
