@@ -30,7 +30,8 @@
 - If no version is whole, a tie for most good records goes to the newer. With no good record in any
   version, none is recommended.
 - Records past the damage are sought at the layout's own offsets. If a checksum covers the
-  household, they're sought at every offset, which finds those appended after a torn one.
+  household, they're sought at every offset, which finds those appended after a torn one. A match
+  that straddles two valid records in a row is taken for chance.
 - A household that only older versions have is listed, as it may not have been dropped on purpose.
   If the kept version isn't whole, so is every older record that it lacks.
 - A damaged record names its household only if that whole field and the ones before it look intact.

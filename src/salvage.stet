@@ -21,38 +21,48 @@ pub data Salvage {
 }
 
 pub fn salvage(layout: Layout, bytes: [u8]) -> Salvage {
-  var found = Salvage {}
-  if bytes.size < layout.header.size { return found }
+  if bytes.size < layout.header.size { return Salvage {} }
+  records = find_records(layout, bytes)
+  var remnants = List<Remnant>(), slots = i128(records.size)
+  for index in 0..=records.size {
+    (start, end) = gap_before(layout, bytes, records, index)
+    if start >= end { continue }
+    remnants.append(find_remnants(layout, bytes, start, end))
+    slots += (end - start).ceil_div(layout.record.size)
+  }
 
+  Salvage { records, remnants, expected_records: max(slots, header_count(layout, bytes) else 0) }
+}
+
+// Returns how many records the file's header promises, if it's valid and has a count.
+fn header_count(layout: Layout, file: [u8]) -> i128? {
+  header = file[..layout.header.size]
+  if layout.header.accepts(header) { layout.promised_records(header) } else { none }
+}
+
+fn find_records(layout: Layout, file: [u8]) -> List<Record> {
   // An append after a torn record shifts all that follows. Only a checksum can tell such a record
   // from a chance match, so without one, records are sought only where the layout puts them.
   stride = if layout.has_checksum() { 1 } else { layout.record.size }
-  var offset = layout.header.size, gap_start = offset
-  while offset + layout.record.size <= bytes.size {
-    if not layout.has_record_at(bytes, offset) {
+  var records = List<Record>(), offset = layout.header.size
+  var is_valid = layout.has_record_at(file, offset)
+  while offset + layout.record.size <= file.size {
+    if is_valid { records.push(Record.at(layout, file, offset)) }
+
+    // The last record of a run may be a torn one that the next append happened to complete, so the
+    // search goes on from inside it.
+    if is_valid and layout.has_record_at(file, offset + layout.record.size) {
+      offset += layout.record.size
+    } else {
       offset += stride
-      continue
+      is_valid = layout.has_record_at(file, offset)
     }
-
-    found.add_gap(layout, bytes[gap_start..offset], gap_start)
-    found.add_record(layout, bytes, offset)
-    offset += layout.record.size
-    gap_start = offset
   }
 
-  rest = bytes[gap_start..]
-  written = if layout.allows_spare_zeros { without_final_zeros(rest) } else { rest }
-  found.add_gap(layout, written, gap_start)
-
-  header = bytes[..layout.header.size]
-  if layout.header.accepts(header) and layout.promised_records(header) is some(promised) {
-    found.expected_records = max(found.expected_records, promised)
-  }
-
-  found
+  records
 }
 
-fn Salvage.add_record(edit self, layout: Layout, file: [u8], offset: Size) {
+fn Record.at(layout: Layout, file: [u8], offset: Size) -> Record {
   end = offset + layout.record.size
   bytes = file[offset..end]
   household = layout.household.value(bytes) else panic("a valid record names its household")
@@ -60,27 +70,40 @@ fn Salvage.add_record(edit self, layout: Layout, file: [u8], offset: Size) {
     and file.get(end) == 0
     and not layout.has_sealed_records()
     and not layout.has_record_at(file, end)
-  @records.push(Record { offset, household, bytes, runs_into_zeros })
-  @expected_records += 1
+  Record { offset, household, bytes, runs_into_zeros }
 }
 
-// A gap is the bytes between two valid records, or after the last. It's taken to hold damaged ones.
-fn Salvage.add_gap(edit self, layout: Layout, gap: [u8], gap_offset: Size) {
-  for at in 0..gap.size by layout.record.size {
-    @expected_records += 1
-    surviving = without_final_zeros(gap[at..].first_items(layout.record.size))
+// A gap is the bytes before a valid record and after the previous one, or after the last. It's
+// taken to hold damaged ones. Returns where it starts and ends, which is no later if there's none.
+fn gap_before(layout: Layout, file: [u8], records: [Record], index: Size) -> (Size, Size) {
+  start = if index == 0 {
+    layout.header.size
+  } else {
+    records[index - 1].offset + layout.record.size
+  }
+
+  if index < records.size { return (start, records[index].offset) }
+  (start, if layout.allows_spare_zeros { without_final_zeros(file).size } else { file.size })
+}
+
+fn find_remnants(layout: Layout, file: [u8], gap_start: Size, gap_end: Size) -> List<Remnant> {
+  var remnants = List<Remnant>()
+  for offset in gap_start..gap_end by layout.record.size {
+    surviving = without_final_zeros(file[offset..min(offset + layout.record.size, gap_end)])
 
     // Zeros at the front of a later record may be the end of a stretch that was never written.
-    start = if at == 0 { 0 } else { surviving.find_where(byte => byte != 0) else surviving.size }
+    start = if offset == gap_start {
+      0
+    } else {
+      surviving.find_where(byte => byte != 0) else surviving.size
+    }
+
     if legible_household(layout, surviving, start) is some(household) {
-      @remnants.push(Remnant {
-        offset: gap_offset + at,
-        household,
-        start,
-        bytes: surviving[start..],
-      })
+      remnants.push(Remnant { offset, household, start, bytes: surviving[start..] })
     }
   }
+
+  remnants
 }
 
 // The whole field has to have survived, or HH-12 with its end zeroed would be read as HH-1.

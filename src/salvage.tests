@@ -21,6 +21,16 @@ test "a checksum finds the records that were appended after a torn one" {
   expect salvage(checked, bytes).records.map(record => record.offset) == [4, 22, 34]
 }
 
+test "a record is found even if its first bytes complete the torn one before it" {
+  padded = layout_of("{samples.checked_text}\nreserved bytes 4")
+  torn = checked_record("A") + zeros(each(0..4))
+  expect summary(padded, header(2) + torn + checked_record("B") + zeros(4)) == "A B |  | 2"
+
+  // One time in 256, the byte that a checksum lost is the one that the next record starts with.
+  expect checked_record("A").ends_with("G")
+  expect summary(checked, checked_file("A G")[..15] + checked_record("G")) == "A G |  | 2"
+}
+
 test "the header's count says how many records were cut off" {
   expect summary(checked, checked_file("A B C D")[..21]) == "A | B | 4"
   expect summary(checked, header(4)[..3]) == " |  | 0"
