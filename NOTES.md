@@ -26,7 +26,8 @@
 - Versions are ordered by modification time, but a backup is never newer than the current file. In a
   tie the twin is newest, and the backup oldest. So copy a crew's folder with its times (`cp -a`).
 - An empty file is cut short, even if the layout has no header.
-- A file with more than its header counts is damaged. The valid records past the count are listed.
+- A file with more than its header counts is damaged. The valid records past the count are listed,
+  but spare zeros there aren't records, even if zeros fit every field.
 - If no version is whole, a tie for most good records goes to the newer. With no good record in any
   version, none is recommended.
 - Records past the damage are sought at the layout's own offsets. If a checksum covers the

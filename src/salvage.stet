@@ -40,13 +40,21 @@ fn header_count(layout: Layout, file: [u8]) -> i128? {
   if layout.header.accepts(header) { layout.promised_records(header) } else { none }
 }
 
+// Returns where the zeros start that only fill out the file, after all the records that it counts.
+fn start_of_spare_zeros(layout: Layout, file: [u8]) -> i128 {
+  if not layout.allows_spare_zeros { return file.size }
+  count = header_count(layout, file) else return file.size
+  max(layout.header.size + count * layout.record.size, without_final_zeros(file).size)
+}
+
 fn find_records(layout: Layout, file: [u8]) -> List<Record> {
   // An append after a torn record shifts all that follows. Only a checksum can tell such a record
   // from a chance match, so without one, records are sought only where the layout puts them.
   stride = if layout.has_checksum() { 1 } else { layout.record.size }
+  spare_start = start_of_spare_zeros(layout, file)
   var records = List<Record>(), offset = layout.header.size
   var is_valid = layout.has_record_at(file, offset)
-  while offset + layout.record.size <= file.size {
+  while offset < spare_start and offset + layout.record.size <= file.size {
     if is_valid { records.push(Record.at(layout, file, offset)) }
 
     // The last record of a run may be a torn one that the next append happened to complete, so the

@@ -42,6 +42,20 @@ test "spare zeros aren't lost records" {
   expect summary(layout_of("{samples.plain_text}\nspare zeros"), bytes) == "A |  | 1"
 }
 
+test "spare zeros past the header's count aren't records, even if they'd fit the layout" {
+  numbered = layout_of("""
+    current *
+    header
+      records u8 count
+    record
+      home u16be household
+    spare zeros
+    """)
+  expect summary(numbered, [1, 0, 5, 0, 0, 0, 0]) == "5 |  | 1"
+  expect summary(numbered, [2, 0, 5, 0, 0, 0, 0]) == "5 0 |  | 2"
+  expect summary(numbered, [1, 0, 5, 1, 0, 0, 0]) == "5 256 |  | 2"
+}
+
 test "part of a name is never taken for another household" {
   padded = layout_of("current *\nrecord\nhome text 4 zero-padded household\nend marker ;;")
   expect summary(padded, each("H1", "H12", "H1\0\0\0\0", "H12\0\0\0")) == " |  | 1"
