@@ -40,7 +40,8 @@
 - An older record makes up for a torn one if they agree as far as the torn one goes, and the damaged
   file doesn't also hold it intact. A change in the part that was lost can't be seen.
 - If a file may stop early and has no count to say by how much, whatever came after its end is listed
-  as lost with no trace, unless a newer version is whole.
+  as lost with no trace, unless a newer version is whole. With spare zeros, that includes a damaged
+  file that ends in zeros.
 - A record in another group doesn't take a household off the list, though the list mentions it.
 - A household on the roster is listed if no group has a readable record of it.
 - A valid record whose allowed zeros run straight into damage is listed to be checked, unless another

@@ -135,6 +135,19 @@ test "an emptied file may have held more than its backup, but a stale twin is pa
   })
 }
 
+test "spare zeros don't hide that a file has turned to zeros, count and all" with scenarios {
+  with_tool(() => {
+    write_file("spare", "{checked_text}\nspare zeros")
+    write_files([("a.bak", checked_file("A")), ("a.dat", zeroed(checked_file("A B"), 0))])
+    expect run_command("spare crew").stdout.contains("""
+      Lost with no trace of the household:
+        a  anything that a.dat should have had past byte 0
+
+      Surveyed
+      """)
+  })
+}
+
 test "a finished twin that was never renamed is kept, and nothing is lost" with scenarios {
   with_tool(() => {
     write_files([("a.dat", checked_file("A")), ("a.tmp", checked_file("A B"))])

@@ -145,8 +145,8 @@ fn untraced_losses(layout: Layout, group: Group) -> List<Text> {
 
   for position, version in group.versions {
     is_superseded = group.kept is some(kept) and kept < position and group.versions[kept].is_whole()
-    if version.is_open_ended(layout) and not is_superseded {
-      losses.push("anything that {version.name} should have had past byte {version.size}")
+    if version.open_end(layout) is some(end) and not is_superseded {
+      losses.push("anything that {version.name} should have had past byte {end}")
     }
   }
 

@@ -38,10 +38,16 @@ pub fn Version.of(
 
 pub fn Version.is_whole(self) -> Bool { @examination.damage is none and @doubt is none }
 
-// Returns whether the file may stop early, with nothing to say how much more it should have held.
-pub fn Version.is_open_ended(self, layout: Layout) -> Bool {
-  has_count = layout.count is not none and @examination.good_size > 0
-  @doubt is not none or (@examination.damage == :cut_short and not has_count)
+// Returns where the file's data stops, if that may be early, and nothing says how much more it
+// should have held. Its length says that of a zeroed file, unless the layout has spare zeros.
+pub fn Version.open_end(self, layout: Layout) -> Size? {
+  if @doubt is not none { return @size }
+  if layout.count is not none and @examination.good_size > 0 { return none }
+  match @examination.damage {
+    some(:cut_short) => @size
+    some(:zero_tail) if layout.allows_spare_zeros => @examination.good_size
+    else => none
+  }
 }
 
 // Returns the records of the good portion.
