@@ -1,6 +1,6 @@
 // Finds where the valid data in one file stops, and why.
 import ./fields { forbids_zeros, is_all_zeros }
-import ./layout { Layout, Shape }
+import ./layout { Layout, Shape, has_header, is_valid_at, start_of_record }
 
 pub type Damage =
   | cut_short
@@ -11,21 +11,6 @@ pub type Damage =
 
 // The good portion is the first `good_size` bytes. It's empty if the header is damaged.
 pub data Examination { good_size: Size, good_records: Size, damage: Damage? }
-
-spec fn has_header(layout: Layout, bytes: [u8]) -> Bool {
-  bytes.size > 0
-    and layout.header.size <= bytes.size
-    and layout.header.accepts(bytes[..layout.header.size])
-}
-
-spec fn start_of_record(layout: Layout, index: Int) -> Int {
-  layout.header.size + index * layout.record.size
-}
-
-// Whether the bytes from `start` hold a complete part, and each of its fields accepts them.
-spec fn is_valid_at(shape: Shape, bytes: [u8], start: Int) -> Bool {
-  0 <= start <= bytes.size - shape.size and shape.accepts(bytes[start..start + shape.size])
-}
 
 // Whether some field of the part at `start` ends in zeros that its type forbids.
 spec fn rejects_zeros_at(shape: Shape, bytes: [u8], start: Int) -> Bool {
@@ -53,7 +38,8 @@ pub fn examine(layout: Layout, bytes: [u8]) -> Examination {
     is_valid_at(layout.record, bytes, start_of_record(layout, index))
   }
 
-  // It stops only at the header's count, or where there's no valid record.
+  // It never goes past the header's count, and stops only there or where there's no valid record.
+  claim if count is some(promised) and promised >= 0 { result.good_records <= promised }
   claim if has_good_header and count != result.good_records {
     not is_valid_at(layout.record, bytes, result.good_size)
   }

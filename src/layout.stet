@@ -14,6 +14,21 @@ pub data Layout {
   allows_spare_zeros: Bool,  // true if a file may be filled out with zeros after its last record
 } where record.size > 0
 
+pub spec fn has_header(layout: Layout, bytes: [u8]) -> Bool {
+  bytes.size > 0
+    and layout.header.size <= bytes.size
+    and layout.header.accepts(bytes[..layout.header.size])
+}
+
+pub spec fn start_of_record(layout: Layout, index: Int) -> Int {
+  layout.header.size + index * layout.record.size
+}
+
+// Whether the bytes from `start` hold a complete part, and each of its fields accepts them.
+pub spec fn is_valid_at(shape: Shape, bytes: [u8], start: Int) -> Bool {
+  0 <= start <= bytes.size - shape.size and shape.accepts(bytes[start..start + shape.size])
+}
+
 pub fn Shape.accepts(self, part: [u8]) -> Bool {
   claim result == every field in @fields { allows(field, part) }
 
@@ -45,6 +60,8 @@ pub fn Layout.promised_records(self, header: [u8]) -> i128? {
 }
 
 pub fn Layout.has_record_at(self, bytes: [u8], offset: Size) -> Bool {
+  claim result == is_valid_at(@record, bytes, offset)
+
   offset + @record.size <= bytes.size and @record.accepts(bytes[offset..offset + @record.size])
 }
 
@@ -55,6 +72,9 @@ pub fn Layout.allows_after_records(self, rest: [u8]) -> Bool {
 
 // Returns whether each record has a checksum that covers at least its household.
 pub fn Layout.has_checksum(self) -> Bool {
+  claim result
+    == any field in @record.fields { field.kind is :checksum(_) and @household.end <= field.start }
+
   @record.fields.any(field => field.kind is :checksum(_) and field.start >= @household.end)
 }
 

@@ -1,6 +1,6 @@
 // Picks out all that can still be read from one file, on both sides of its damage.
-import ./fields { without_final_zeros }
-import ./layout { Layout }
+import ./fields { only_zeros, without_final_zeros }
+import ./layout { Layout, is_valid_at, start_of_record }
 
 // A complete record that fits the layout.
 pub data Record {
@@ -20,7 +20,76 @@ pub data Salvage {
   expected_records: i128 = 0,  // how many the file was meant to hold, by its length or its header
 }
 
+// Whether the record is really in the file, and fits the layout.
+pub spec fn is_in_file(layout: Layout, file: [u8], record: Record) -> Bool {
+  record.offset >= layout.header.size
+    and is_valid_at(layout.record, file, record.offset)
+    and record.bytes == file[record.offset..record.offset + layout.record.size]
+    and layout.household.value(record.bytes) == record.household
+}
+
+// Whether there are only spare zeros from here on, and the header's count has been reached.
+spec fn is_spare(layout: Layout, file: [u8], offset: Int) -> Bool {
+  layout.allows_spare_zeros
+    and layout.header.size <= offset <= file.size
+    and header_count(layout, file) is some(count)
+    and offset >= start_of_record(layout, count)
+    and only_zeros(file[offset..])
+}
+
+spec fn is_record_at(layout: Layout, file: [u8], offset: Int) -> Bool {
+  offset >= layout.header.size
+    and is_valid_at(layout.record, file, offset)
+    and not is_spare(layout, file, offset)
+}
+
+spec fn straddles_two_records(layout: Layout, file: [u8], offset: Int) -> Bool {
+  any earlier in offset - layout.record.size + 1..offset {
+    is_record_at(layout, file, earlier)
+      and is_valid_at(layout.record, file, earlier + layout.record.size)
+  }
+}
+
+// Whether a record can still be read here, as NOTES.md has it.
+pub spec fn is_readable_at(layout: Layout, file: [u8], offset: Int) -> Bool {
+  is_record_at(layout, file, offset)
+    and if layout.has_checksum() {
+      not straddles_two_records(layout, file, offset)
+    } else {
+      (offset - layout.header.size) % layout.record.size == 0
+    }
+}
+
+// Whether the records are in order, and one that directly follows the header or another is next.
+spec fn are_in_runs(layout: Layout, file: [u8], records: [Record]) -> Bool {
+  (every index in 1..records.size { records[index - 1].offset < records[index].offset })
+    and every index in 0..=records.size {
+      if is_record_at(layout, file, end_before(layout, records, index)) {
+        index < records.size and records[index].offset == end_before(layout, records, index)
+      }
+    }
+}
+
+// Where the header or the record that's before this one ends.
+spec fn end_before(layout: Layout, records: [Record], index: Int) -> Int {
+  if 0 < index <= records.size {
+    records[index - 1].offset + layout.record.size
+  } else {
+    layout.header.size
+  }
+}
+
 pub fn salvage(layout: Layout, bytes: [u8]) -> Salvage {
+  // No record is made up, and none that can be read is skipped, wherever the damage is.
+  claim every record in result.records { is_in_file(layout, bytes, record) }
+  claim every offset in 0..bytes.size {
+    if is_readable_at(layout, bytes, offset) {
+      any record in result.records { record.offset == offset }
+    }
+  }
+
+  claim are_in_runs(layout, bytes, result.records)
+
   if bytes.size < layout.header.size { return Salvage {} }
   records = find_records(layout, bytes)
   var remnants = List<Remnant>(), slots = i128(records.size)
@@ -36,18 +105,37 @@ pub fn salvage(layout: Layout, bytes: [u8]) -> Salvage {
 
 // Returns how many records the file's header promises, if it's valid and has a count.
 fn header_count(layout: Layout, file: [u8]) -> i128? {
+  claim if is_valid_at(layout.header, file, 0) {
+    result == layout.promised_records(file[..layout.header.size])
+  } else {
+    result is none
+  }
+
   header = file[..layout.header.size]
   if layout.header.accepts(header) { layout.promised_records(header) } else { none }
 }
 
 // Returns where the zeros start that only fill out the file, after all the records that it counts.
 fn start_of_spare_zeros(layout: Layout, file: [u8]) -> i128 {
+  claim every offset in layout.header.size..file.size {
+    is_spare(layout, file, offset) == (offset >= result)
+  }
+
   if not layout.allows_spare_zeros { return file.size }
   count = header_count(layout, file) else return file.size
   max(layout.header.size + count * layout.record.size, without_final_zeros(file).size)
 }
 
 fn find_records(layout: Layout, file: [u8]) -> List<Record> {
+  claim every record in result { is_in_file(layout, file, record) }
+  claim every offset in 0..file.size {
+    if is_readable_at(layout, file, offset) {
+      any record in result { record.offset == offset }
+    }
+  }
+
+  claim are_in_runs(layout, file, result)
+
   // An append after a torn record shifts all that follows. Only a checksum can tell such a record
   // from a chance match, so without one, records are sought only where the layout puts them.
   stride = if layout.has_checksum() { 1 } else { layout.record.size }
@@ -55,6 +143,26 @@ fn find_records(layout: Layout, file: [u8]) -> List<Record> {
   var records = List<Record>(), offset = layout.header.size
   var is_valid = layout.has_record_at(file, offset)
   while offset < spare_start and offset + layout.record.size <= file.size {
+    invariant offset >= layout.header.size and is_valid == is_valid_at(layout.record, file, offset)
+    invariant layout.has_checksum() or (offset - layout.header.size) % layout.record.size == 0
+    invariant every record in records {
+      is_in_file(layout, file, record) and record.offset < offset
+    }
+
+    invariant every passed in 0..offset {
+      if is_readable_at(layout, file, passed) {
+        any record in records { record.offset == passed }
+      }
+    }
+
+    invariant every index in 1..records.size { records[index - 1].offset < records[index].offset }
+    invariant every index in 0..=records.size {
+      if is_record_at(layout, file, end_before(layout, records, index)) {
+        (if index < records.size { records[index].offset } else { offset })
+          == end_before(layout, records, index)
+      }
+    }
+
     if is_valid { records.push(Record.at(layout, file, offset)) }
 
     // The last record of a run may be a torn one that the next append happened to complete, so the
