@@ -1,5 +1,5 @@
 // Picks out all that can still be read from one file, on both sides of its damage.
-import ./fields { only_zeros, without_final_zeros }
+import ./fields { allows, only_zeros, without_final_zeros }
 import ./layout { Layout, is_valid_at, start_of_record }
 
 // A complete record that fits the layout.
@@ -79,6 +79,66 @@ spec fn end_before(layout: Layout, records: [Record], index: Int) -> Int {
   }
 }
 
+// The bytes from `start` to just before `end`, which no valid record has.
+spec data Gap { start: Int, end: Int }
+
+spec fn gap_at(layout: Layout, file: [u8], records: [Record], index: Int) -> Gap {
+  written = if layout.allows_spare_zeros { without_final_zeros(file).size } else { file.size }
+  end = if 0 <= index < records.size { records[index].offset } else { written }
+  Gap { start: end_before(layout, records, index), end }
+}
+
+spec fn slots_in(layout: Layout, gap: Gap) -> Int {
+  max(gap.end - gap.start, 0).ceil_div(layout.record.size)
+}
+
+// What's left of the damaged record at this offset of a gap, and how many zeros to skip at its
+// front.
+spec fn left_at(layout: Layout, file: [u8], gap: Gap, offset: Int) -> ([u8], Int) {
+  if not (0 <= gap.start <= offset < gap.end <= file.size) { return ([], 0) }
+  left = without_final_zeros(file[offset..min(offset + layout.record.size, gap.end)])
+  (left, if offset == gap.start { 0 } else { left.find_where(byte => byte != 0) else left.size })
+}
+
+// Whether a damaged record starts here, whose household and the fields before that look intact.
+spec fn is_named_at(layout: Layout, file: [u8], gap: Gap, offset: Int) -> Bool {
+  opaque
+
+  claim if result {
+    gap.start <= offset < gap.end and (offset - gap.start) % layout.record.size == 0
+  }
+
+  (left, start) = left_at(layout, file, gap, offset)
+  gap.start <= offset < gap.end
+    and (offset - gap.start) % layout.record.size == 0
+    and start <= layout.household.start
+    and layout.household.end <= left.size
+    and layout.household.value(left) is not none
+    and every field in layout.record.fields {
+      if start <= field.start < layout.household.start { allows(field, left) }
+    }
+}
+
+spec fn is_in_gap(layout: Layout, file: [u8], gap: Gap, remnant: Remnant) -> Bool {
+  opaque
+  (left, start) = left_at(layout, file, gap, remnant.offset)
+  is_named_at(layout, file, gap, remnant.offset)
+    and layout.household.value(left) == remnant.household
+    and remnant.start == start
+    and remnant.bytes == left[start..]
+}
+
+// Whether each damaged record in the gap that can be named is among the remnants.
+spec fn covers_gap(layout: Layout, file: [u8], gap: Gap, remnants: [Remnant]) -> Bool {
+  every offset in gap.start..gap.end {
+    if is_named_at(layout, file, gap, offset) {
+      any remnant in remnants {
+        remnant.offset == offset and is_in_gap(layout, file, gap, remnant)
+      }
+    }
+  }
+}
+
 pub fn salvage(layout: Layout, bytes: [u8]) -> Salvage {
   // No record is made up, and none that can be read is skipped, wherever the damage is.
   claim every record in result.records { is_in_file(layout, bytes, record) }
@@ -90,10 +150,46 @@ pub fn salvage(layout: Layout, bytes: [u8]) -> Salvage {
 
   claim are_in_runs(layout, bytes, result.records)
 
+  // Nor is any household that a damaged record names made up or skipped.
+  claim every remnant in result.remnants {
+    any index in 0..=result.records.size {
+      is_in_gap(layout, bytes, gap_at(layout, bytes, result.records, index), remnant)
+    }
+  }
+
+  claim every index in 0..=result.records.size {
+    covers_gap(layout, bytes, gap_at(layout, bytes, result.records, index), result.remnants)
+  }
+
+  // A file was meant to hold its valid records and all that fit its gaps, or its count if that's
+  // more.
+  spec damaged = range_list(0, result.records.size + 1)
+    .sum(index => slots_in(layout, gap_at(layout, bytes, result.records, index)))
+  claim result.expected_records
+    == if bytes.size < layout.header.size {
+      0
+    } else {
+      max(result.records.size + damaged, header_count(layout, bytes) else 0)
+    }
+
   if bytes.size < layout.header.size { return Salvage {} }
   records = find_records(layout, bytes)
   var remnants = List<Remnant>(), slots = i128(records.size)
-  for index in 0..=records.size {
+  for index in 0..records.size + 1 {
+    invariant every remnant in remnants {
+      any done in 0..index {
+        is_in_gap(layout, bytes, gap_at(layout, bytes, records, done), remnant)
+      }
+    }
+
+    invariant every done in 0..index {
+      covers_gap(layout, bytes, gap_at(layout, bytes, records, done), remnants)
+    }
+
+    invariant slots
+      == records.size
+        + range_list(0, index).sum(done => slots_in(layout, gap_at(layout, bytes, records, done)))
+
     (start, end) = gap_before(layout, bytes, records, index)
     if start >= end { continue }
     remnants.append(find_remnants(layout, bytes, start, end))
@@ -192,6 +288,8 @@ fn Record.at(layout: Layout, file: [u8], offset: Size) -> Record {
 // A gap is the bytes before a valid record and after the previous one, or after the last. It's
 // taken to hold damaged ones. Returns where it starts and ends, which is no later if there's none.
 fn gap_before(layout: Layout, file: [u8], records: [Record], index: Size) -> (Size, Size) {
+  claim gap_at(layout, file, records, index) == Gap { start: result.0, end: result.1 }
+
   start = if index == 0 {
     layout.header.size
   } else {
@@ -203,27 +301,67 @@ fn gap_before(layout: Layout, file: [u8], records: [Record], index: Size) -> (Si
 }
 
 fn find_remnants(layout: Layout, file: [u8], gap_start: Size, gap_end: Size) -> List<Remnant> {
+  proved require gap_end <= file.size
+  spec gap = Gap { start: gap_start, end: gap_end }
+  claim every remnant in result { is_in_gap(layout, file, gap, remnant) }
+  claim covers_gap(layout, file, gap, result)
+
   var remnants = List<Remnant>()
   for offset in gap_start..gap_end by layout.record.size {
-    surviving = without_final_zeros(file[offset..min(offset + layout.record.size, gap_end)])
-
-    // Zeros at the front of a later record may be the end of a stretch that was never written.
-    start = if offset == gap_start {
-      0
-    } else {
-      surviving.find_where(byte => byte != 0) else surviving.size
+    invariant (offset - gap_start) % layout.record.size == 0
+    invariant every remnant in remnants { is_in_gap(layout, file, gap, remnant) }
+    invariant every done in gap_start..offset {
+      if is_named_at(layout, file, gap, done) {
+        any remnant in remnants { remnant.offset == done }
+      }
     }
 
-    if legible_household(layout, surviving, start) is some(household) {
-      remnants.push(Remnant { offset, household, start, bytes: surviving[start..] })
+    if Remnant.at(layout, file, gap_start, gap_end, offset) is some(remnant) {
+      remnants.push(remnant)
     }
   }
 
   remnants
 }
 
+fn Remnant.at(
+  layout: Layout,
+  file: [u8],
+  gap_start: Size,
+  gap_end: Size,
+  offset: Size,
+) -> Remnant? {
+  proved require gap_start <= offset < gap_end <= file.size
+  proved require (offset - gap_start) % layout.record.size == 0
+  spec gap = Gap { start: gap_start, end: gap_end }
+  claim (result is not none) == is_named_at(layout, file, gap, offset)
+  claim if result is some(remnant) {
+    remnant.offset == offset and is_in_gap(layout, file, gap, remnant)
+  }
+
+  surviving = without_final_zeros(file[offset..min(offset + layout.record.size, gap_end)])
+
+  // Zeros at the front of a later record may be the end of a stretch that was never written.
+  start = if offset == gap_start {
+    0
+  } else {
+    surviving.find_where(byte => byte != 0) else surviving.size
+  }
+
+  household = try legible_household(layout, surviving, start)
+  Remnant { offset, household, start, bytes: surviving[start..] }
+}
+
 // The whole field has to have survived, or HH-12 with its end zeroed would be read as HH-1.
 fn legible_household(layout: Layout, surviving: [u8], start: Size) -> Text? {
+  spec looks_intact = start <= layout.household.start
+    and layout.household.end <= surviving.size
+    and every field in layout.record.fields {
+      if start <= field.start < layout.household.start { allows(field, surviving) }
+    }
+
+  claim if looks_intact { result == layout.household.value(surviving) } else { result is none }
+
   if layout.household.start < start or layout.household.end > surviving.size { return none }
   leading = layout.record.fields.filter(field => start <= field.start < layout.household.start)
   if leading.all(field => field.accepts(surviving)) {
