@@ -39,7 +39,7 @@ pub fn examine(layout: Layout, bytes: [u8]) -> Examination {
   }
 
   // It never goes past the header's count, and stops only there or where there's no valid record.
-  claim if count is some(promised) and promised >= 0 { result.good_records <= promised }
+  claim if count is some(promised) { result.good_records <= promised }
   claim if has_good_header and count != result.good_records {
     not is_valid_at(layout.record, bytes, result.good_size)
   }

@@ -12,7 +12,12 @@ pub data Layout {
   household: Field,          // the record's field that says whose it is
   count: Field?,             // the header's field that says how many records follow
   allows_spare_zeros: Bool,  // true if a file may be filled out with zeros after its last record
-} where record.size > 0
+} where record.size > 0 and record.fields.has(household) and can_be_count_of(header, count)
+
+fn can_be_count_of(header: Shape, count: Field?) -> Bool {
+  field = count else return true
+  header.fields.has(field) and field.kind is :number(number) and number.low >= 0
+}
 
 pub spec fn has_header(layout: Layout, bytes: [u8]) -> Bool {
   bytes.size > 0

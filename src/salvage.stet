@@ -60,6 +60,15 @@ pub spec fn is_readable_at(layout: Layout, file: [u8], offset: Int) -> Bool {
     }
 }
 
+// Whether each record that can be read is among these.
+pub spec fn covers_file(layout: Layout, file: [u8], records: [Record]) -> Bool {
+  every offset in 0..file.size {
+    if is_readable_at(layout, file, offset) {
+      any record in records { record.offset == offset }
+    }
+  }
+}
+
 // Whether the records are in order, and one that directly follows the header or another is next.
 spec fn are_in_runs(layout: Layout, file: [u8], records: [Record]) -> Bool {
   (every index in 1..records.size { records[index - 1].offset < records[index].offset })
@@ -68,6 +77,19 @@ spec fn are_in_runs(layout: Layout, file: [u8], records: [Record]) -> Bool {
         index < records.size and records[index].offset == end_before(layout, records, index)
       }
     }
+}
+
+// If a file starts with `count` valid records, they're the first that are salvaged.
+pub proof fn good_portion_comes_first(layout: Layout, file: [u8], records: [Record], count: Size) {
+  require are_in_runs(layout, file, records)
+  require every index in 0..count { is_record_at(layout, file, start_of_record(layout, index)) }
+  claim count <= records.size
+  claim every index in 0..count { records[index].offset == start_of_record(layout, index) }
+
+  if count > 0 {
+    good_portion_comes_first(layout, file, records, count - 1)
+    prove end_before(layout, records, count - 1) == start_of_record(layout, count - 1)
+  }
 }
 
 // Where the header or the record that's before this one ends.
@@ -142,12 +164,7 @@ spec fn covers_gap(layout: Layout, file: [u8], gap: Gap, remnants: [Remnant]) ->
 pub fn salvage(layout: Layout, bytes: [u8]) -> Salvage {
   // No record is made up, and none that can be read is skipped, wherever the damage is.
   claim every record in result.records { is_in_file(layout, bytes, record) }
-  claim every offset in 0..bytes.size {
-    if is_readable_at(layout, bytes, offset) {
-      any record in result.records { record.offset == offset }
-    }
-  }
-
+  claim covers_file(layout, bytes, result.records)
   claim are_in_runs(layout, bytes, result.records)
 
   // Nor is any household that a damaged record names made up or skipped.
@@ -224,12 +241,7 @@ fn start_of_spare_zeros(layout: Layout, file: [u8]) -> i128 {
 
 fn find_records(layout: Layout, file: [u8]) -> List<Record> {
   claim every record in result { is_in_file(layout, file, record) }
-  claim every offset in 0..file.size {
-    if is_readable_at(layout, file, offset) {
-      any record in result { record.offset == offset }
-    }
-  }
-
+  claim covers_file(layout, file, result)
   claim are_in_runs(layout, file, result)
 
   // An append after a torn record shifts all that follows. Only a checksum can tell such a record

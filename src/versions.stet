@@ -1,23 +1,38 @@
 // Puts a group's files in order of age, judges which are whole, and picks the one to keep.
 import system { FileTime }
 import ./examination { Examination, examine }
-import ./layout { Layout }
+import ./layout { Layout, start_of_record }
 import ./names { Role }
-import ./salvage { Record, Salvage, salvage }
+import ./salvage { Record, Salvage, covers_file, good_portion_comes_first, is_in_file, salvage }
 
 // Why a file that fits the layout still isn't taken as whole. Neither arises if the layout has a
 // count, which shows where a file should end.
 pub type Doubt = may_be_unfinished | stops_before(older_version: Text)
 
-pub data Version {
-  name: Text,
-  role: Role,
-  modified: FileTime,
-  size: Size,
-  examination: Examination,
-  salvage: Salvage,
-  doubt: Doubt? = none,
+pub type Version {
+  pub readonly name: Text,
+  pub readonly role: Role,
+  pub readonly modified: FileTime,
+  pub readonly size: Size,
+  pub readonly examination: Examination,
+  pub readonly salvage: Salvage,
+  pub readonly doubt: Doubt? = none,
+  pub readonly layout: ProofOnly<Layout>,
+  pub readonly file: ProofOnly<List<u8>>,  // the bytes that were read
 }
+  // So all that's proved of `examine` and `salvage` holds of every version.
+  claim @size == @file.size and @size <= 1 << 48
+  claim @examination == examine(@layout, @file) and @salvage == salvage(@layout, @file)
+
+  // It has every record that can be read from the file, and no other.
+  claim every record in @salvage.records { is_in_file(@layout, @file, record) }
+  claim covers_file(@layout, @file, @salvage.records)
+
+  // The first records that were salvaged are those of the good portion.
+  claim @examination.good_records <= @salvage.records.size
+  claim every index in 0..@examination.good_records {
+    @salvage.records[index].offset == start_of_record(@layout, index)
+  }
 
 pub fn Version.of(
   layout: Layout,
@@ -26,13 +41,21 @@ pub fn Version.of(
   modified: FileTime,
   bytes: [u8],
 ) -> Version {
+  claim result.name == name and result.role == role and result.modified == modified
+  claim identical(result.layout, layout) and result.file == bytes and result.doubt is none
+
+  examination = examine(layout, bytes)
+  found = salvage(layout, bytes)
+  proof good_portion_comes_first(layout, bytes, found.records, examination.good_records)
   Version {
     name,
     role,
     modified,
     size: bytes.size,
-    examination: examine(layout, bytes),
-    salvage: salvage(layout, bytes),
+    examination,
+    salvage: found,
+    layout: proof_only(layout),
+    file: proof_only(bytes),
   }
 }
 
@@ -51,7 +74,16 @@ pub fn Version.open_end(self, layout: Layout) -> Size? {
 }
 
 // Returns the records of the good portion.
-pub fn Version.good_records(self) -> [Record] { @salvage.records[..@examination.good_records] }
+pub fn Version.good_records(self) -> [Record] {
+  claim result.size == @examination.good_records
+  claim every index, record in result {
+    record == @salvage.records[index]
+      and record.offset == start_of_record(@layout, index)
+      and is_in_file(@layout, @file, record)
+  }
+
+  @salvage.records[..@examination.good_records]
+}
 
 // Returns the versions newest first, each with any doubt that the others cast on it.
 pub fn compare(layout: Layout, take versions: List<Version>) -> List<Version> {
