@@ -85,22 +85,91 @@ pub fn Version.good_records(self) -> [Record] {
   @salvage.records[..@examination.good_records]
 }
 
-// Returns the versions newest first, each with any doubt that the others cast on it.
-pub fn compare(layout: Layout, take versions: List<Version>) -> List<Version> {
-  sort_newest_first(edit versions)
-  if layout.count is none {
-    for at in 0..versions.size {
-      doubt = doubt_about(versions[at], versions[at + 1..])
-      versions[at].doubt = doubt
-    }
+// A version as it was read, which is all of it but the doubt.
+pub spec fn as_read(version: Version) -> (Text, Role, FileTime, Layout, [u8]) {
+  (version.name, version.role, version.modified, version.layout, version.file)
+}
+
+// Whether `newer` may come before `older`. Only a backup is ever put after an earlier file.
+spec fn is_in_order(versions: [Version], newer: Version, older: Version) -> Bool {
+  if newer.modified == older.modified {
+    return newer.role == older.role or newer.role == :temporary or older.role == :backup
   }
 
+  older.modified < newer.modified
+    or (older.role == :backup
+      and newer.role != :backup
+      and (any other in versions { other.role == :current })
+      and every other in versions { other.role != :current or other.modified <= newer.modified })
+}
+
+pub spec fn are_newest_first(versions: [Version]) -> Bool {
+  (every older in 0..versions.size {
+    every newer in 0..older { is_in_order(versions, versions[newer], versions[older]) }
+  })
+    and every at, version in versions {
+      if version.role == :backup and any other in versions { other.role == :current } {
+        any newer in 0..at { versions[newer].role == :current }
+      }
+    }
+}
+
+// Whether the older version's good portion has this one's households, in order, and then more.
+spec fn stops_before(version: Version, older: Version) -> Bool {
+  older.role != :temporary
+    and version.examination.good_records < older.examination.good_records
+    and every index in 0..version.examination.good_records {
+      version.salvage.records[index].household == older.salvage.records[index].household
+    }
+}
+
+// Whether the version is in doubt just as NOTES.md says.
+spec fn is_fairly_doubted(layout: Layout, versions: [Version], at: Int) -> Bool {
+  0 <= at < versions.size
+    and (versions[at].doubt is not none)
+      == (layout.count is none
+        and versions[at].examination.damage is none
+        and (versions[at].role == :temporary
+          or any older in at + 1..versions.size { stops_before(versions[at], versions[older]) }))
+}
+
+pub spec fn are_fairly_doubted(layout: Layout, versions: [Version]) -> Bool {
+  every at in 0..versions.size { is_fairly_doubted(layout, versions, at) }
+}
+
+// Returns the versions newest first, each with any doubt that the others cast on it.
+pub fn compare(layout: Layout, take versions: List<Version>) -> List<Version> {
+  claim is_permutation(result.map(as_read), (old versions).map(as_read))
+  claim are_newest_first(result)
+  claim are_fairly_doubted(layout, result)
+
+  sort_newest_first(edit versions)
+  spec sorted = versions
+  proof permutation_map(sorted, old versions, as_read)
+  for at in 0..versions.size {
+    invariant versions.size == sorted.size
+    invariant every index, version in versions {
+      identical(as_read(version), as_read(sorted[index]))
+        and version.examination == sorted[index].examination
+        and version.salvage == sorted[index].salvage
+    }
+
+    invariant every done in 0..at { is_fairly_doubted(layout, versions, done) }
+
+    doubt = if layout.count is none { doubt_about(versions[at], versions[at + 1..]) } else { none }
+    versions[at].doubt = doubt
+  }
+
+  prove identical(versions.map(as_read), sorted.map(as_read))
   versions
 }
 
 // A backup is never newer than the current file, whatever its time. Copying a folder changes the
 // times, and a power cut can lose the current file's.
 fn sort_newest_first(edit versions: List<Version>) {
+  claim is_permutation(versions, old versions)
+  claim are_newest_first(versions)
+
   current_time = versions
     .filter_map(version => {
       if version.role == :current { some(version.modified) } else { none }
@@ -120,6 +189,10 @@ fn sort_newest_first(edit versions: List<Version>) {
 
 // Disks lose data in blocks, so records whose size divides a block's are cut exactly between two.
 fn doubt_about(version: Version, older: [Version]) -> Doubt? {
+  claim (result is not none)
+    == (version.examination.damage is none
+      and (version.role == :temporary or any other in older { stops_before(version, other) }))
+
   if version.examination.damage is not none { return none }
   if version.role == :temporary { return :may_be_unfinished }
   longer = try older.first_where(other => other.role != :temporary and carries_on(other, version))
@@ -128,6 +201,8 @@ fn doubt_about(version: Version, older: [Version]) -> Doubt? {
 
 // Returns whether `longer` has the same households as `shorter`, in order, and then some more.
 fn carries_on(longer: Version, shorter: Version) -> Bool {
+  claim if longer.role != :temporary { result == stops_before(shorter, longer) }
+
   more = longer.good_records()
   fewer = shorter.good_records()
   if more.size <= fewer.size { return false }
