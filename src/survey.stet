@@ -39,6 +39,8 @@ pub fn Group.judge(
   take found: List<Version>,
   take obstacles: List<Obstacle>,
 ) -> Group {
+  proved require every version in found { identical(version.layout, layout) }
+
   versions = compare(layout, found)
   kept = recommend(versions)
   extras = find_extras(versions, kept)

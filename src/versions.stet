@@ -59,6 +59,11 @@ pub fn Version.of(
   }
 }
 
+// Claims use this, so that a slip in `is_whole` can't change what they say.
+pub spec fn counts_as_whole(version: Version) -> Bool {
+  version.examination.damage is none and version.doubt is none
+}
+
 pub fn Version.is_whole(self) -> Bool { @examination.damage is none and @doubt is none }
 
 // Returns where the file's data stops, if that may be early, and nothing says how much more it
@@ -140,6 +145,10 @@ pub spec fn are_fairly_doubted(layout: Layout, versions: [Version]) -> Bool {
 // Returns the versions newest first, each with any doubt that the others cast on it.
 pub fn compare(layout: Layout, take versions: List<Version>) -> List<Version> {
   claim is_permutation(result.map(as_read), (old versions).map(as_read))
+  claim if every version in old versions { identical(version.layout, layout) } {
+    every version in result { identical(version.layout, layout) }
+  }
+
   claim are_newest_first(result)
   claim are_fairly_doubted(layout, result)
 
@@ -213,28 +222,33 @@ fn carries_on(longer: Version, shorter: Version) -> Bool {
   true
 }
 
+// A whole version is never passed over for a damaged one, or for an older one.
+pub spec fn prefers_newest_whole(versions: [Version], choice: Size?) -> Bool {
+  every at, version in versions {
+    if counts_as_whole(version) {
+      choice is some(kept) and kept <= at and counts_as_whole(versions[kept])
+    }
+  }
+}
+
+// A damaged version is kept only if no other has more good records, and no newer one as many. One
+// is kept if any has a good record.
+pub spec fn prefers_most_good_records(versions: [Version], choice: Size?) -> Bool {
+  kept = choice else return every version in versions { version.examination.good_records == 0 }
+  if kept >= versions.size { return false }
+  most = versions[kept].examination.good_records
+  counts_as_whole(versions[kept])
+    or (most > 0 and every at, version in versions {
+      version.examination.good_records < most
+        or (version.examination.good_records == most and at >= kept)
+    })
+}
+
 // Returns the position of the version to keep, among versions that are newest first. If none is
 // whole, it's the one with the most good records, or none if there are no good records at all.
 pub fn recommend(versions: [Version]) -> Size? {
-  // A whole version is never passed over for a damaged one, or for an older one.
-  claim every at, version in versions {
-    if version.examination.damage is none and version.doubt is none {
-      result is some(kept) and kept <= at and versions[kept].is_whole()
-    }
-  }
-
-  // A damaged version is kept only if no other has more good records, and no newer one as many.
-  claim if result is some(kept) and not versions[kept].is_whole() {
-    every at, version in versions {
-      version.examination.good_records < versions[kept].examination.good_records
-        or (version.examination.good_records == versions[kept].examination.good_records
-          and at >= kept)
-    }
-  }
-
-  claim if result is none {
-    every version in versions { version.examination.good_records == 0 }
-  }
+  claim prefers_newest_whole(versions, result)
+  claim prefers_most_good_records(versions, result)
 
   if versions.find_where(version => version.is_whole()) is some(whole) { return whole }
   best = try versions.find_min_by(version => -version.examination.good_records)
