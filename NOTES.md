@@ -38,7 +38,8 @@
 - A damaged record names its household only if that whole field and the ones before it look intact.
   No checksum vouches for that name.
 - An older record makes up for a torn one if they agree as far as the torn one goes, and the damaged
-  file doesn't also hold it intact. A change in the part that was lost can't be seen.
+  file doesn't also hold it intact. If the file has several torn records of a household, each takes
+  that many older ones that agree with it. A change in the part that was lost can't be seen.
 - If a file may stop early and has no count to say by how much, whatever came after its end is listed
   as lost with no trace, unless a newer version is whole. With spare zeros, that includes a damaged
   file that ends in zeros.

@@ -33,9 +33,10 @@ pub fn find_losses(versions: [Version], survivors: [Survivor]) -> List<Loss> {
   for position, version in versions {
     if version.salvage.remnants.is_empty() { continue }
     stand_ins = stand_ins_for(version, survivors)
+    torn = count_each(version.salvage.remnants.map(remnant => remnant.household))
     for remnant in version.salvage.remnants {
       candidates = stand_ins.get(remnant.household) else []
-      if not candidates.any(survivor => makes_up_for(survivor, remnant, position)) {
+      if not make_up_for(candidates, remnant, position, torn[remnant.household]) {
         losses.push(Loss {
           household: remnant.household,
           version: position,
@@ -67,9 +68,21 @@ fn stand_ins_for(version: Version, survivors: [Survivor]) -> Map<Text, List<Surv
   by_household
 }
 
-// A newer record replaces a damaged one. An older one only does if nothing shows a change since.
-fn makes_up_for(survivor: Survivor, remnant: Remnant, remnant_version: Size) -> Bool {
-  survivor.version < remnant_version or remnant.agrees_with(survivor.record)
+// A newer record replaces a damaged one. Older ones only do if nothing shows a change since, and
+// there are enough of them for all the `torn` records that the household has in that version.
+fn make_up_for(stand_ins: [Survivor], remnant: Remnant, remnant_version: Size, torn: Int) -> Bool {
+  stand_ins.any(survivor => survivor.version < remnant_version)
+    or stand_ins.count(survivor => remnant.agrees_with(survivor.record)) >= torn
+}
+
+fn count_each(households: [Text]) -> Map<Text, Int> {
+  claim every household: Text {
+    (result.get(household) else 0) == households.count_of(household)
+  }
+
+  var counts = Map<Text, Int>()
+  for household in households { counts.increment(household) }
+  counts
 }
 
 // Returns how many records, at least, are gone without a trace of whose they were. That's how many

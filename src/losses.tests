@@ -34,6 +34,12 @@ test "the record of a first visit doesn't make up for that of a second" {
   expect lost([("a.tmp", second_visit), ("a.dat", checked_file("A"))]) == ("A", 0)
 }
 
+test "one older record doesn't make up for two torn ones" {
+  both_torn = ("a.dat", zeroed(zeroed(checked_file("A B A=2"), 8, 16), 32))
+  expect lost([("a.bak", checked_file("A B")), both_torn]) == ("A A", 0)
+  expect lost([("a.bak", checked_file("A B A=2")), both_torn]) == ("", 0)
+}
+
 test "records that are wiped out are counted, unless another version has as many" {
   wiped = zeroed(checked_file("A B C D"), 16)
   expect lost([("a.dat", wiped)]) == ("", 3)
