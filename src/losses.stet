@@ -15,9 +15,52 @@ spec fn agrees(remnant: Remnant, record: Record) -> Bool {
   end <= record.bytes.size and record.bytes[remnant.start..end] == remnant.bytes
 }
 
+// Whether the survivor could be one of this version's damaged records of the household.
+spec fn can_stand_in(survivor: Survivor, version: Version, household: Str) -> Bool {
+  survivor.record.household == household
+    and every record in version.salvage.records { record.bytes != survivor.record.bytes }
+}
+
+// Whether nothing makes up for this damaged record of the version at `at`, as NOTES.md has it.
+pub spec fn is_lost(remnant: Remnant, version: Version, at: Int, survivors: [Survivor]) -> Bool {
+  opaque
+  stand_ins = survivors.filter(survivor => can_stand_in(survivor, version, remnant.household))
+  torn = version.salvage.remnants.map(other => other.household).count_of(remnant.household)
+  (every survivor in stand_ins { survivor.version >= at })
+    and stand_ins.count(survivor => agrees(remnant, survivor.record)) < torn
+}
+
+spec fn is_loss_of(loss: Loss, remnant: Remnant, at: Int) -> Bool {
+  loss.household == remnant.household and loss.version == at and loss.offset == remnant.offset
+}
+
+// Every damaged record that's lost is listed.
+pub spec fn lists_all_losses(versions: [Version], survivors: [Survivor], losses: [Loss]) -> Bool {
+  every at, version in versions {
+    every remnant in version.salvage.remnants {
+      if is_lost(remnant, version, at, survivors) {
+        any loss in losses { is_loss_of(loss, remnant, at) }
+      }
+    }
+  }
+}
+
+// And no household is listed that lost nothing.
+pub spec fn lists_only_losses(versions: [Version], survivors: [Survivor], losses: [Loss]) -> Bool {
+  every loss in losses {
+    loss.version < versions.size and any remnant in versions[loss.version].salvage.remnants {
+      is_loss_of(loss, remnant, loss.version)
+        and is_lost(remnant, versions[loss.version], loss.version, survivors)
+    }
+  }
+}
+
 // `versions` are newest first. `survivors` are the records that the crew is told to keep or is
 // shown, since one that it never hears of can't make up for anything.
 pub fn find_losses(versions: [Version], survivors: [Survivor]) -> List<Loss> {
+  claim lists_all_losses(versions, survivors, result)
+  claim lists_only_losses(versions, survivors, result)
+
   // A household that's named in a damaged record is listed, unless a record of it survives that's
   // newer, or that agrees with all that's left of the damaged one.
   claim every position, version in versions {
@@ -31,18 +74,49 @@ pub fn find_losses(versions: [Version], survivors: [Survivor]) -> List<Loss> {
 
   var losses = List<Loss>()
   for position, version in versions {
-    if version.salvage.remnants.is_empty() { continue }
-    stand_ins = stand_ins_for(version, survivors)
-    torn = count_each(version.salvage.remnants.map(remnant => remnant.household))
-    for remnant in version.salvage.remnants {
-      candidates = stand_ins.get(remnant.household) else []
-      if not make_up_for(candidates, remnant, position, torn[remnant.household]) {
-        losses.push(Loss {
-          household: remnant.household,
-          version: position,
-          offset: remnant.offset,
-        })
+    invariant lists_all_losses(versions[..position], survivors, losses)
+    invariant lists_only_losses(versions, survivors, losses)
+
+    losses.append(losses_in(version, position, survivors))
+  }
+
+  prove every position, version in versions {
+    every remnant in version.salvage.remnants {
+      is_lost(remnant, version, position, survivors) or any survivor in survivors {
+        survivor.record.household == remnant.household
+          and (survivor.version < position or agrees(remnant, survivor.record))
       }
+    }
+  }
+
+  losses
+}
+
+fn losses_in(version: Version, position: Size, survivors: [Survivor]) -> List<Loss> {
+  claim every remnant in version.salvage.remnants {
+    if is_lost(remnant, version, position, survivors) {
+      any loss in result { is_loss_of(loss, remnant, position) }
+    }
+  }
+
+  claim every loss in result {
+    any remnant in version.salvage.remnants {
+      is_loss_of(loss, remnant, position) and is_lost(remnant, version, position, survivors)
+    }
+  }
+
+  if version.salvage.remnants.is_empty() { return [] }
+  stand_ins = stand_ins_for(version, survivors)
+  torn = count_each(version.salvage.remnants.map(remnant => remnant.household))
+  var losses = List<Loss>()
+  for remnant in version.salvage.remnants {
+    candidates = stand_ins.get(remnant.household) else []
+    is_made_up_for = make_up_for(candidates, remnant, position, torn[remnant.household])
+    prove candidates
+      == survivors.filter(survivor => can_stand_in(survivor, version, remnant.household))
+    prove is_made_up_for != is_lost(remnant, version, position, survivors)
+    if not is_made_up_for {
+      losses.push(Loss { household: remnant.household, version: position, offset: remnant.offset })
     }
   }
 
@@ -52,15 +126,19 @@ pub fn find_losses(versions: [Version], survivors: [Survivor]) -> List<Loss> {
 // Returns, by household, the survivors that could be one of this version's damaged records. One
 // that the version also has intact is a different record, such as that of an earlier visit.
 fn stand_ins_for(version: Version, survivors: [Survivor]) -> Map<Text, List<Survivor>> {
-  claim every household, stand_ins in result {
-    every stand_in in stand_ins {
-      survivors.has(stand_in) and stand_in.record.household == household
-    }
+  claim every household: Text {
+    (result.get(household) else [])
+      == survivors.filter(survivor => can_stand_in(survivor, version, household))
   }
 
   intact = Set.of(version.salvage.records.map(record => record.bytes))
   var by_household = Map<Text, List<Survivor>>()
-  for survivor in survivors {
+  for at, survivor in survivors {
+    invariant every household: Text {
+      (by_household.get(household) else [])
+        == survivors[..at].filter(done => can_stand_in(done, version, household))
+    }
+
     if intact.has(survivor.record.bytes) { continue }
     by_household.get_or_insert(survivor.record.household, []).push(survivor)
   }
@@ -71,6 +149,10 @@ fn stand_ins_for(version: Version, survivors: [Survivor]) -> Map<Text, List<Surv
 // A newer record replaces a damaged one. Older ones only do if nothing shows a change since, and
 // there are enough of them for all the `torn` records that the household has in that version.
 fn make_up_for(stand_ins: [Survivor], remnant: Remnant, remnant_version: Size, torn: Int) -> Bool {
+  claim result
+    == ((any survivor in stand_ins { survivor.version < remnant_version })
+      or stand_ins.count(survivor => agrees(remnant, survivor.record)) >= torn)
+
   stand_ins.any(survivor => survivor.version < remnant_version)
     or stand_ins.count(survivor => remnant.agrees_with(survivor.record)) >= torn
 }

@@ -161,6 +161,37 @@ spec fn covers_gap(layout: Layout, file: [u8], gap: Gap, remnants: [Remnant]) ->
   }
 }
 
+spec fn has_only_real_remnants(layout: Layout, file: [u8], found: Salvage) -> Bool {
+  every remnant in found.remnants {
+    any index in 0..=found.records.size {
+      is_in_gap(layout, file, gap_at(layout, file, found.records, index), remnant)
+    }
+  }
+}
+
+// A file that has `count` valid records, and then at most zeros, names no damaged record.
+pub proof fn zeros_leave_no_remnants(layout: Layout, file: [u8], found: Salvage, count: Size) {
+  spec end = start_of_record(layout, count)
+
+  require are_in_runs(layout, file, found.records), has_only_real_remnants(layout, file, found)
+  require count <= found.records.size, end <= file.size, only_zeros(file[end..])
+  require every index in 0..count {
+    found.records[index].offset == start_of_record(layout, index)
+  }
+
+  require every record in found.records { record.offset >= layout.header.size }
+
+  claim found.remnants.is_empty()
+
+  prove every index in count..=found.records.size {
+    end_before(layout, found.records, index) >= end
+  }
+
+  prove every index in 0..count {
+    end_before(layout, found.records, index) == found.records[index].offset
+  }
+}
+
 pub fn salvage(layout: Layout, bytes: [u8]) -> Salvage {
   // No record is made up, and none that can be read is skipped, wherever the damage is.
   claim every record in result.records { is_in_file(layout, bytes, record) }
@@ -168,12 +199,7 @@ pub fn salvage(layout: Layout, bytes: [u8]) -> Salvage {
   claim are_in_runs(layout, bytes, result.records)
 
   // Nor is any household that a damaged record names made up or skipped.
-  claim every remnant in result.remnants {
-    any index in 0..=result.records.size {
-      is_in_gap(layout, bytes, gap_at(layout, bytes, result.records, index), remnant)
-    }
-  }
-
+  claim has_only_real_remnants(layout, bytes, result)
   claim every index in 0..=result.records.size {
     covers_gap(layout, bytes, gap_at(layout, bytes, result.records, index), result.remnants)
   }

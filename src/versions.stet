@@ -4,6 +4,7 @@ import ./examination { Examination, examine }
 import ./layout { Layout, start_of_record }
 import ./names { Role }
 import ./salvage { Record, Salvage, covers_file, good_portion_comes_first, is_in_file, salvage }
+import ./salvage { zeros_leave_no_remnants }
 
 // Why a file that fits the layout still isn't taken as whole. Neither arises if the layout has a
 // count, which shows where a file should end.
@@ -34,6 +35,9 @@ pub type Version {
     @salvage.records[index].offset == start_of_record(@layout, index)
   }
 
+  // No household is blamed on a file that has no damage.
+  claim if @examination.damage is none { @salvage.remnants.is_empty() }
+
 pub fn Version.of(
   layout: Layout,
   name: Str,
@@ -47,6 +51,10 @@ pub fn Version.of(
   examination = examine(layout, bytes)
   found = salvage(layout, bytes)
   proof good_portion_comes_first(layout, bytes, found.records, examination.good_records)
+  prove if examination.damage is none { found.remnants.is_empty() } by {
+    zeros_leave_no_remnants(layout, bytes, found, examination.good_records)
+  }
+
   Version {
     name,
     role,
