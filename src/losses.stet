@@ -1,7 +1,7 @@
 // Works out which records in a group are lost for good, and whose they were.
 import ./extras { Survivor }
 import ./salvage { Record, Remnant }
-import ./versions { Version }
+import ./versions { Version, counts_as_whole }
 
 // A damaged record that nothing makes up for. `version` is the position of the file that it's in.
 pub data Loss { household: Text, version: Size, offset: Size }
@@ -157,52 +157,49 @@ fn make_up_for(stand_ins: [Survivor], remnant: Remnant, remnant_version: Size, t
     or stand_ins.count(survivor => remnant.agrees_with(survivor.record)) >= torn
 }
 
-fn count_each(households: [Text]) -> Map<Text, Int> {
+// Returns how many times each household appears.
+pub fn count_each(households: [Text]) -> Map<Text, Int> {
   claim every household: Text {
     (result.get(household) else 0) == households.count_of(household)
   }
 
+  claim result.values().sum() == households.size and every _, count in result { count > 0 }
+
   var counts = Map<Text, Int>()
-  for household in households { counts.increment(household) }
+  for at, household in households {
+    invariant counts.values().sum() == at and every _, count in counts { 0 < count <= at }
+    invariant every other: Text {
+      (counts.get(other) else 0) == households[..at].count_of(other)
+    }
+
+    counts.increment(household)
+  }
+
   counts
 }
 
-// Returns how many records, at least, are gone without a trace of whose they were. That's how many
-// more some version was meant to hold than the versions can put a name to.
-pub fn count_nameless(versions: [Version]) -> i128 {
-  var nameless = i128(0)
-  for position, version in versions {
-    if version.is_whole() { continue }
-
-    // It was made from the last whole version before it, so what only earlier ones had wasn't in
-    // it.
-    older_whole = versions[position..].find_where(older => older.is_whole())
-    witnesses = if older_whole is some(steps) { versions[..position + steps + 1] } else { versions }
-    nameless = max(nameless, version.salvage.expected_records - count_named(witnesses))
-  }
-
-  nameless
-}
-
-// Each household counts for as many records as it has in the version that has most of them.
-fn count_named(versions: [Version]) -> Int {
-  var most_mentions = Map<Text, Int>()
-  for version in versions {
-    var mentions = Map<Text, Int>()
-    for record in version.salvage.records { mentions.increment(record.household) }
-    for remnant in version.salvage.remnants { mentions.increment(remnant.household) }
-    for household, count in mentions {
-      edit most = most_mentions.get_or_insert(household, 0)
-      most = max(most, count)
+spec fn is_confirmed(versions: [Version], bytes: [u8]) -> Bool {
+  any version in versions {
+    any record in version.salvage.records {
+      record.bytes == bytes and (counts_as_whole(version) or not record.runs_into_zeros)
     }
   }
+}
 
-  most_mentions.values().sum()
+spec fn is_suspect(versions: [Version], survivor: Survivor) -> Bool {
+  survivor.record.runs_into_zeros
+    and survivor.version < versions.size
+    and versions[survivor.version].examination.damage is not none
+    and not is_confirmed(versions, survivor.record.bytes)
 }
 
 // Returns the survivors that fit the layout, but may have lost their end to the zeros after them.
 // The layout allows those zeros, so they aren't called damage, but the crew should look.
 pub fn find_suspects(versions: [Version], survivors: [Survivor]) -> List<Survivor> {
+  claim every survivor: Survivor {
+    result.has(survivor) == (survivors.has(survivor) and is_suspect(versions, survivor))
+  }
+
   suspects = survivors.filter(survivor => {
     survivor.record.runs_into_zeros and versions[survivor.version].examination.damage is not none
   })

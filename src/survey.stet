@@ -1,7 +1,8 @@
 // What a survey found, before it's put into words.
 import ./extras { Extras, Survivor, all_survivors, find_extras }
 import ./layout { Layout }
-import ./losses { Loss, count_nameless, find_losses, find_suspects }
+import ./losses { Loss, find_losses, find_suspects }
+import ./nameless { count_nameless }
 import ./revisits { list_revisits }
 import ./versions { Version, compare, recommend }
 

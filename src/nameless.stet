@@ -1,0 +1,136 @@
+// Counts the records in a group that are gone without a trace of whose they were.
+import ./losses { count_each }
+import ./versions { Version, counts_as_whole }
+
+// How many records, valid or damaged, the version can put a name to.
+spec fn named_in(version: Version) -> Int {
+  version.salvage.records.size + version.salvage.remnants.size
+}
+
+spec fn mentions_in(version: Version, household: Text) -> Int {
+  version.salvage.records.map(record => record.household).count_of(household)
+    + version.salvage.remnants.map(remnant => remnant.household).count_of(household)
+}
+
+// Whether each household's count is that of the version that mentions it most.
+spec fn has_most_mentions(versions: [Version], counts: Map<Text, Int>) -> Bool {
+  every household: Text {
+    most = counts.get(household) else 0
+    (every version in versions { mentions_in(version, household) <= most })
+      and (most == 0 or any version in versions { mentions_in(version, household) == most })
+  }
+}
+
+// Returns how many records, at least, are gone without a trace of whose they were. That's how many
+// more some version was meant to hold than the versions can put a name to.
+pub fn count_nameless(versions: [Version]) -> i128 {
+  // It's the greatest shortfall of any version that isn't whole.
+  claim result >= 0 and every at, version in versions {
+    counts_as_whole(version)
+      or result >= version.salvage.expected_records - count_named(witnesses(versions, at))
+  }
+
+  claim result == 0 or any at, version in versions {
+    not counts_as_whole(version)
+      and result == version.salvage.expected_records - count_named(witnesses(versions, at))
+  }
+
+  // No record goes missing unnoticed, if the whole group has too few names to account for it.
+  claim every version in versions {
+    counts_as_whole(version) or version.salvage.expected_records <= versions.sum(named_in) + result
+  }
+
+  // And a record that its own version names is never counted.
+  claim result == 0 or any version in versions {
+    not counts_as_whole(version) and result <= version.salvage.expected_records - named_in(version)
+  }
+
+  var nameless = i128(0)
+  for position, version in versions {
+    if version.is_whole() { continue }
+    nameless =
+      max(nameless, version.salvage.expected_records - count_named(witnesses(versions, position)))
+  }
+
+  nameless
+}
+
+// Returns the versions that may name the records of the one at `position`. It was made from the
+// last whole version before it, so what only earlier ones had wasn't in it.
+fn witnesses(versions: [Version], position: Size) -> [Version] {
+  require position < versions.size
+  claim position < result.size <= versions.size and identical(result, versions[..result.size])
+  claim every at in position..result.size - 1 { not counts_as_whole(versions[at]) }
+  claim result.size == versions.size or counts_as_whole(versions[result.size - 1])
+
+  steps = versions[position..].find_where(older => older.is_whole()) else return versions
+  versions[..position + steps + 1]
+}
+
+// Each household counts for as many records as it has in the version that has most of them.
+fn count_named(versions: [Version]) -> Int {
+  claim any counts: Map<Text, Int> {
+    has_most_mentions(versions, counts) and result == counts.values().sum()
+  }
+
+  claim result <= versions.sum(named_in)
+  claim every version in versions { result >= named_in(version) }
+
+  var most_mentions = Map<Text, Int>()
+  for at, version in versions {
+    invariant has_most_mentions(versions[..at], most_mentions)
+    invariant every _, count in most_mentions { count >= 0 }
+    invariant most_mentions.values().sum() <= versions[..at].sum(named_in)
+    invariant every done in versions[..at] { most_mentions.values().sum() >= named_in(done) }
+
+    intact = version.salvage.records.map(record => record.household)
+    torn = version.salvage.remnants.map(remnant => remnant.household)
+    mentions = count_each(intact + torn)
+    prove every household: Text {
+      (mentions.get(household) else 0) == mentions_in(version, household)
+    }
+
+    raise_counts(edit most_mentions, mentions)
+  }
+
+  most_mentions.values().sum()
+}
+
+// Raises each household's count to at least what it is in `other`.
+fn raise_counts(edit counts: Map<Text, Int>, other: Map<Text, Int>) {
+  proved require (every _, count in counts { count >= 0 })
+    and every _, count in other { count >= 0 }
+  claim every household: Text {
+    (counts.get(household) else 0)
+      == max((old counts).get(household) else 0, other.get(household) else 0)
+  }
+
+  claim every _, count in counts { count >= 0 }
+  claim (old counts).values().sum() <= counts.values().sum()
+  claim other.values().sum() <= counts.values().sum()
+  claim counts.values().sum() <= (old counts).values().sum() + other.values().sum()
+
+  for household, count in other {
+    edit most = counts.get_or_insert(household, 0)
+    most = max(most, count)
+  }
+
+  proof total_is_no_greater(counts.entry_list(), (old counts).entry_list() + other.entry_list())
+  proof total_is_no_greater(other.entry_list(), counts.entry_list())
+}
+
+// Counts that are each matched by one as large have no greater total.
+proof fn total_is_no_greater(small: [MapEntry<Text, Int>], large: [MapEntry<Text, Int>]) {
+  require small.all_distinct(entry => entry.key), every entry in large { entry.value >= 0 }
+  require every entry in small {
+    entry.value <= 0 or any other in large { other.key == entry.key and other.value >= entry.value }
+  }
+
+  claim small.sum(entry => entry.value) <= large.sum(entry => entry.value)
+
+  if small.last() is some(last) {
+    at = large.find_where(other => other.key == last.key and other.value >= last.value)
+    rest = if at is some(matched) { large.without(matched) } else { large }
+    total_is_no_greater(small[..small.size - 1], rest)
+  }
+}
