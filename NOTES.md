@@ -48,7 +48,7 @@
 - A valid record whose allowed zeros run straight into damage is listed to be checked, unless another
   version confirms it. It still counts as good.
 - A group needs a look if any version isn't whole, it has a twin or no current file, or it has
-  records that only older versions hold.
+  records that the version to keep lacks.
 - Links below the folder aren't followed. A link or a pipe that's named like a version isn't judged,
   and nor is a file that a program has open for writing, where Linux can tell.
 - Times are in UTC. The system may update a file's access time when it's read.

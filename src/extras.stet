@@ -7,7 +7,7 @@ pub data Survivor { version: Size, record: Record }
 
 pub data Extras { newer: List<Survivor>, older: List<Survivor> }
 
-spec fn is_listed(survivors: [Survivor], bytes: [u8]) -> Bool {
+pub spec fn is_listed(survivors: [Survivor], bytes: [u8]) -> Bool {
   any survivor in survivors { survivor.record.bytes == bytes }
 }
 

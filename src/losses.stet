@@ -186,7 +186,7 @@ spec fn is_confirmed(versions: [Version], bytes: [u8]) -> Bool {
   }
 }
 
-spec fn is_suspect(versions: [Version], survivor: Survivor) -> Bool {
+pub spec fn is_suspect(versions: [Version], survivor: Survivor) -> Bool {
   survivor.record.runs_into_zeros
     and survivor.version < versions.size
     and versions[survivor.version].examination.damage is not none

@@ -1,24 +1,43 @@
 // What a survey found, before it's put into words.
-import ./extras { Extras, Survivor, all_survivors, find_extras }
-import ./layout { Layout }
-import ./losses { Loss, find_losses, find_suspects }
+import ./extras { Extras, Survivor, all_survivors, find_extras, is_listed, is_older }
+import ./extras { lists_newer_records, lists_older_records, survivors_of }
+import ./layout { Layout, start_of_record }
+import ./losses {
+  Loss, find_losses, find_suspects, is_suspect, lists_all_losses, lists_only_losses,
+}
 import ./nameless { count_nameless }
 import ./revisits { list_revisits }
-import ./versions { Version, compare, recommend }
+import ./salvage { is_readable_at }
+import ./versions { Version, are_fairly_doubted, are_newest_first, as_read, compare }
+import ./versions { counts_as_whole, prefers_most_good_records, prefers_newest_whole, recommend }
 
 // A file or a folder that the survey couldn't judge.
 pub data Obstacle { name: Text, reason: Text }
 
-pub data Group {
-  name: Text,
-  versions: List<Version>,  // newest first
-  kept: Size?,              // the position of the version to keep
-  extras: Extras,
-  losses: List<Loss>,
-  nameless_losses: i128,
-  suspects: List<Survivor>,
-  obstacles: List<Obstacle>,
+// The claims hold of every Group there is, so they hold of the ones that are reported.
+pub type Group {
+  pub readonly name: Text,
+  pub readonly versions: List<Version>,  // newest first
+  pub readonly kept: Size?,              // the position of the version to keep
+  pub readonly extras: Extras,
+  pub readonly losses: List<Loss>,
+  pub readonly nameless_losses: i128,
+  pub readonly suspects: List<Survivor>,
+  pub readonly obstacles: List<Obstacle>,
+  pub readonly layout: ProofOnly<Layout>,
 }
+  claim every version in @versions { identical(version.layout, @layout) }
+  claim are_newest_first(@versions) and are_fairly_doubted(@layout, @versions)
+  claim prefers_newest_whole(@versions, @kept) and prefers_most_good_records(@versions, @kept)
+  claim lists_newer_records(@versions, @kept, @extras.newer)
+  claim lists_older_records(@versions, @kept, @extras)
+  claim lists_all_losses(@versions, survivors_of(@versions, @kept, @extras), @losses)
+  claim lists_only_losses(@versions, survivors_of(@versions, @kept, @extras), @losses)
+  claim @nameless_losses == count_nameless(@versions)
+  claim every survivor: Survivor {
+    @suspects.has(survivor)
+      == (survivors_of(@versions, @kept, @extras).has(survivor) and is_suspect(@versions, survivor))
+  }
 
 pub data Survey {
   layout: Layout,
@@ -41,6 +60,8 @@ pub fn Group.judge(
   take obstacles: List<Obstacle>,
 ) -> Group {
   proved require every version in found { identical(version.layout, layout) }
+  claim is_permutation(result.versions.map(as_read), found.map(as_read))
+  claim result.name == name and result.obstacles == obstacles and identical(result.layout, layout)
 
   versions = compare(layout, found)
   kept = recommend(versions)
@@ -49,18 +70,73 @@ pub fn Group.judge(
   losses = find_losses(versions, survivors)
   nameless_losses = count_nameless(versions)
   suspects = find_suspects(versions, survivors)
-  Group { name, versions, kept, extras, losses, nameless_losses, suspects, obstacles }
+  Group {
+    name,
+    versions,
+    kept,
+    extras,
+    losses,
+    nameless_losses,
+    suspects,
+    obstacles,
+    layout: proof_only(layout),
+  }
 }
 
-pub fn Group.survivors(self) -> List<Survivor> { all_survivors(@versions, @kept, @extras) }
+pub fn Group.survivors(self) -> List<Survivor> {
+  claim result == survivors_of(@versions, @kept, @extras)
+
+  all_survivors(@versions, @kept, @extras)
+}
+
+// Rule 5, in terms of the files' own bytes. A record that can be read from a file that's no older
+// than the one to keep is in the good portion of that one, or is listed.
+pub proof fn no_newer_record_is_left_out(group: Group, at: Size, offset: Size) {
+  require at < group.versions.size, not is_older(at, group.kept)
+  require is_readable_at(group.layout, group.versions[at].file, offset)
+
+  spec size = group.layout.record.size
+  spec bytes = group.versions[at].file[offset..offset + size]
+
+  claim is_listed(group.extras.newer, bytes)
+    or (group.kept is some(kept) and any index in 0..group.versions[kept].examination.good_records {
+      appears_at(group.versions[kept].file, bytes, start_of_record(group.layout, index))
+    })
+}
+
+// No household drops out of sight: if any version has a record of it, the crew ends up with one.
+pub proof fn no_household_is_dropped(group: Group) {
+  claim every version in group.versions {
+    every record in version.salvage.records {
+      any survivor in survivors_of(group.versions, group.kept, group.extras) {
+        survivor.record.household == record.household
+      }
+    }
+  }
+}
 
 // Returns whether the crew can leave this group as it is. A twin is a sign of an interrupted save
 // even if it's whole and seems older, since a copied folder's times can't be trusted.
 pub fn Group.is_sound(self) -> Bool {
+  // The report gives a sound group one line, so that mustn't hide anything.
+  claim if result {
+    @kept == 0
+      and (every version in @versions { counts_as_whole(version) })
+      and @obstacles.size + @extras.newer.size + @extras.older.size == 0
+      and @losses.size + @suspects.size == 0
+  }
+
+  claim result
+    == (@versions.size > 0
+      and @versions[0].role == :current
+      and (every version in @versions { counts_as_whole(version) and version.role != :temporary })
+      and @obstacles.size + @extras.newer.size + @extras.older.size == 0)
+
   kept = @kept else return false
   @obstacles.is_empty()
     and @versions.all(version => version.is_whole() and version.role != :temporary)
     and @versions[kept].role == :current
+    and @extras.newer.is_empty()
     and @extras.older.is_empty()
 }
 
