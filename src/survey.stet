@@ -6,7 +6,7 @@ import ./losses {
   Loss, find_losses, find_suspects, is_suspect, lists_all_losses, lists_only_losses,
 }
 import ./nameless { count_nameless }
-import ./revisits { list_revisits }
+import ./revisits { list_revisits, needs_revisit }
 import ./salvage { is_readable_at }
 import ./versions { Version, are_fairly_doubted, are_newest_first, as_read, compare }
 import ./versions { counts_as_whole, prefers_most_good_records, prefers_newest_whole, recommend }
@@ -146,6 +146,13 @@ pub fn Survey.outcome(self) -> Outcome {
     every group in @groups {
       every version in group.versions { version.examination.damage is none }
     }
+  }
+
+  // Nor if a household has to be collected again. And no alarm is raised for nothing.
+  claim if result != :incomplete {
+    (result == :sound)
+      == ((every group in @groups { group.is_sound() })
+        and every household: Text { not needs_revisit(self, household) })
   }
 
   claim (result == :incomplete)
