@@ -6,27 +6,87 @@ import ./survey { Group, Obstacle, Survey }
 import ./versions { Version }
 
 data Member { name: Text, role: Role }
+data Listing { files: List<Text>, obstacles: List<Obstacle> }
 data StillOpen {}
 
+spec fn is_noted(obstacles: [Obstacle], name: [u8]) -> Bool {
+  any obstacle in obstacles { obstacle.name == name }
+}
+
+spec fn is_judged_or_noted(group: Group, member: Member) -> Bool {
+  is_noted(group.obstacles, member.name)
+    or any version in group.versions { version.name == member.name and version.role == member.role }
+}
+
+// Whether the file is judged or noted in its own group, or else fits no pattern and is passed over.
+spec fn accounts_for(survey: Survey, name: Text) -> Bool {
+  found = membership(survey.layout.patterns, name) else return survey.passed_over.has(name)
+  any group in survey.groups {
+    group.name == found.group and is_judged_or_noted(group, Member { name, role: found.role })
+  }
+}
+
 pub fn survey_folder(layout: Layout, roster: [Text], path: Path) -> Survey {
-  top = io.Folder.open_to_read(path)
-  var survey = Survey { layout, roster }, members = Map<Text, List<Member>>()
-  for name in list_files(top, layout, edit survey.obstacles) {
-    if membership(layout.patterns, name) is some(found) {
-      members.get_or_insert(found.group, []).push(Member { name, role: found.role })
-    } else {
-      survey.passed_over.push(name)
+  claim if succeeds {
+    identical(result.layout, layout)
+      and result.roster == roster
+      and every group in result.groups { identical(group.layout, layout) }
+  }
+
+  // No file that was found is dropped, and nor is a folder that couldn't be searched.
+  claim if succeeds {
+    any list_files(_, _) returned listing {
+      result.obstacles == listing.obstacles
+        and every name in listing.files { accounts_for(result, name) }
     }
   }
 
-  for name, files in members { survey.groups.push(read_group(layout, top, name, files)) }
-  survey
+  top = io.Folder.open_to_read(path)
+  listing = list_files(top, layout)
+  (members, passed_over) = group_files(layout, listing.files)
+  groups = read_groups(layout, top, members)
+  Survey { layout, roster, groups, obstacles: listing.obstacles, passed_over }
+}
+
+// Returns each group's members, and the files that fit no pattern.
+fn group_files(layout: Layout, files: [Text]) -> (Map<Text, List<Member>>, List<Text>) {
+  claim every name in files {
+    if membership(layout.patterns, name) is some(found) {
+      result.0.get(found.group) is some(group) and group.has(Member { name, role: found.role })
+    } else {
+      result.1.has(name)
+    }
+  }
+
+  var members = Map<Text, List<Member>>(), passed_over = List<Text>()
+  for name in files {
+    if membership(layout.patterns, name) is some(found) {
+      members.get_or_insert(found.group, []).push(Member { name, role: found.role })
+    } else {
+      passed_over.push(name)
+    }
+  }
+
+  (members, passed_over)
+}
+
+fn read_groups(layout: Layout, top: io.Folder, members: Map<Text, List<Member>>) -> List<Group> {
+  claim every group in result { identical(group.layout, layout) }
+  claim every name, files in members {
+    any group in result {
+      group.name == name and every member in files { is_judged_or_noted(group, member) }
+    }
+  }
+
+  var groups = List<Group>()
+  for name, files in members { groups.push(read_group(layout, top, name, files)) }
+  groups
 }
 
 // Returns the sorted paths of all that isn't a folder. A power cut can damage a single inode, and
 // `Folder.walk` would then lose the whole folder that it's in, so each name is looked up alone.
-fn list_files(top: io.Folder, layout: Layout, edit obstacles: List<Obstacle>) -> List<Text> {
-  var files = List<Text>(), waiting = top.list_names()
+fn list_files(top: io.Folder, layout: Layout) -> Listing {
+  var files = List<Text>(), obstacles = List<Obstacle>(), waiting = top.list_names()
   while waiting.pop() is some(name) {
     stat = top.stat(name) catch error {
       // A version is left for its group to report, since the advice there depends on it.
@@ -48,12 +108,33 @@ fn list_files(top: io.Folder, layout: Layout, edit obstacles: List<Obstacle>) ->
     for child in children { waiting.push("{name}/{child}") }
   }
 
-  files.sorted()
+  Listing { files: files.sorted(), obstacles }
+}
+
+// Whether the file with this name was opened, and reading all of it gave these bytes.
+spec fn was_read(name: Text, bytes: [u8]) -> Bool {
+  any io.Folder.open(_, path) returned opened {
+    path == name and any io.File.read_all(file, _) returned contents {
+      file.name == opened.name and contents == bytes
+    }
+  }
 }
 
 fn read_group(layout: Layout, top: io.Folder, name: Str, members: [Member]) -> Group {
+  claim result.name == name and identical(result.layout, layout)
+  claim every member in members { is_judged_or_noted(result, member) }
+
+  // A file that couldn't be read is noted, and a version holds what was read from its own file.
+  claim every read_version(_, _, member) failed _ { is_noted(result.obstacles, member.name) }
+  claim every version in result.versions { was_read(version.name, version.file) }
+
   var versions = List<Version>(), obstacles = List<Obstacle>()
-  for member in members {
+  for at, member in members {
+    invariant every done in members[..at] {
+      is_noted(obstacles, done.name)
+        or any version in versions { version.name == done.name and version.role == done.role }
+    }
+
     versions.push(read_version(layout, top, member)) catch failure {
       obstacles.push(match failure {
         io.Error(error) => obstacle(member.name, error)
@@ -66,6 +147,13 @@ fn read_group(layout: Layout, top: io.Folder, name: Str, members: [Member]) -> G
 }
 
 fn read_version(layout: Layout, top: io.Folder, member: Member) -> Version {
+  claim if succeeds {
+    result.name == member.name
+      and result.role == member.role
+      and identical(result.layout, layout)
+      and was_read(member.name, result.file)
+  }
+
   file = top.open(member.name)
 
   // A save that's under way looks just like one that a power cut stopped.
@@ -75,6 +163,8 @@ fn read_version(layout: Layout, top: io.Folder, member: Member) -> Version {
 }
 
 fn obstacle(name: Str, error: io.Error) -> Obstacle {
+  claim result.name == name
+
   // The library's message starts with the path, which the report gives in its own way.
   reason = io.Error { ..error, path: "file" }.unquoted()
   Obstacle { name, reason: reason.trim_prefix("file: ") }

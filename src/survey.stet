@@ -61,6 +61,10 @@ pub fn Group.judge(
 ) -> Group {
   proved require every version in found { identical(version.layout, layout) }
   claim is_permutation(result.versions.map(as_read), found.map(as_read))
+  claim every version in found {
+    any judged in result.versions { identical(as_read(judged), as_read(version)) }
+  }
+
   claim result.name == name and result.obstacles == obstacles and identical(result.layout, layout)
 
   versions = compare(layout, found)
