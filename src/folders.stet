@@ -83,11 +83,51 @@ fn read_groups(layout: Layout, top: io.Folder, members: Map<Text, List<Member>>)
   groups
 }
 
+spec fn path_of(folder: [u8], name: [u8]) -> [u8] {
+  if folder.size == 0 { name } else { folder + ['/'] + name }
+}
+
+spec fn is_among(paths: [Text], path: [u8]) -> Bool {
+  any other in paths { other == path }
+}
+
+// Whether the path is taken as a file, noted as unreadable, or was itself listed as a folder.
+spec fn is_reached(files: [Text], obstacles: [Obstacle], path: [u8]) -> Bool {
+  is_among(files, path)
+    or is_noted(obstacles, path)
+    or any io.Folder.list_names(_, folder) returned _ { folder == path }
+}
+
 // Returns the sorted paths of all that isn't a folder. A power cut can damage a single inode, and
 // `Folder.walk` would then lose the whole folder that it's in, so each name is looked up alone.
 fn list_files(top: io.Folder, layout: Layout) -> Listing {
-  var files = List<Text>(), obstacles = List<Obstacle>(), waiting = top.list_names()
+  // The walk starts at the top, and no name that any folder lists is dropped.
+  claim if succeeds {
+    (any io.Folder.list_names(_, folder) returned _ { folder.is_empty() })
+      and every io.Folder.list_names(_, folder) returned names {
+        every name in names {
+          is_reached(result.files, result.obstacles, path_of(folder, name))
+        }
+      }
+  }
+
+  claim if succeeds {
+    every io.Folder.list_names(_, folder) failed _ { is_noted(result.obstacles, folder) }
+  }
+
+  var files = List<Text>()
+  var obstacles = List<Obstacle>()
+  var waiting = paths_below("", top.list_names())
   while waiting.pop() is some(name) {
+    invariant every io.Folder.list_names(_, folder) returned names {
+      every child in names {
+        is_among(waiting, path_of(folder, child))
+          or is_reached(files, obstacles, path_of(folder, child))
+      }
+    }
+
+    invariant every io.Folder.list_names(_, folder) failed _ { is_noted(obstacles, folder) }
+
     stat = top.stat(name) catch error {
       // A version is left for its group to report, since the advice there depends on it.
       is_version = membership(layout.patterns, name) is not none
@@ -105,10 +145,16 @@ fn list_files(top: io.Folder, layout: Layout) -> Listing {
       continue
     }
 
-    for child in children { waiting.push("{name}/{child}") }
+    waiting.append(paths_below(name, children))
   }
 
   Listing { files: files.sorted(), obstacles }
+}
+
+fn paths_below(folder: Str, names: [Text]) -> List<Text> {
+  claim every name in names { is_among(result, path_of(folder, name)) }
+
+  names.map(name => if folder.is_empty() { name } else { "{folder}/{name}" })
 }
 
 // Whether the file with this name was opened, and reading all of it gave these bytes.

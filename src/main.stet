@@ -42,6 +42,13 @@ fn read_roster(layout: Layout, file: cli.File) -> List<Text> {
 }
 
 fn run(options: Options) -> Survey {
+  // It surveys the folder that was named, with the layout and the roster that were read.
+  claim before folders.survey_folder(layout, roster, path) {
+    path.display() == options.folder.path().display()
+      and (any read_layout(_) returned given { identical(given, layout) })
+      and (options.roster is none or any read_roster(_, _) returned given { given == roster })
+  }
+
   layout = read_layout(options.layout)
   roster: List<Text> = if options.roster is some(file) { read_roster(layout, file) } else { [] }
   survey = folders.survey_folder(layout, roster, options.folder.path())
@@ -59,6 +66,29 @@ fn complain(exit_code: u8, message: Str) -> u8 {
 }
 
 fn main() -> u8 {
+  // What's printed is the report of the folder's survey, and the exit code is that survey's
+  // outcome.
+  claim folders.survey_folder.calls.size <= 1
+  claim folders.survey_folder returned _ or result == 2 or cli.read<Options> failed _
+  claim if io.with_stdout failed _ {
+    result == 3
+  } else {
+    every folders.survey_folder(_, _, _) returned survey {
+      if survey.groups.size + survey.obstacles.size == 0 {
+        result == 2
+      } else {
+        result == survey.outcome().exit_code and io.printed() == report.render(survey)
+      }
+    }
+  }
+
+  // A survey that couldn't read something always exits with 3.
+  claim every folders.survey_folder(_, _, _) returned survey {
+    if survey.obstacles.size > 0 or any group in survey.groups { group.obstacles.size > 0 } {
+      result == 3
+    }
+  }
+
   options = cli.read<Options>("powercut") catch e { return cli.report(e) }
   survey = run(options) catch failure {
     return match failure {
