@@ -15,9 +15,29 @@ pub fn Pattern.parse(role: Role, text: Str) -> Pattern? {
   Pattern { role, before: before.char_list(), after: after.char_list() }
 }
 
+spec fn fits(pattern: Pattern, name: [Char]) -> Bool {
+  after_start = name.size - pattern.after.size
+  pattern.before.size < after_start
+    and (every at, char in pattern.before { char == '?' or char == name[at] })
+    and every at, char in pattern.after { char == '?' or char == name[after_start + at] }
+}
+
+spec fn spelled_out(pattern: Pattern) -> Int { pattern.before.size + pattern.after.size }
+
 // If several patterns match, the one that spells out more of the name wins, and then the first.
 // A group's name starts with its folder's path, so files in different folders are never related.
 pub fn membership(patterns: [Pattern], path: Str) -> Membership? {
+  // A file is passed over only if its name fits no pattern.
+  spec file_name = path[(path.find_last('/') else -1) + 1..].char_list()
+  claim (result is none) == every pattern in patterns { not fits(pattern, file_name) }
+  claim if result is some(found) {
+    any pattern in patterns {
+      pattern.role == found.role and fits(pattern, file_name) and every other in patterns {
+        not fits(other, file_name) or spelled_out(other) <= spelled_out(pattern)
+      }
+    }
+  }
+
   name_start = (path.find_last('/') else -1) + 1
   name = path[name_start..].char_list()
   matching = patterns.filter(pattern => pattern.matches(name))
@@ -28,6 +48,8 @@ pub fn membership(patterns: [Pattern], path: Str) -> Membership? {
 }
 
 fn Pattern.matches(self, name: [Char]) -> Bool {
+  claim result == fits(self, name)
+
   name.size > @before.size + @after.size
     and begins_with(name, @before)
     and begins_with(name[name.size - @after.size..], @after)
