@@ -76,6 +76,10 @@ test "a mark is refused on a field that can't have it" {
   expect parse(text) fails InvalidLayout { line: some(2), .. }
 }
 
+test "only one field can be the count" {
+  expect parse("header\nx u8 count\ny u8 count") fails InvalidLayout { line: some(3), .. }
+}
+
 test "a layout has to say whose a record is, and which files to examine" {
   text = each("", "current *\nrecord\nx u8", "backup *\nrecord\nx u8 household")
   expect parse(text) fails InvalidLayout { line: none, .. }

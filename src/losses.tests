@@ -77,6 +77,11 @@ test "a record isn't suspect if its end is sure, or the zeros after it are spare
   spare = layout_of("{samples.plain_text}\nspare zeros")
   expect group_of(spare, [("a.dat", plain_record("A", 0, "") + zeros(8))]).suspects.is_empty()
 
+  // This record's checksum ends in a zero.
+  summed = layout_of("current *.dat\nrecord\nhome u16le household\ncheck crc32le")
+  summed_group = group_of(summed, [("a.dat", concat([[62, 0, 130, 9, 28], zeros(7)]))])
+  expect summed_group.survivors().size == 1 and summed_group.suspects.is_empty()
+
   sealed = layout_of("current *.dat\nrecord\nhome u8 household\nend marker 0x3b00")
   expect group_of(sealed, [("a.dat", concat(["A;", zeros(4)]))]).suspects.is_empty()
 }

@@ -231,6 +231,42 @@ test "a file or a folder that can't be read makes the survey incomplete" with sc
   })
 }
 
+test "whichever call to the disk fails, the report is right or says it's lacking" with scenarios {
+  with_tool(() => {
+    write_files([
+      ("a.bak", checked_file("A")),
+      ("a.dat", checked_file("A B")),
+      ("north/b.dat", checked_file("C")),
+      ("north/b.tmp", checked_file("C D")[..22]),
+    ])
+    complete = run_command("checked crew")
+    expect complete.exit_code == 1
+    files = main_host().edit_disk(disk => copy disk.files)
+
+    var incomplete_runs = 0
+    for calls_before in 0..1000 {
+      main_host().edit_disk(disk => { disk.failing_calls = [calls_before] })
+      run = run_command("checked crew")
+      expect main_host().edit_disk(disk => copy disk.files) == files
+      if run.exit_code == 3 {
+        expect run.stdout.contains("Couldn't judge ")
+        expect run.stdout.ends_with("This survey is incomplete.\n")
+        incomplete_runs += 1
+      } else if run.exit_code == 2 {
+        expect run.stdout.is_empty() and run.stderr.starts_with("powercut: ")
+      } else {
+        expect run == complete
+      }
+
+      // Every call has had its turn once a run ends with the failure still to come.
+      if main_host().edit_disk(disk => not disk.failing_calls.is_empty()) { break }
+    }
+
+    expect main_host().edit_disk(disk => not disk.failing_calls.is_empty())
+    expect incomplete_runs >= files.size
+  })
+}
+
 test "a survey that can't start says why" with scenarios {
   with_tool(() => {
     write_files([("photo.jpg", [])])
@@ -239,6 +275,9 @@ test "a survey that can't start says why" with scenarios {
     expect run_command("checked gone") == refused("gone: no such file or folder")
     expect run_command("gone crew") == refused("gone: no such file or folder")
     expect run_command("typo crew") == refused("typo:3: the line ends too soon after `home`")
+    write_file("blank", "")
+    expect run_command("blank crew")
+      == refused("blank: no field of the record is marked `household`")
     write_file("numbered", "current *.dat\nrecord\nhome u8 household")
     expect run_command("numbered crew --roster typo")
       == refused("typo:1: expected a household's number")

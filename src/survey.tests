@@ -69,6 +69,103 @@ test "the survey agrees with what happened to the files" (backup: Save, current:
   expect Set.of(revisited).has_all(torn.difference(readable))
 }
 
+// Returns the words of each line that's indented below this heading of the report.
+fn section(text: Str, heading: Str) -> List<List<Text>> {
+  lines = text.lines()
+  at = lines.find_where(line => line.trim().starts_with(heading)) else return []
+  indent = lines[at].size - lines[at].trim_start().size
+  below = lines[at + 1..]
+  end = below.find_where(line => line.size - line.trim_start().size <= indent) else below.size
+  below[..end].map(line => line.words().map(word => "{word}"))
+}
+
+fn rows(group: Group, survivors: [Survivor]) -> List<List<Text>> {
+  survivors.map(survivor => {
+    record = survivor.record
+    meter = record.bytes[5..8].filter(byte => byte != 0).utf8_lossy()
+    place = "{group.versions[survivor.version].name} at byte {record.offset}:"
+    values = "home={record.household} sockets={record.bytes[4]} meter={meter}"
+    "{place} {values}".words().map(word => "{word}")
+  })
+}
+
+// The same visits and scar, in a file with no header and no checksums.
+fn Save.plain_on_disk(self) -> List<u8> {
+  bytes = @records().flat_map(record => copy record[..8])
+  match @scar {
+    :unharmed => bytes
+    :cut(at) => copy bytes[..Int(at) % (bytes.size + 1)]
+    :zeros_from(at) => zeroed(bytes, Int(at) % (bytes.size + 1))
+  }
+}
+
+// The proofs stop at the Survey, so this checks that the words say the same.
+test "the report says all that the survey found" (backup: Save, current: Save, twin: Save?) {
+  var saves: List<(Str, Save)> = [("a.bak", backup), ("a.dat", current)]
+  if twin is some(save) { saves.push(("a.tmp", save)) }
+  check_report(checked, saves.map(((name, save)) => (name, save.on_disk())))
+  check_report(plain, saves.map(((name, save)) => (name, save.plain_on_disk())))
+}
+
+fn check_report(layout: Layout, files: [(Str, List<u8>)]) {
+  group = group_of(layout, files)
+  survey = Survey { layout, roster: ["a", "z"], groups: [group] }
+  text = report.render(survey)
+  expect section(text, "Newer records") == rows(group, group.extras.newer)
+  expect section(text, "Records that only older") == rows(group, group.extras.older)
+  expect section(text, "Check these") == rows(group, group.suspects)
+  expect section(text, "Collect again").map(row => row[0])
+    == list_revisits(survey).map(revisit => revisit.household)
+  expect text.contains("at least {group.nameless_losses} record") == (group.nameless_losses > 0)
+  if group.is_sound() {
+    expect text.starts_with("a.dat: whole, {group.versions[0].examination.good_records} record")
+    return
+  }
+
+  described = section(text, "a:")
+  for at, version in group.versions {
+    expect described[at][0] == version.name
+    expect (described[at][2] == "whole,") == version.is_whole()
+  }
+
+  advice = match group.kept.map(kept => group.versions[kept]) {
+    none => "No version can be recommended."
+    some(kept) if kept.is_whole() => "Keep {kept.name}."
+    some(kept) => "No version is known to be whole. "
+      + "Keep the first {kept.examination.good_size} bytes of {kept.name}."
+  }
+
+  expect described[group.versions.size].join(" ") == advice
+}
+
+// Nothing checks a record's last bytes, so one that's torn there looks valid after the next append.
+const appended: Layout = layout_of("""
+  current *.dat
+  record
+    home      text 4 household
+    details   bytes 4
+    check     crc32le
+    reserved  bytes 4
+  """)
+
+test "every append that was finished is kept or listed" (appends: List<(Home, Sockets, Scar)>) {
+  var file = List<u8>(), finished = List<List<u8>>()
+  for (home, sockets, scar) in appends.first_items(8) {
+    record = checked_record(home.name, sockets) + [1, 2, 3, 4]
+    match scar {
+      :unharmed => {
+        file.extend(record)
+        finished.push(record)
+      }
+      :cut(at) => file.extend(record[..Int(at) % 16])
+      :zeros_from(at) => file.extend(zeroed(record, Int(at) % 16))
+    }
+  }
+
+  survivors = group_of(appended, [("a.dat", file)]).survivors()
+  expect Set.of(survivors.map(survivor => survivor.record.bytes)).has_all(Set.of(finished))
+}
+
 test "a group is sound only if its current file is the one to keep, and it has no twin" {
   whole = samples.checked_file("A")
   expect group_of(checked, [("a.bak", whole), ("a.dat", whole)]).is_sound()
