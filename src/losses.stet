@@ -181,34 +181,34 @@ pub fn count_each(households: [Text]) -> Map<Text, Int> {
 spec fn is_confirmed(versions: [Version], bytes: [u8]) -> Bool {
   any version in versions {
     any record in version.salvage.records {
-      record.bytes == bytes and (counts_as_whole(version) or not record.runs_into_zeros)
+      record.bytes == bytes and (counts_as_whole(version) or not record.may_be_torn)
     }
   }
 }
 
 pub spec fn is_suspect(versions: [Version], survivor: Survivor) -> Bool {
-  survivor.record.runs_into_zeros
+  survivor.record.may_be_torn
     and survivor.version < versions.size
     and versions[survivor.version].examination.damage is not none
     and not is_confirmed(versions, survivor.record.bytes)
 }
 
-// Returns the survivors that fit the layout, but may have lost their end to the zeros after them.
-// The layout allows those zeros, so they aren't called damage, but the crew should look.
+// Returns the survivors that fit the layout, but may have lost their end to what comes after them.
+// The layout allows those bytes, so they aren't called damage, but the crew should look.
 pub fn find_suspects(versions: [Version], survivors: [Survivor]) -> List<Survivor> {
   claim every survivor: Survivor {
     result.has(survivor) == (survivors.has(survivor) and is_suspect(versions, survivor))
   }
 
   suspects = survivors.filter(survivor => {
-    survivor.record.runs_into_zeros and versions[survivor.version].examination.damage is not none
+    survivor.record.may_be_torn and versions[survivor.version].examination.damage is not none
   })
 
   if suspects.is_empty() { return [] }
   var confirmed = Set<List<u8>>()
   for version in versions {
     for record in version.salvage.records {
-      if version.is_whole() or not record.runs_into_zeros { confirmed.add(record.bytes) }
+      if version.is_whole() or not record.may_be_torn { confirmed.add(record.bytes) }
     }
   }
 

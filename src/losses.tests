@@ -1,5 +1,5 @@
 import ./samples { checked, checked_file, group_of, layout_of, plain, plain_file }
-import ./samples { plain_record, zeroed, zeros }
+import ./samples { checked_record, header, plain_record, zeroed, zeros }
 
 // The files are given oldest first. Returns the households that lost a record, and how many more
 // records are gone without a name.
@@ -69,6 +69,13 @@ test "a record that runs into forbidden zeros is suspect, unless another version
 
   backup = ("a.bak", plain_file("A") + plain_record("B", 1, "M"))
   expect group_of(plain, [backup, damaged]).suspects.is_empty()
+}
+
+test "a record is suspect if the next append starts in an end that nothing checks" {
+  padded = layout_of("{samples.checked_text}\nreserved bytes 4")
+  bytes = concat([header(2), checked_record("A"), [1], checked_record("B"), [1, 2, 3, 4]])
+  suspects = group_of(padded, [("a.dat", bytes)]).suspects
+  expect suspects.map(suspect => suspect.record.household) == ["A"]
 }
 
 test "a record isn't suspect if its end is sure, or the zeros after it are spare" {

@@ -7,7 +7,7 @@ pub data Record {
   offset: Size,
   household: Text,
   bytes: List<u8>,
-  runs_into_zeros: Bool,  // it ends in zeros that it may have, and they go on where no record is
+  may_be_torn: Bool,  // its end may really be the zeros after it, or the next append's start
 }
 
 // A damaged record that still says whose it was. `bytes` are those that seem to have survived, and
@@ -297,11 +297,12 @@ fn find_records(layout: Layout, file: [u8]) -> List<Record> {
       }
     }
 
-    if is_valid { records.push(Record.at(layout, file, offset)) }
+    is_followed = is_valid and layout.has_record_at(file, offset + layout.record.size)
+    if is_valid { records.push(Record.at(layout, file, offset, is_followed)) }
 
     // The last record of a run may be a torn one that the next append happened to complete, so the
     // search goes on from inside it.
-    if is_valid and layout.has_record_at(file, offset + layout.record.size) {
+    if is_followed {
       offset += layout.record.size
     } else {
       offset += stride
@@ -312,15 +313,25 @@ fn find_records(layout: Layout, file: [u8]) -> List<Record> {
   records
 }
 
-fn Record.at(layout: Layout, file: [u8], offset: Size) -> Record {
+// `is_followed` is true if another valid record starts just where this one ends.
+fn Record.at(layout: Layout, file: [u8], offset: Size, is_followed: Bool) -> Record {
   end = offset + layout.record.size
   bytes = file[offset..end]
   household = layout.household.value(bytes) else panic("a valid record names its household")
-  runs_into_zeros = file[end - 1] == 0
-    and file.get(end) == 0
+  may_be_torn = not is_followed
     and not layout.has_sealed_records()
-    and not layout.has_record_at(file, end)
-  Record { offset, household, bytes, runs_into_zeros }
+    and ((file[end - 1] == 0 and file.get(end) == 0) or has_append_inside(layout, file, offset))
+  Record { offset, household, bytes, may_be_torn }
+}
+
+// Returns whether another record starts inside the one at `offset`.
+fn has_append_inside(layout: Layout, file: [u8], offset: Size) -> Bool {
+  if not layout.has_checksum() { return false }
+  for inside in offset + 1..offset + layout.record.size {
+    if layout.has_record_at(file, inside) { return true }
+  }
+
+  false
 }
 
 // A gap is the bytes before a valid record and after the previous one, or after the last. It's
