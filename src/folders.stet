@@ -41,6 +41,13 @@ pub fn survey_folder(layout: Layout, roster: [Text], path: Path) -> Survey {
     }
   }
 
+  // Every version that's judged holds what was read from its own file.
+  claim if succeeds {
+    every group in result.groups {
+      every version in group.versions { was_read(version.name, version.file) }
+    }
+  }
+
   top = io.Folder.open_to_read(path)
   listing = list_files(top, layout)
   (members, passed_over) = group_files(layout, listing.files)
@@ -76,6 +83,10 @@ fn read_groups(layout: Layout, top: io.Folder, members: Map<Text, List<Member>>)
     any group in result {
       group.name == name and every member in files { is_judged_or_noted(group, member) }
     }
+  }
+
+  claim every group in result {
+    every version in group.versions { was_read(version.name, version.file) }
   }
 
   var groups = List<Group>()
