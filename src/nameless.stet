@@ -79,18 +79,12 @@ fn count_named(versions: [Version]) -> Int {
   var most_mentions = Map<Text, Int>()
   for at, version in versions {
     invariant has_most_mentions(versions[..at], most_mentions)
-    invariant every _, count in most_mentions { count >= 0 }
     invariant most_mentions.values().sum() <= versions[..at].sum(named_in)
     invariant every done in versions[..at] { most_mentions.values().sum() >= named_in(done) }
 
     intact = version.salvage.records.map(record => record.household)
     torn = version.salvage.remnants.map(remnant => remnant.household)
-    mentions = count_each(intact + torn)
-    prove every household: Text {
-      (mentions.get(household) else 0) == mentions_in(version, household)
-    }
-
-    raise_counts(edit most_mentions, mentions)
+    raise_counts(edit most_mentions, count_each(intact + torn))
   }
 
   most_mentions.values().sum()

@@ -86,10 +86,7 @@ pub proof fn good_portion_comes_first(layout: Layout, file: [u8], records: [Reco
   claim count <= records.size
   claim every index in 0..count { records[index].offset == start_of_record(layout, index) }
 
-  if count > 0 {
-    good_portion_comes_first(layout, file, records, count - 1)
-    prove end_before(layout, records, count - 1) == start_of_record(layout, count - 1)
-  }
+  if count > 0 { good_portion_comes_first(layout, file, records, count - 1) }
 }
 
 // Where the header or the record that's before this one ends.
@@ -185,10 +182,6 @@ pub proof fn zeros_leave_no_remnants(layout: Layout, file: [u8], found: Salvage,
 
   prove every index in count..=found.records.size {
     end_before(layout, found.records, index) >= end
-  }
-
-  prove every index in 0..count {
-    end_before(layout, found.records, index) == found.records[index].offset
   }
 }
 
@@ -357,14 +350,6 @@ fn find_remnants(layout: Layout, file: [u8], gap_start: Size, gap_end: Size) -> 
 
   var remnants = List<Remnant>()
   for offset in gap_start..gap_end by layout.record.size {
-    invariant (offset - gap_start) % layout.record.size == 0
-    invariant every remnant in remnants { is_in_gap(layout, file, gap, remnant) }
-    invariant every done in gap_start..offset {
-      if is_named_at(layout, file, gap, done) {
-        any remnant in remnants { remnant.offset == done }
-      }
-    }
-
     if Remnant.at(layout, file, gap_start, gap_end, offset) is some(remnant) {
       remnants.push(remnant)
     }

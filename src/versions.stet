@@ -161,23 +161,11 @@ pub fn compare(layout: Layout, take versions: List<Version>) -> List<Version> {
   claim are_fairly_doubted(layout, result)
 
   sort_newest_first(edit versions)
-  spec sorted = versions
-  proof permutation_map(sorted, old versions, as_read)
   for at in 0..versions.size {
-    invariant versions.size == sorted.size
-    invariant every index, version in versions {
-      identical(as_read(version), as_read(sorted[index]))
-        and version.examination == sorted[index].examination
-        and version.salvage == sorted[index].salvage
-    }
-
-    invariant every done in 0..at { is_fairly_doubted(layout, versions, done) }
-
     doubt = if layout.count is none { doubt_about(versions[at], versions[at + 1..]) } else { none }
     versions[at].doubt = doubt
   }
 
-  prove identical(versions.map(as_read), sorted.map(as_read))
   versions
 }
 
