@@ -66,6 +66,12 @@ fn complain(exit_code: u8, message: Str) -> u8 {
 }
 
 fn main() -> u8 {
+  // It gives up without a survey only if the command line, the layout or the roster is at fault.
+  claim folders.survey_folder called
+    or cli.read<Options> failed _
+    or read_layout failed _
+    or read_roster failed _
+
   // What's printed is the report of the folder's survey, and the exit code is that survey's
   // outcome.
   claim folders.survey_folder.calls.size <= 1
