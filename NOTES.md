@@ -36,10 +36,12 @@
 - A household that only older versions have is listed, as it may not have been dropped on purpose.
   If the kept version isn't whole, so is every older record that it lacks.
 - A damaged record names its household only if that whole field and the ones before it look intact.
-  No checksum vouches for that name.
-- An older record makes up for a torn one if they agree as far as the torn one goes, and the damaged
-  file doesn't also hold it intact. If the file has several torn records of a household, each takes
-  that many older ones that agree with it. A change in the part that was lost can't be seen.
+  No checksum vouches for that name. Damaged records are taken to lie end to end after the last
+  valid one, and zeros at the front of any but the first are skipped.
+- A record of the same household makes up for a torn one if the damaged file doesn't also hold it
+  intact, and it's newer or they agree as far as the torn one goes. If the file has several torn
+  records of a household, and there's no newer one, each takes that many that agree with it. A
+  change in the part that was lost can't be seen.
 - If a file may stop early and has no count to say by how much, whatever came after its end is listed
   as lost with no trace, unless a newer version is whole. With spare zeros, that includes a damaged
   file that ends in zeros.
@@ -49,7 +51,7 @@
   record starts in an end that nothing checks, unless another version confirms it. It still counts
   as good.
 - A group needs a look if any version isn't whole, it has a twin or no current file, or it has
-  records that the version to keep lacks.
+  newer or older records to list.
 - Links below the folder aren't followed. A link or a pipe that's named like a version isn't judged,
   and nor is a file that a program has open for writing, where Linux can tell.
 - Times are in UTC. The system may update a file's access time when it's read.

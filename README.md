@@ -78,29 +78,51 @@ count, a file that's cut between two records may pass as whole. Without a checks
 whose end turned to zeros that it's allowed to have.
 
 ## What's proved, and what's only tested
-These are proved, for any run that doesn't panic:
-- The program makes no file operation but reading.
-- A good portion is empty, or is a valid header and then complete, valid records. It stops only at
-  the header's count, or where no valid record follows.
-- A file is called undamaged just if it isn't empty, has a valid header, has as many valid records
-  as any count says, and has nothing after them but spare zeros that the layout allows.
-- Zeros are blamed only if a rejected field ends in one, or they follow the last counted record and
-  the layout has no spare zeros.
-- The newest whole version is recommended. If there's none, it's the one with the most good records.
-- Every record that was salvaged from a newer version is in the recommended good portion or is
-  listed separately, and never both.
-- A household that's named in a damaged record is among its group's losses, unless a record of it
-  survives that's newer, or that agrees with what's left. Every loss is on the list to collect again.
-- A survey with a damaged file isn't called sound, and one that noted a file or folder it couldn't
-  read is called incomplete.
+These are proved, for any run that doesn't panic. They're numbered as the rules in NOTES.md are, and
+hold of every group that the survey reports on.
+1. The program makes no file operation but reading.
+2. A good portion is empty, or is a valid header and then complete, valid records, which are the
+   ones that the survey takes as good. It stops only at the header's count, or where no valid record
+   follows. A file is called undamaged just if it isn't empty, has a valid header, has as many valid
+   records as any count says, and has nothing after them but spare zeros that the layout allows.
+3. Each field accepts just the bytes that the table above says, so allowed zeros are accepted. Zeros
+   are blamed only if a field ends in ones that its type forbids, or they follow the last counted
+   record and the layout has no spare zeros.
+4. A group keeps every version that it's given, in the order of age that NOTES.md gives, and in
+   doubt only as it says. The newest whole one is recommended. If there's none, it's the one with
+   the most good records.
+5. A record that can be read from the recommended version or a newer one is in the good portion to
+   keep or is listed separately, and never both. That's every valid record at the offsets that
+   NOTES.md says are searched. An older record is listed just if it isn't superseded, so no
+   household that has a readable record drops out. Every record that's listed is really in its file.
+6. A household is on the list to collect again just if a damaged record names it and nothing makes
+   up for that, or it's on the roster and no file has a readable record of it. Which damaged records
+   name one, and what makes up for them, are proved to be as NOTES.md says. If its group has no
+   record of it left, it's always listed, and a file with no damage never puts one there. The
+   records lost with no trace are the most that any version was meant to hold beyond those that can
+   be named.
+7. Every name that a folder lists is searched as a folder, taken as a file or noted as unreadable.
+   Every such file that fits a pattern is noted, or is judged by the bytes that were read from it. A
+   survey that noted anything exits with 3. One that's called sound has no damage, and no record or
+   household to list.
 
-What those rest on is only tested: reading the layout, which bytes each field accepts and whether
-zeros are the reason that it doesn't, finding and grouping files, noting the ones that can't be read,
-ordering versions by age, the doubts about files with no count, salvaging records and names, and
-passing each step's result to the next. So are the roster, the losses with no trace, and the printed
-report.
-One test scars generated files and compares the survey with what was
-done to them, and the scripts in test/ use a real disk.
+It's also proved that what's printed is the report of that survey, and that the exit code is 3 if
+printing fails.
+
+The proofs start at the layout and the roster as they were parsed, and stop before the report is put
+into words. So these are only tested:
+- Reading the layout and the roster.
+- Telling folders from files, the name of a file's group, and reading its time.
+- That a file is judged whenever it can be read, and isn't while it's open for writing.
+- Which of the kinds of damage a file is said to have, beyond the rule on zeros.
+- Which valid records may have a torn end, and which files may have stopped early with no count.
+- The report's wording, that it shows all that the survey found, and the exit codes 0 and 1.
+- That the program doesn't panic. Indexes, arithmetic and the shape of a layout are checked at run
+  time, wherever the compiler can't rule out a fault.
+
+The tests scar generated files and compare the survey with what was done to them, compare the report
+with the survey, and fail each call to a simulated disk in turn. The scripts in test/ use a real
+disk.
 
 The survey is held in memory, which takes about six times the size of the files. 760,000 records in
 37 MB took half a second. NOTES.md has the open questions and the finer rules.
