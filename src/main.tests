@@ -214,6 +214,14 @@ test "with no count or checksum, the report says what it can't be sure of" with 
   })
 }
 
+test "a whole backup is kept, even if a twin's pattern of `?`s fits its name too" with scenarios {
+  with_tool(() => {
+    write_file("mkstemp", "temporary *.dat.??????\nbackup *.dat.backup\n{plain_text}")
+    write_files([("a.dat.backup", plain_file("A")), ("a.dat", plain_file("A B C")[..20])])
+    expect run_command("mkstemp crew").stdout.contains("Keep a.dat.backup.")
+  })
+}
+
 test "a file or a folder that can't be read makes the survey incomplete" with scenarios {
   with_tool(() => {
     write_files([("a.bak", checked_file("A")), ("a.dat", checked_file("A B")), ("shut/b.dat", [])])
