@@ -22,7 +22,9 @@ spec fn fits(pattern: Pattern, name: [Char]) -> Bool {
     and every at, char in pattern.after { char == '?' or char == name[after_start + at] }
 }
 
-spec fn spelled_out(pattern: Pattern) -> Int { pattern.before.size + pattern.after.size }
+spec fn spelled_out(pattern: Pattern) -> Int {
+  pattern.before.count(char => char != '?') + pattern.after.count(char => char != '?')
+}
 
 // If several patterns match, the one that spells out more of the name wins, and then the first.
 // A group's name starts with its folder's path, so files in different folders are never related.

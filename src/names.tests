@@ -18,6 +18,25 @@ test "related files get the same group" {
   expect member("north/old-día.dat") == "north/día backup"
 }
 
+// Returns the text with a `?` wherever a bit of `blanks` is set.
+fn blanked(text: Str, blanks: u8) -> Text {
+  var result = ""
+  for at, char in text.char_list() {
+    result.push_char(if ((blanks >> at) & 1) == 1 { '?' } else { char })
+  }
+
+  result
+}
+
+test "a file never goes to a vaguer form of a pattern that fits it" (blanks: u8, more: u8) {
+  exact = "{blanked("old-", blanks >> 4)}*{blanked(".bak", blanks)}"
+  vague = "{blanked("old-", (blanks | more) >> 4)}*{blanked(".bak", blanks | more)}"
+  listed: List<(Role, Str)> = [(:temporary, vague), (:backup, exact)]
+  patterns = listed.filter_map(((role, text)) => Pattern.parse(role, text))
+  expect membership(patterns.reversed(), "old-a.bak")?.role == :backup
+  if vague != exact { expect membership(patterns, "old-a.bak")?.role == :backup }
+}
+
 test "other files get none" {
   expect member(each("", ".dat", "notes.txt", "day.DAT", ".day.dat.x7")) == "none"
 }
