@@ -22,7 +22,8 @@
 
 ## Other rules
 - Files are related only within one folder, and case matters. If several patterns fit a name, the
-  one that spells out most of it wins. A folder with no file that fits is an error.
+  one that spells out most of it wins, and a `?` spells out nothing. In a tie it's the longer, and
+  then the first. A folder with no file that fits is an error.
 - Versions are ordered by modification time, but a backup is never newer than the current file. In a
   tie the twin is newest, and the backup oldest. So copy a crew's folder with its times (`cp -a`).
 - An empty file is cut short, even if the layout has no header.

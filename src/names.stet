@@ -26,8 +26,9 @@ spec fn spelled_out(pattern: Pattern) -> Int {
   pattern.before.count(char => char != '?') + pattern.after.count(char => char != '?')
 }
 
-// If several patterns match, the one that spells out more of the name wins, and then the first.
-// A group's name starts with its folder's path, so files in different folders are never related.
+// If several patterns match, the one that spells out more of the name wins, then the longer, and
+// then the first. A group's name starts with its folder's path, so files in different folders are
+// never related.
 pub fn membership(patterns: [Pattern], path: Str) -> Membership? {
   // A file is passed over only if its name fits no pattern.
   spec file_name = path[(path.find_last('/') else -1) + 1..].char_list()
@@ -43,7 +44,11 @@ pub fn membership(patterns: [Pattern], path: Str) -> Membership? {
   name_start = (path.find_last('/') else -1) + 1
   name = path[name_start..].char_list()
   matching = patterns.filter(pattern => pattern.matches(name))
-  best = try matching.min_by(pattern => -(pattern.before.size + pattern.after.size))
+  best = try matching.min_by(pattern => {
+    exact = pattern.before.count(char => char != '?') + pattern.after.count(char => char != '?')
+    (-exact, -(pattern.before.size + pattern.after.size))
+  })
+
   var group: Text = path[..name_start]
   for char in name[best.before.size..name.size - best.after.size] { group.push_char(char) }
   Membership { group, role: best.role }
