@@ -43,3 +43,9 @@ test "a damaged version supersedes nothing" {
   files = [("a.bak", checked_file("A B") + [1]), ("a.dat", checked_file("A=2 B") + [1])]
   expect extras(checked, files) == ("", "a.bak:A")
 }
+
+test "a change that only reached a twin is listed, even after the crew has saved again" {
+  twin = ("a.tmp", checked_file("A=9 B C")[..30])
+  expect extras(checked, [("a.bak", checked_file("A B")), twin, ("a.dat", checked_file("A B=2 D"))])
+    == ("", "a.tmp:A")
+}
