@@ -7,7 +7,7 @@ import ./losses {
 }
 import ./nameless { count_nameless }
 import ./revisits { list_revisits, needs_revisit }
-import ./salvage { is_readable_at }
+import ./salvage { Record, is_readable_at }
 import ./versions { Version, are_fairly_doubted, are_newest_first, as_read, compare }
 import ./versions { counts_as_whole, prefers_most_good_records, prefers_newest_whole, recommend }
 
@@ -117,6 +117,18 @@ pub proof fn no_household_is_dropped(group: Group) {
       }
     }
   }
+}
+
+// Work that only reached an interrupted save is never hidden, however old that file is.
+pub proof fn no_unsaved_work_is_hidden(group: Group, at: Size, record: Record) {
+  require at < group.versions.size and group.versions[at].salvage.records.has(record)
+  require every version in group.versions {
+    version.role == :temporary
+      or version.examination.damage is not none
+      or every other in version.salvage.records { other.bytes != record.bytes }
+  }
+
+  claim is_listed(survivors_of(group.versions, group.kept, group.extras), record.bytes)
 }
 
 // Returns whether the crew can leave this group as it is. A twin is a sign of an interrupted save
