@@ -35,7 +35,8 @@
   household, they're sought at every offset, which finds those appended after a torn one. A match
   that straddles two valid records in a row is taken for chance.
 - A household that only older versions have is listed, as it may not have been dropped on purpose.
-  If the kept version isn't whole, so is every older record that it lacks.
+  So is a record that's only in twins or in files that aren't whole, as later saves may never have
+  had it. If the kept version isn't whole, so is every older record that it lacks.
 - A damaged record names its household only if that whole field and the ones before it look intact.
   No checksum vouches for that name. Damaged records are taken to lie end to end after the last
   valid one, and zeros at the front of any but the first are skipped.

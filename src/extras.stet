@@ -53,8 +53,17 @@ pub spec fn lists_newer_records(versions: [Version], kept: Size?, newer: [Surviv
     }
 }
 
-// Whether the crew has no use for this older record: it's kept or listed as newer, or the kept
-// version is whole and one of those is of the same household.
+// Whether a save that finished has this record, so that later ones were made from it.
+spec fn was_saved(versions: [Version], bytes: [u8]) -> Bool {
+  any version in versions {
+    version.role != :temporary
+      and counts_as_whole(version)
+      and is_among(version.salvage.records, bytes)
+  }
+}
+
+// Whether the crew has no use for this older record: it's kept or listed as newer, or else it was
+// saved, the kept version is whole and one of those is of the same household.
 spec fn is_superseded(versions: [Version], kept: Size?, newer: [Survivor], record: Record) -> Bool {
   good = kept_records(versions, kept)
   is_among(good, record.bytes)
@@ -62,6 +71,7 @@ spec fn is_superseded(versions: [Version], kept: Size?, newer: [Survivor], recor
     or (kept is some(position)
       and position < versions.size
       and counts_as_whole(versions[position])
+      and was_saved(versions, record.bytes)
       and (has_household(newer, record.household)
         or any other in good { other.household == record.household }))
 }
@@ -114,6 +124,7 @@ pub fn find_extras(versions: [Version], kept: Size?) -> Extras {
   prove every survivor in unknown { is_older(survivor.version, kept) }
 
   // A whole version supersedes what older ones say of its households, but a damaged one may not.
+  // Nor does it supersede a change that only reached an interrupted save, which it never saw.
   if versions[position].is_whole() {
     households = Set.of(known.map(record => record.household))
     prove every household: Text {
@@ -121,9 +132,14 @@ pub fn find_extras(versions: [Version], kept: Size?) -> Extras {
         == (has_household(newer, household) or any other in good { other.household == household })
     }
 
-    older.retain(survivor => not households.has(survivor.record.household))
+    saved = saved_records(versions)
+    older.retain(survivor => {
+      not (households.has(survivor.record.household) and saved.has(survivor.record.bytes))
+    })
+
     prove every survivor in unknown {
-      households.has(survivor.record.household) or is_listed(older, survivor.record.bytes)
+      (households.has(survivor.record.household) and was_saved(versions, survivor.record.bytes))
+        or is_listed(older, survivor.record.bytes)
     }
 
     prove every version in versions {
@@ -136,6 +152,18 @@ pub fn find_extras(versions: [Version], kept: Size?) -> Extras {
   }
 
   Extras { newer, older }
+}
+
+fn saved_records(versions: [Version]) -> Set<List<u8>> {
+  claim every bytes: List<u8> { result.has(bytes) == was_saved(versions, bytes) }
+
+  var saved = Set<List<u8>>()
+  for version in versions {
+    if version.role == :temporary or not version.is_whole() { continue }
+    for record in version.salvage.records { saved.add(record.bytes) }
+  }
+
+  saved
 }
 
 pub spec fn survivors_of(versions: [Version], kept: Size?, extras: Extras) -> [Survivor] {
