@@ -28,6 +28,14 @@ test "a newer record makes up for a torn one, even if it differs" {
   expect lost([("a.tmp", torn("A B")), ("a.dat", checked_file("A"))]) == ("B", 0)
 }
 
+test "a record that a newer file only carried over doesn't make up for a torn change" {
+  backup = ("a.bak", checked_file("A B"))
+  current = ("a.dat", checked_file("A B C"))
+  expect lost([backup, ("a.tmp", torn("A B=2")), current]) == ("B", 0)
+  expect lost([backup, ("a.tmp", torn("A B")), current]) == ("", 0)
+  expect lost([backup, ("a.tmp", torn("A B=2")), ("a.dat", checked_file("A B=3"))]) == ("", 0)
+}
+
 test "the record of a first visit doesn't make up for that of a second" {
   second_visit = zeroed(checked_file("A A=2"), 20)
   expect lost([("a.bak", checked_file("A")), ("a.dat", second_visit)]) == ("A", 0)
