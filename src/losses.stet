@@ -21,6 +21,13 @@ spec fn can_stand_in(survivor: Survivor, version: Version, household: Str) -> Bo
     and every record in version.salvage.records { record.bytes != survivor.record.bytes }
 }
 
+// Whether the record was written after the version at `at`, and not just carried over.
+spec fn is_newer(versions: [Version], at: Int, bytes: [u8]) -> Bool {
+  every position, version in versions {
+    position < at or every record in version.salvage.records { record.bytes != bytes }
+  }
+}
+
 // Whether nothing makes up for this damaged record of the version at `at`, as NOTES.md has it.
 pub spec fn is_lost(remnant: Remnant, version: Version, at: Int, survivors: [Survivor]) -> Bool {
   opaque
@@ -61,13 +68,14 @@ pub fn find_losses(versions: [Version], survivors: [Survivor]) -> List<Loss> {
   claim lists_all_losses(versions, survivors, result)
   claim lists_only_losses(versions, survivors, result)
 
-  // A household that's named in a damaged record is listed, unless a record of it survives that's
-  // newer, or that agrees with all that's left of the damaged one.
+  // A household that's named in a damaged record is listed, unless a record of it survives that was
+  // written since, or that agrees with all that's left of the damaged one.
   claim every position, version in versions {
     every remnant in version.salvage.remnants {
       is_listed(result, remnant.household) or any survivor in survivors {
         survivor.record.household == remnant.household
-          and (survivor.version < position or agrees(remnant, survivor.record))
+          and (is_newer(versions, position, survivor.record.bytes)
+            or agrees(remnant, survivor.record))
       }
     }
   }
