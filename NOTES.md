@@ -41,9 +41,9 @@
   No checksum vouches for that name. Damaged records are taken to lie end to end after the last
   valid one, and zeros at the front of any but the first are skipped.
 - A record of the same household makes up for a torn one if the damaged file doesn't also hold it
-  intact, and it's newer or they agree as far as the torn one goes. If the file has several torn
-  records of a household, and there's no newer one, each takes that many that agree with it. A
-  change in the part that was lost can't be seen.
+  intact, and only newer versions have it or they agree as far as the torn one goes. If the file has
+  several torn records of a household, and there's no newer one, each takes that many that agree
+  with it. A change in the part that was lost can't be seen.
 - If a file may stop early and has no count to say by how much, whatever came after its end is listed
   as lost with no trace, unless a newer version is whole. With spare zeros, that includes a damaged
   file that ends in zeros.

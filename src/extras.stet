@@ -11,7 +11,7 @@ pub spec fn is_listed(survivors: [Survivor], bytes: [u8]) -> Bool {
   any survivor in survivors { survivor.record.bytes == bytes }
 }
 
-spec fn is_among(records: [Record], bytes: [u8]) -> Bool {
+pub spec fn is_among(records: [Record], bytes: [u8]) -> Bool {
   any record in records { record.bytes == bytes }
 }
 

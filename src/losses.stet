@@ -1,5 +1,5 @@
 // Works out which records in a group are lost for good, and whose they were.
-import ./extras { Survivor }
+import ./extras { Survivor, is_among }
 import ./salvage { Record, Remnant }
 import ./versions { Version, counts_as_whole }
 
@@ -24,16 +24,17 @@ spec fn can_stand_in(survivor: Survivor, version: Version, household: Str) -> Bo
 // Whether the record was written after the version at `at`, and not just carried over.
 spec fn is_newer(versions: [Version], at: Int, bytes: [u8]) -> Bool {
   every position, version in versions {
-    position < at or every record in version.salvage.records { record.bytes != bytes }
+    position < at or not is_among(version.salvage.records, bytes)
   }
 }
 
 // Whether nothing makes up for this damaged record of the version at `at`, as NOTES.md has it.
-pub spec fn is_lost(remnant: Remnant, version: Version, at: Int, survivors: [Survivor]) -> Bool {
+pub spec fn is_lost(remnant: Remnant, versions: [Version], at: Int, survivors: [Survivor]) -> Bool {
   opaque
+  version = versions.get(at) else return false
   stand_ins = survivors.filter(survivor => can_stand_in(survivor, version, remnant.household))
   torn = version.salvage.remnants.map(other => other.household).count_of(remnant.household)
-  (every survivor in stand_ins { survivor.version >= at })
+  (every survivor in stand_ins { not is_newer(versions, at, survivor.record.bytes) })
     and stand_ins.count(survivor => agrees(remnant, survivor.record)) < torn
 }
 
@@ -45,7 +46,7 @@ spec fn is_loss_of(loss: Loss, remnant: Remnant, at: Int) -> Bool {
 pub spec fn lists_all_losses(versions: [Version], survivors: [Survivor], losses: [Loss]) -> Bool {
   every at, version in versions {
     every remnant in version.salvage.remnants {
-      if is_lost(remnant, version, at, survivors) {
+      if is_lost(remnant, versions, at, survivors) {
         any loss in losses { is_loss_of(loss, remnant, at) }
       }
     }
@@ -57,7 +58,7 @@ pub spec fn lists_only_losses(versions: [Version], survivors: [Survivor], losses
   every loss in losses {
     loss.version < versions.size and any remnant in versions[loss.version].salvage.remnants {
       is_loss_of(loss, remnant, loss.version)
-        and is_lost(remnant, versions[loss.version], loss.version, survivors)
+        and is_lost(remnant, versions, loss.version, survivors)
     }
   }
 }
@@ -80,18 +81,27 @@ pub fn find_losses(versions: [Version], survivors: [Survivor]) -> List<Loss> {
     }
   }
 
+  if versions.all(version => version.salvage.remnants.is_empty()) { return [] }
+  origins = find_origins(versions)
   var losses = List<Loss>()
-  for position, version in versions {
-    invariant lists_all_losses(versions[..position], survivors, losses)
+  for position in 0..versions.size {
+    invariant every done in 0..position {
+      every remnant in versions[done].salvage.remnants {
+        if is_lost(remnant, versions, done, survivors) {
+          any loss in losses { is_loss_of(loss, remnant, done) }
+        }
+      }
+    }
 
-    losses.append(losses_in(version, position, survivors))
+    losses.append(losses_in(versions, position, survivors, origins))
   }
 
   prove every position, version in versions {
     every remnant in version.salvage.remnants {
-      is_lost(remnant, version, position, survivors) or any survivor in survivors {
+      is_lost(remnant, versions, position, survivors) or any survivor in survivors {
         survivor.record.household == remnant.household
-          and (survivor.version < position or agrees(remnant, survivor.record))
+          and (is_newer(versions, position, survivor.record.bytes)
+            or agrees(remnant, survivor.record))
       }
     }
   }
@@ -99,27 +109,74 @@ pub fn find_losses(versions: [Version], survivors: [Survivor]) -> List<Loss> {
   losses
 }
 
-fn losses_in(version: Version, position: Size, survivors: [Survivor]) -> List<Loss> {
-  claim every remnant in version.salvage.remnants {
-    if is_lost(remnant, version, position, survivors) {
+// For the bytes of each record, the position of the oldest version that has it.
+type Origins = Map<List<u8>, Size>
+
+spec fn are_origins(origins: Origins, versions: [Version]) -> Bool {
+  every bytes, origin in origins {
+    every at in 0..versions.size { is_newer(versions, at, bytes) == (origin < at) }
+  }
+}
+
+fn find_origins(versions: [Version]) -> Origins {
+  claim are_origins(result, versions)
+
+  var origins = Origins()
+  for position, version in versions {
+    for at, record in version.salvage.records {
+      invariant every bytes, origin in origins {
+        origin <= position and is_among(versions[origin].salvage.records, bytes)
+      }
+
+      invariant every done in 0..position {
+        every other in versions[done].salvage.records {
+          origins.get(other.bytes) is some(origin) and origin >= done
+        }
+      }
+
+      invariant every other in version.salvage.records[..at] {
+        origins.get(other.bytes) == position
+      }
+
+      origins[record.bytes] = position
+    }
+  }
+
+  origins
+}
+
+fn losses_in(
+  versions: [Version],
+  position: Size,
+  survivors: [Survivor],
+  origins: Origins,
+) -> List<Loss> {
+  proved require position < versions.size and are_origins(origins, versions)
+  claim every remnant in versions[position].salvage.remnants {
+    if is_lost(remnant, versions, position, survivors) {
       any loss in result { is_loss_of(loss, remnant, position) }
     }
   }
 
   claim every loss in result {
-    any remnant in version.salvage.remnants {
-      is_loss_of(loss, remnant, position) and is_lost(remnant, version, position, survivors)
+    any remnant in versions[position].salvage.remnants {
+      is_loss_of(loss, remnant, position) and is_lost(remnant, versions, position, survivors)
     }
   }
 
+  version = versions[position]
   if version.salvage.remnants.is_empty() { return [] }
   stand_ins = stand_ins_for(version, survivors)
   torn = count_each(version.salvage.remnants.map(remnant => remnant.household))
   var losses = List<Loss>()
   for remnant in version.salvage.remnants {
+    // A newer record replaces a damaged one. Older ones only do if nothing shows a change since,
+    // and there are enough of them for all the household's torn records in this version.
     candidates = stand_ins.get(remnant.household) else []
-    is_made_up_for = make_up_for(candidates, remnant, position, torn[remnant.household])
-    prove is_made_up_for != is_lost(remnant, version, position, survivors)
+    is_made_up_for = candidates.any(survivor => origins[survivor.record.bytes] < position)
+      or candidates.count(survivor => remnant.agrees_with(survivor.record))
+        >= torn[remnant.household]
+    prove is_made_up_for != is_lost(remnant, versions, position, survivors)
     if not is_made_up_for {
       losses.push(Loss { household: remnant.household, version: position, offset: remnant.offset })
     }
@@ -149,17 +206,6 @@ fn stand_ins_for(version: Version, survivors: [Survivor]) -> Map<Text, List<Surv
   }
 
   by_household
-}
-
-// A newer record replaces a damaged one. Older ones only do if nothing shows a change since, and
-// there are enough of them for all the `torn` records that the household has in that version.
-fn make_up_for(stand_ins: [Survivor], remnant: Remnant, remnant_version: Size, torn: Int) -> Bool {
-  claim result
-    == ((any survivor in stand_ins { survivor.version < remnant_version })
-      or stand_ins.count(survivor => agrees(remnant, survivor.record)) >= torn)
-
-  stand_ins.any(survivor => survivor.version < remnant_version)
-    or stand_ins.count(survivor => remnant.agrees_with(survivor.record)) >= torn
 }
 
 // Returns how many times each household appears.
