@@ -148,6 +148,14 @@ test "spare zeros don't hide that a file has turned to zeros, count and all" wit
   })
 }
 
+test "a file that's cut short may have held more, even if it has other damage first"
+    with scenarios {
+  with_tool(() => {
+    write_files([("a.dat", zeroed(plain_file("A B C D E"), 8, 16)[..30])])
+    expect run_command("plain crew").stdout.contains("a.dat should have had past byte 30")
+  })
+}
+
 test "a finished twin that was never renamed is kept, and nothing is lost" with scenarios {
   with_tool(() => {
     write_files([("a.dat", checked_file("A")), ("a.tmp", checked_file("A B"))])
