@@ -138,6 +138,33 @@ fn check_report(layout: Layout, files: [(Str, List<u8>)]) {
   expect described[group.versions.size].join(" ") == advice
 }
 
+const spare: Layout = layout_of("{samples.checked_text}\nspare zeros")
+
+// Some programs write a count of 0 at first, and put in the real one last.
+test "whatever scars a file has, no record is gone without a word" (
+  save: Save,
+  hole: (u8, u8),
+  is_counted: Bool,
+  is_twin: Bool,
+) {
+  var bytes = save.on_disk()
+  if not is_counted and bytes.size >= 4 { bytes = zeroed(bytes, 2, 4) }
+  start = Int(hole.0) % (bytes.size + 1)
+  bytes = zeroed(bytes, start, min(start + Int(hole.1) % 30, bytes.size))
+  layout = each(checked, spare)
+  group = group_of(layout, [(if is_twin { "a.tmp" } else { "a.dat" }, bytes)])
+  is_open_ended = report.render(survey_of(layout, group)).contains("should have had past byte")
+  found = group.versions[0].salvage
+  is_all_told =
+    found.records.size + found.remnants.size + group.nameless_losses >= save.records().size
+
+  // Only a count can show that a finished file was cut between two records.
+  looks_finished = group.versions[0].is_whole()
+    or (not is_twin and not layout.allows_spare_zeros and bytes.size % 12 == 4)
+  expect is_all_told or is_open_ended or looks_finished
+  if bytes.starts_with(save.intended()[..4]) { expect is_all_told and not is_open_ended }
+}
+
 // Nothing checks a record's last bytes, so one that's torn there looks valid after the next append.
 const appended: Layout = layout_of("""
   current *.dat
