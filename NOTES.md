@@ -45,8 +45,9 @@
   several torn records of a household, and there's no newer one, each takes that many that agree
   with it. A change in the part that was lost can't be seen.
 - If a file may stop early and has no count to say by how much, whatever came after its end is listed
-  as lost with no trace, unless a newer version is whole. With spare zeros, that includes a damaged
-  file that ends in zeros.
+  as lost with no trace, unless a newer version is whole. A file may stop early if it's empty, ends
+  inside its header or a record, is a twin, or is undamaged but stops before an older version does.
+  With spare zeros, so may any damaged file. A count that the file has outgrown says nothing.
 - A record in another group doesn't take a household off the list, though the list mentions it.
 - A household on the roster is listed if no group has a readable record of it.
 - A valid record is listed to be checked if its allowed zeros run straight into damage, or the next

@@ -18,6 +18,7 @@ pub data Salvage {
   records: List<Record> = [],
   remnants: List<Remnant> = [],
   expected_records: i128 = 0,  // how many the file was meant to hold, by its length or its header
+  is_counted: Bool = false,    // whether its header has a count that covers all that's in it
 }
 
 // Whether the record is really in the file, and fits the layout.
@@ -232,7 +233,9 @@ pub fn salvage(layout: Layout, bytes: [u8]) -> Salvage {
     slots += (end - start).ceil_div(layout.record.size)
   }
 
-  Salvage { records, remnants, expected_records: max(slots, header_count(layout, bytes) else 0) }
+  counted = header_count(layout, bytes)
+  is_counted = counted is some(count) and count >= slots
+  Salvage { records, remnants, expected_records: max(slots, counted else 0), is_counted }
 }
 
 // Returns how many records the file's header promises, if it's valid and has a count.

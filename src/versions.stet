@@ -75,15 +75,17 @@ pub spec fn counts_as_whole(version: Version) -> Bool {
 pub fn Version.is_whole(self) -> Bool { @examination.damage is none and @doubt is none }
 
 // Returns where the file's data stops, if that may be early, and nothing says how much more it
-// should have held. Its length says that of a zeroed file, unless the layout has spare zeros.
+// should have held. Its examination only knows the first damage, so this looks at the end itself.
 pub fn Version.open_end(self, layout: Layout) -> Size? {
-  if @doubt is not none { return @size }
-  if layout.count is not none and @examination.good_size > 0 { return none }
-  match @examination.damage {
-    some(:cut_short) => @size
-    some(:zero_tail) if layout.allows_spare_zeros => @examination.good_size
-    else => none
-  }
+  if @is_whole() or @salvage.is_counted { return none }
+  if @doubt is not none or @examination.damage is some(:cut_short) { return @size }
+
+  // Zeros that replaced records can't be told from spare ones, so the length says nothing.
+  records_end = @salvage.records.last().map(last => last.offset + layout.record.size)
+  if layout.allows_spare_zeros { return records_end else @examination.good_size }
+
+  is_cut = (@size - (records_end else layout.header.size)) % layout.record.size != 0
+  if is_cut or @role == :temporary { @size } else { none }
 }
 
 // Returns the records of the good portion.
