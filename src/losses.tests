@@ -79,6 +79,13 @@ test "a record that runs into forbidden zeros is suspect, unless another version
   expect group_of(plain, [backup, damaged]).suspects.is_empty()
 }
 
+test "so is a record whose first bytes may be the last of those zeros" {
+  numbered = layout_of("current *.dat\nrecord\nhome u16le 1.. household\nsockets u8 1..40")
+  bytes = [u16(1305), 1306, 1307, 1308].flat_map(home => concat([home.le_bytes(), [4]]))
+  suspects = group_of(numbered, [("a.dat", zeroed(bytes, 3, 7))]).suspects
+  expect suspects.map(suspect => suspect.record.household) == ["1280"]
+}
+
 test "a record is suspect if the next append starts in an end that nothing checks" {
   padded = layout_of("{samples.checked_text}\nreserved bytes 4")
   bytes = concat([header(2), checked_record("A"), [1], checked_record("B"), [1, 2, 3, 4]])
