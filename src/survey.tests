@@ -165,6 +165,41 @@ test "whatever scars a file has, no record is gone without a word" (
   if bytes.starts_with(save.intended()[..4]) { expect is_all_told and not is_open_ended }
 }
 
+// Zeros can change either end of this record, and leave it valid.
+const numbered: Layout = layout_of("""
+  current *.dat
+  header
+    magic    marker PC
+  record
+    home     u16le household
+    sockets  u8 1..40
+    reading  u16be
+  """)
+
+test "a record that zeros changed is never passed off as it was written" (
+  visits: List<(u16, u16)>,
+  wiped: u8,
+  overlap: (u8, u8),
+) {
+  records =
+    visits.first_items(6).map(visit => { concat([visit.0.le_bytes(), [4], visit.1.be_bytes()]) })
+
+  if records.is_empty() { return }
+
+  // The zeros wipe out one record, so they can be seen, and reach into those on each side.
+  written = concat(["PC", records.flat_map(record => record)])
+  at = 2 + 5 * (Int(wiped) % records.size)
+  start = max(at - Int(overlap.0) % 8, 0)
+  end = min(at + 5 + Int(overlap.1) % 8, written.size)
+  group = group_of(numbered, [("a.dat", zeroed(written, start, end))])
+  for survivor in group.survivors() {
+    offset = survivor.record.offset
+    if not group.suspects.has(survivor) {
+      expect survivor.record.bytes == written[offset..offset + 5]
+    }
+  }
+}
+
 // Nothing checks a record's last bytes, so one that's torn there looks valid after the next append.
 const appended: Layout = layout_of("""
   current *.dat
