@@ -50,9 +50,9 @@
   With spare zeros, so may any damaged file. A count that the file has outgrown says nothing.
 - A record in another group doesn't take a household off the list, though the list mentions it.
 - A household on the roster is listed if no group has a readable record of it.
-- A valid record is listed to be checked if its allowed zeros run straight into damage, or the next
-  record starts in an end that nothing checks, unless another version confirms it. It still counts
-  as good.
+- A valid record is listed to be checked if allowed zeros at either end of it run straight into
+  damage, or the next record starts in an end that nothing checks, unless another version confirms
+  it. It still counts as good.
 - A group needs a look if any version isn't whole, it has a twin or no current file, or it has
   newer or older records to list.
 - Links below the folder aren't followed. A link or a pipe that's named like a version isn't judged,

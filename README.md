@@ -115,7 +115,7 @@ into words. So these are only tested:
 - Telling folders from files, the name of a file's group, and reading its time.
 - That a file is judged whenever it can be read, and isn't while it's open for writing.
 - Which of the kinds of damage a file is said to have, beyond the rule on zeros.
-- Which valid records may have a torn end, and which files may have stopped early with no count.
+- Which valid records may be torn at either end, and which files may have stopped early with no count.
 - The report's wording, that it shows all that the survey found, and the exit codes 0 and 1.
 - That the program doesn't panic. Indexes, arithmetic and the shape of a layout are checked at run
   time, wherever the compiler can't rule out a fault.

@@ -221,11 +221,16 @@ pub fn count_each(households: [Text]) -> Map<Text, Int> {
   counts
 }
 
-spec fn is_confirmed(versions: [Version], bytes: [u8]) -> Bool {
-  any version in versions {
-    any record in version.salvage.records {
-      record.bytes == bytes and (counts_as_whole(version) or not record.may_be_torn)
-    }
+spec fn vouches_for(version: Version, bytes: [u8]) -> Bool {
+  any record in version.salvage.records {
+    record.bytes == bytes and (counts_as_whole(version) or not record.may_be_torn)
+  }
+}
+
+// A record with the same bytes in the same file is of another visit, and confirms nothing.
+spec fn is_confirmed(versions: [Version], survivor: Survivor) -> Bool {
+  any at, version in versions {
+    at != survivor.version and vouches_for(version, survivor.record.bytes)
   }
 }
 
@@ -233,10 +238,10 @@ pub spec fn is_suspect(versions: [Version], survivor: Survivor) -> Bool {
   survivor.record.may_be_torn
     and survivor.version < versions.size
     and versions[survivor.version].examination.damage is not none
-    and not is_confirmed(versions, survivor.record.bytes)
+    and not is_confirmed(versions, survivor)
 }
 
-// Returns the survivors that fit the layout, but may have lost their end to what comes after them.
+// Returns the survivors that fit the layout, but may have lost a part to the damage beside them.
 // The layout allows those bytes, so they aren't called damage, but the crew should look.
 pub fn find_suspects(versions: [Version], survivors: [Survivor]) -> List<Survivor> {
   claim every survivor: Survivor {
@@ -248,12 +253,32 @@ pub fn find_suspects(versions: [Version], survivors: [Survivor]) -> List<Survivo
   })
 
   if suspects.is_empty() { return [] }
-  var confirmed = Set<List<u8>>()
-  for version in versions {
-    for record in version.salvage.records {
-      if version.is_whole() or not record.may_be_torn { confirmed.add(record.bytes) }
-    }
+  sure = versions.map(sure_records)
+  prove every suspect in suspects {
+    is_sure_elsewhere(sure, suspect) == is_confirmed(versions, suspect)
   }
 
-  suspects.filter(suspect => not confirmed.has(suspect.record.bytes))
+  suspects.filter(suspect => not is_sure_elsewhere(sure, suspect))
+}
+
+fn is_sure_elsewhere(sure: [Set<List<u8>>], suspect: Survivor) -> Bool {
+  claim result
+    == any at, records in sure { at != suspect.version and records.has(suspect.record.bytes) }
+
+  for at, records in sure {
+    if at != suspect.version and records.has(suspect.record.bytes) { return true }
+  }
+
+  false
+}
+
+fn sure_records(version: Version) -> Set<List<u8>> {
+  claim every bytes: List<u8> { result.has(bytes) == vouches_for(version, bytes) }
+
+  var sure = Set<List<u8>>()
+  for record in version.salvage.records {
+    if version.is_whole() or not record.may_be_torn { sure.add(record.bytes) }
+  }
+
+  sure
 }

@@ -1,3 +1,4 @@
+import crc
 import ./samples { checked, checked_file, group_of, layout_of, plain, plain_file }
 import ./samples { checked_record, header, plain_record, zeroed, zeros }
 
@@ -84,6 +85,21 @@ test "so is a record whose first bytes may be the last of those zeros" {
   bytes = [u16(1305), 1306, 1307, 1308].flat_map(home => concat([home.le_bytes(), [4]]))
   suspects = group_of(numbered, [("a.dat", zeroed(bytes, 3, 7))]).suspects
   expect suspects.map(suspect => suspect.record.household) == ["1280"]
+}
+
+test "another visit in the same file doesn't confirm a record that zeros made just like it" {
+  visits = plain_record("A", 1, "M") + plain_file("A B")
+  suspects = group_of(plain, [("a.dat", zeroed(visits, 14))]).suspects
+  expect suspects.map(suspect => Int(suspect.record.offset)) == [8]
+}
+
+test "a record's first zeros aren't suspect if a valid one is before it, or a checksum covers them" {
+  numbered = layout_of("current *.dat\nrecord\nhome u16be 1.. household\nsockets u8 0..40")
+  expect group_of(numbered, [("a.dat", [0, 1, 0, 0, 2, 4, 9])]).suspects.is_empty()
+
+  summed = layout_of("current *.dat\nrecord\nhome u16be household\ncheck crc32le")
+  group = group_of(summed, [("a.dat", concat([zeros(6), [0, 7], crc.crc32(0, [0, 7]).le_bytes()]))])
+  expect group.survivors().size == 1 and group.suspects.is_empty()
 }
 
 test "a record is suspect if the next append starts in an end that nothing checks" {

@@ -209,7 +209,7 @@ test "with no count or checksum, the report says what it can't be sure of" with 
       b:
         b.dat  2027-01-05T08:04:00Z  ends in zeros; good for 8 of 16 bytes, 1 record
         No version is known to be whole. Keep the first 8 bytes of b.dat.
-        Check these, as the damage may start inside them:
+        Check these, as the damage may reach into them:
           b.dat at byte 0:  home=C  sockets=1  meter=M
 
       Lost with no trace of the household:

@@ -58,7 +58,7 @@ fn Page.add_scarred_group(edit self, layout: Layout, group: Group) {
   @line("  {advice(group)}")
   @add_survivors("Newer records that can still be read:", layout, group, group.extras.newer)
   @add_survivors("Records that only older versions have:", layout, group, group.extras.older)
-  @add_survivors("Check these, as the damage may start inside them:", layout, group, group.suspects)
+  @add_survivors("Check these, as the damage may reach into them:", layout, group, group.suspects)
   @end_paragraph()
 }
 

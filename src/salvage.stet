@@ -7,7 +7,7 @@ pub data Record {
   offset: Size,
   household: Text,
   bytes: List<u8>,
-  may_be_torn: Bool,  // its end may really be the zeros after it, or the next append's start
+  may_be_torn: Bool,  // part of it may really be the zeros beside it, or the next append's start
 }
 
 // A damaged record that still says whose it was. `bytes` are those that seem to have survived, and
@@ -314,10 +314,20 @@ fn Record.at(layout: Layout, file: [u8], offset: Size, is_followed: Bool) -> Rec
   end = offset + layout.record.size
   bytes = file[offset..end]
   household = layout.household.value(bytes) else panic("a valid record names its household")
-  may_be_torn = not is_followed
+  may_lack_end = not is_followed
     and not layout.has_sealed_records()
     and ((file[end - 1] == 0 and file.get(end) == 0) or has_append_inside(layout, file, offset))
-  Record { offset, household, bytes, may_be_torn }
+  may_lack_start = not layout.has_checksum()
+    and file[offset] == 0
+    and file.get(offset - 1) == 0
+    and follows_damage(layout, file, offset)
+  Record { offset, household, bytes, may_be_torn: may_lack_start or may_lack_end }
+}
+
+// Returns whether the header or the record that ends at `offset` is invalid.
+fn follows_damage(layout: Layout, file: [u8], offset: Size) -> Bool {
+  before = if offset == layout.header.size { layout.header } else { layout.record }
+  not before.accepts(file[offset - before.size..offset])
 }
 
 // Returns whether another record starts inside the one at `offset`.
