@@ -1,3 +1,4 @@
+import crc
 import ./samples { checked, checked_file, checked_record, header, layout_of, plain, plain_file }
 import ./samples { zeroed, zeros }
 
@@ -63,6 +64,22 @@ test "part of a name is never taken for another household" {
 
   numbered = layout_of("current *\nrecord\nhome u16le household\ncheck crc32le")
   expect summary(numbered, zeros(7) + [1, 9, 9, 9, 9]) == " |  | 2"
+}
+
+test "nor is it if a lost sector starts inside the name, and the record goes on after that" {
+  photos = layout_of("""
+    current *
+    header
+      title  bytes 508
+    record
+      home   text 8 zero-padded household
+      photo  bytes 1012
+      check  crc32le
+    """)
+  body = concat(["HH-12", zeros(3), "x".repeat(1012)])
+  bytes = concat([zeros(508), body, crc.crc32(0, body).le_bytes()])
+  expect summary(photos, zeroed(bytes, 512, 1024)) == " |  | 1"
+  expect summary(photos, zeroed(bytes, 1024)) == " | HH-12 | 1"
 }
 
 test "stray data doesn't name a household" {
