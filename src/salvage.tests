@@ -82,6 +82,38 @@ test "nor is it if a lost sector starts inside the name, and the record goes on 
   expect summary(photos, zeroed(bytes, 1024)) == " | HH-12 | 1"
 }
 
+test "whichever sectors are lost, a damaged record names its own household or none" (
+  title: u16,
+  lost: u8,
+) {
+  (kind, name, household) = each(
+    ("text 4 zero-padded", copy "H123".bytes, "H123"),
+    ("u32le", concat([[1, 1, 1, 1]]), "16843009"),
+  )
+
+  // The name is in the middle of the first record, and a sector may start at any byte of it.
+  lead = 1018 + Int(title) % 8
+  photos = layout_of("""
+    current *
+    record
+      before  bytes {lead}
+      home    {kind} household
+      after   bytes 700
+      check   crc32le
+    """)
+  body = concat(["x".repeat(lead), name, "x".repeat(700)])
+  var bytes = concat([body, crc.crc32(0, body).le_bytes()])
+  for sector in 0..4 {
+    if ((lost >> sector) & 1) == 1 {
+      bytes = zeroed(bytes, 512 * sector, min(512 * (sector + 1), bytes.size))
+    }
+  }
+
+  named = salvage(photos, bytes).remnants.map(remnant => remnant.household)
+  expect named.all(other => other == household)
+  if lost % 16 != 0 and bytes[lead..lead + 4] == name { expect named == [household] }
+}
+
 test "stray data doesn't name a household" {
   marked = layout_of("current *\nrecord\nstart marker R\nhome u8 household\nend marker ;")
   expect summary(marked, "xyz") == " |  | 1"
