@@ -37,9 +37,10 @@
 - A household that only older versions have is listed, as it may not have been dropped on purpose.
   So is a record that's only in twins or in files that aren't whole, as later saves may never have
   had it. If the kept version isn't whole, so is every older record that it lacks.
-- A damaged record names its household only if that whole field and the ones before it look intact.
-  No checksum vouches for that name. Damaged records are taken to lie end to end after the last
-  valid one, and zeros at the front of any but the first are skipped.
+- A damaged record names its household only if that whole field and the ones before it look intact,
+  and no part of that field is in a 512-byte sector of zeros. No checksum vouches for that name.
+  Damaged records are taken to lie end to end after the last valid one, and zeros at the front of
+  any but the first are skipped.
 - A record of the same household makes up for a torn one if the damaged file doesn't also hold it
   intact, and only newer versions have it or they agree as far as the torn one goes. If the file has
   several torn records of a household, and there's no newer one, each takes that many that agree

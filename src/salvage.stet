@@ -1,6 +1,8 @@
 // Picks out all that can still be read from one file, on both sides of its damage.
-import ./fields { allows, only_zeros, without_final_zeros }
+import ./fields { allows, is_all_zeros, only_zeros, without_final_zeros }
 import ./layout { Layout, is_valid_at, start_of_record }
+
+const sector_size = 512  // the least that a disk writes, or loses, at once
 
 // A complete record that fits the layout.
 pub data Record {
@@ -134,6 +136,11 @@ spec fn is_named_at(layout: Layout, file: [u8], gap: Gap, offset: Int) -> Bool {
     and start <= layout.household.start
     and layout.household.end <= left.size
     and layout.household.value(left) is not none
+    and not touches_blank_sector(
+      file,
+      offset + layout.household.start,
+      offset + layout.household.end,
+    )
     and every field in layout.record.fields {
       if start <= field.start < layout.household.start { allows(field, left) }
     }
@@ -396,7 +403,28 @@ fn Remnant.at(
   }
 
   household = try legible_household(layout, surviving, start)
+
+  // In a long record, data may go on after a lost sector whose zeros pass for part of the name.
+  if touches_blank_sector(file, offset + layout.household.start, offset + layout.household.end) {
+    return none
+  }
+
   Remnant { offset, household, start, bytes: surviving[start..] }
+}
+
+// Returns whether any of these bytes is in a sector that holds only zeros.
+fn touches_blank_sector(file: [u8], start: Size, end: Size) -> Bool {
+  claim if start < end <= file.size {
+    result == any at in start..end {
+      only_zeros(file[at - at % 512..min(at - at % 512 + 512, file.size)])
+    }
+  }
+
+  for sector in start - start % sector_size..min(end, file.size) by sector_size {
+    if is_all_zeros(file[sector..min(sector + sector_size, file.size)]) { return true }
+  }
+
+  false
 }
 
 // The whole field has to have survived, or HH-12 with its end zeroed would be read as HH-1.
