@@ -1,0 +1,71 @@
+#!/usr/bin/env python3
+"""Checks that damage doesn't make a survey's time grow faster than its files."""
+import os
+import resource
+import subprocess
+import sys
+import tempfile
+import zlib
+from pathlib import Path
+
+EXAMPLE = Path(__file__).resolve().parent.parent / "example"
+sys.dont_write_bytecode = True
+sys.path.insert(0, str(EXAMPLE))
+from make_crew import installs, record, write, zeroed
+
+INSTALLS = (EXAMPLE / "installs.layout").read_text()
+
+# Zeros fit all but the checksum, so it takes a whole record's work to reject them.
+NOTES = """
+current    *.dat
+temporary  .*.dat.??????
+backup     *.dat.bak
+record
+  home     u32le household
+  notes    text 8000 zero-padded optional
+  check    crc32le
+"""
+
+# Each survey below takes well under a second. One that went over the same bytes again for each
+# file or each offset would take over ten.
+MAX_CPU_SECONDS = 5
+
+
+def long_record(home):
+    body = home.to_bytes(4, "little") + b"roof needs a mast".ljust(8000, b"\0")
+    return body + zlib.crc32(body).to_bytes(4, "little")
+
+
+def survey(case, layout, files):
+    """Takes the files oldest first, and returns the report."""
+    with tempfile.TemporaryDirectory(dir=".") as top:
+        Path(top, "layout").write_text(layout)
+        for minute, (name, contents) in enumerate(files):
+            write(f"{top}/crew/{name}", minute, contents)
+        before = resource.getrusage(resource.RUSAGE_CHILDREN).ru_utime
+        command = [os.environ["PROGRAM"], f"{top}/layout", f"{top}/crew"]
+        done = subprocess.run(command, capture_output=True, text=True, timeout=120)
+        seconds = resource.getrusage(resource.RUSAGE_CHILDREN).ru_utime - before
+    assert done.returncode == 1, (case, done.returncode, done.stderr)
+    assert seconds < MAX_CPU_SECONDS, f"{case} took {seconds:.1f} s"
+    return done.stdout
+
+
+def twins(contents):
+    return [(f".a.dat.{number:06}", twin) for number, twin in enumerate(contents)]
+
+
+def a_year_of_leftover_twins():
+    saved = installs([record(home) for home in range(1000)])
+    report = survey("twins", INSTALLS, twins([saved[:-20]] * 600) + [("a.dat", saved)])
+    assert "Keep a.dat." in report and "No household's details are known to be lost." in report
+
+
+def long_records_that_turn_to_zeros():
+    saved = b"".join(long_record(home) for home in range(1000))
+    report = survey("zeros", NOTES, [("a.dat", zeroed(saved, 100 * 8008))])
+    assert "at least 900 records" in report
+
+
+a_year_of_leftover_twins()
+long_records_that_turn_to_zeros()
