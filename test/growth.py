@@ -67,5 +67,31 @@ def long_records_that_turn_to_zeros():
     assert "at least 900 records" in report
 
 
+def every_scar_in_every_kind_of_group():
+    short = installs([record(home) for home in range(100_000)])
+    long = b"".join(long_record(home) for home in range(600))
+    layouts = {
+        "short records": (INSTALLS, short),
+        "long records": (NOTES, long),
+        "spare zeros": (NOTES + "spare zeros", long + bytes(len(long))),
+    }
+    scars = {
+        "a cut": lambda saved: saved[: len(saved) // 3 + 20],
+        "a zero tail": lambda saved: zeroed(saved, len(saved) // 3 + 20),
+        "a hole": lambda saved: zeroed(saved[: len(saved) // 3], 512) + saved[len(saved) // 3 :],
+    }
+    for kind, (layout, saved) in layouts.items():
+        for scar, damage in scars.items():
+            leftovers = twins([damage(saved[:3000])] * 600)
+            groups = {
+                "a backup": [("a.dat.bak", saved), ("a.dat", damage(saved))],
+                "older twins": leftovers + [("a.dat", saved)],
+                "newer twins": [("a.dat", saved)] + leftovers,
+            }
+            for group, files in groups.items():
+                survey(f"{kind} with {scar} and {group}", layout, files)
+
+
+every_scar_in_every_kind_of_group()
 a_year_of_leftover_twins()
 long_records_that_turn_to_zeros()
