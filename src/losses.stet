@@ -81,7 +81,23 @@ pub fn find_losses(versions: [Version], survivors: [Survivor]) -> List<Loss> {
     }
   }
 
-  if versions.all(version => version.salvage.remnants.is_empty()) { return [] }
+  torn = Set.of(versions.flat_map(version => {
+    version.salvage.remnants.map(remnant => remnant.household)
+  }))
+
+  if torn.is_empty() { return [] }
+
+  // Each damaged version goes through these, and a group may have hundreds of leftover twins.
+  relevant = survivors.filter(survivor => torn.has(survivor.record.household))
+  prove every at, version in versions {
+    every remnant in version.salvage.remnants {
+      is_lost(remnant, versions, at, relevant) == is_lost(remnant, versions, at, survivors)
+    }
+  } by {
+    prove torn.has(remnant.household)
+    stand_ins_are_relevant(survivors, torn, version, remnant.household)
+  }
+
   origins = find_origins(versions)
   var losses = List<Loss>()
   for position in 0..versions.size {
@@ -93,7 +109,7 @@ pub fn find_losses(versions: [Version], survivors: [Survivor]) -> List<Loss> {
       }
     }
 
-    losses.append(losses_in(versions, position, survivors, origins))
+    losses.append(losses_in(versions, position, relevant, origins))
   }
 
   prove every position, version in versions {
@@ -107,6 +123,23 @@ pub fn find_losses(versions: [Version], survivors: [Survivor]) -> List<Loss> {
   }
 
   losses
+}
+
+proof fn stand_ins_are_relevant(
+  survivors: [Survivor],
+  torn: Set<Text>,
+  version: Version,
+  household: Text,
+) {
+  require torn.has(household)
+
+  spec relevant = survivors.filter(survivor => torn.has(survivor.record.household))
+  claim relevant.filter(survivor => can_stand_in(survivor, version, household))
+    == survivors.filter(survivor => can_stand_in(survivor, version, household))
+
+  if survivors.size > 0 {
+    stand_ins_are_relevant(survivors[..survivors.size - 1], torn, version, household)
+  }
 }
 
 // For the bytes of each record, the position of the oldest version that has it.

@@ -21,18 +21,27 @@ spec fn has_most_mentions(versions: [Version], counts: Map<Text, Int>) -> Bool {
   }
 }
 
+spec fn is_count_of(versions: [Version], named: Int) -> Bool {
+  opaque
+  any counts: Map<Text, Int> {
+    has_most_mentions(versions, counts) and named == counts.values().sum()
+  }
+}
+
 // Returns how many records, at least, are gone without a trace of whose they were. That's how many
 // more some version was meant to hold than the versions can put a name to.
 pub fn count_nameless(versions: [Version]) -> i128 {
   // It's the greatest shortfall of any version that isn't whole.
   claim result >= 0 and every at, version in versions {
     counts_as_whole(version)
-      or result >= version.salvage.expected_records - count_named(witnesses(versions, at))
+      or result
+        >= version.salvage.expected_records - count_named(versions)[last_witness(versions, at)]
   }
 
   claim result == 0 or any at, version in versions {
     not counts_as_whole(version)
-      and result == version.salvage.expected_records - count_named(witnesses(versions, at))
+      and result
+        == version.salvage.expected_records - count_named(versions)[last_witness(versions, at)]
   }
 
   // No record goes missing unnoticed, if the whole group has too few names to account for it.
@@ -45,53 +54,64 @@ pub fn count_nameless(versions: [Version]) -> i128 {
     not counts_as_whole(version) and result <= version.salvage.expected_records - named_in(version)
   }
 
+  if versions.all(version => version.is_whole()) { return 0 }
+  named = count_named(versions)
   var nameless = i128(0)
   for position, version in versions {
     if version.is_whole() { continue }
     nameless =
-      max(nameless, version.salvage.expected_records - count_named(witnesses(versions, position)))
+      max(nameless, version.salvage.expected_records - named[last_witness(versions, position)])
   }
 
   nameless
 }
 
-// Returns the versions that may name the records of the one at `position`. It was made from the
-// last whole version before it, so what only earlier ones had wasn't in it.
-fn witnesses(versions: [Version], position: Size) -> [Version] {
+// Returns the oldest version that may name the records of the one at `position`. It was made from
+// the last whole version before it, so what only earlier ones had wasn't in it.
+fn last_witness(versions: [Version], position: Size) -> Size {
   require position < versions.size
-  claim position < result.size <= versions.size and identical(result, versions[..result.size])
-  claim every at in position..result.size - 1 { not counts_as_whole(versions[at]) }
-  claim result.size == versions.size or counts_as_whole(versions[result.size - 1])
+  claim position <= result < versions.size
+  claim every at in position..result { not counts_as_whole(versions[at]) }
+  claim result == versions.size - 1 or counts_as_whole(versions[result])
 
-  steps = versions[position..].find_where(older => older.is_whole()) else return versions
-  versions[..position + steps + 1]
+  steps = versions[position..].find_where(older => older.is_whole()) else return versions.size - 1
+  position + steps
 }
 
-// Each household counts for as many records as it has in the version that has most of them.
-fn count_named(versions: [Version]) -> Int {
-  claim any counts: Map<Text, Int> {
-    has_most_mentions(versions, counts) and result == counts.values().sum()
+// Returns, for each version, how many records it and the newer ones can name between them. Each
+// household counts for as many records as it has in the version that has most of them.
+fn count_named(versions: [Version]) -> List<Int> {
+  claim result.size == versions.size
+  claim every last, named in result { is_count_of(versions[..last + 1], named) }
+  claim every last, named in result { named_in(versions[last]) <= named <= versions.sum(named_in) }
+  claim every last in 0..result.size {
+    every at in 0..last { result[at] <= result[last] }
   }
 
-  claim result <= versions.sum(named_in)
-  claim every version in versions { result >= named_in(version) }
-
-  var most_mentions = Map<Text, Int>()
+  var most_mentions = Map<Text, Int>(), total = 0, totals = List<Int>()
   for at, version in versions {
     invariant has_most_mentions(versions[..at], most_mentions)
-    invariant most_mentions.values().sum() <= versions[..at].sum(named_in)
-    invariant every done in versions[..at] { most_mentions.values().sum() >= named_in(done) }
+    invariant total == most_mentions.values().sum() and total <= versions[..at].sum(named_in)
+    invariant totals.size == at
+    invariant every last, named in totals { is_count_of(versions[..last + 1], named) }
+    invariant every last, named in totals { named_in(versions[last]) <= named <= total }
+    invariant every last in 0..at {
+      every done in 0..last { totals[done] <= totals[last] }
+    }
 
     intact = version.salvage.records.map(record => record.household)
     torn = version.salvage.remnants.map(remnant => remnant.household)
-    raise_counts(edit most_mentions, count_each(intact + torn))
+    total += raise_counts(edit most_mentions, count_each(intact + torn))
+    prove has_most_mentions(versions[..at + 1], most_mentions)
+    prove is_count_of(versions[..at + 1], total)
+    totals.push(total)
   }
 
-  most_mentions.values().sum()
+  totals
 }
 
-// Raises each household's count to at least what it is in `other`.
-fn raise_counts(edit counts: Map<Text, Int>, other: Map<Text, Int>) {
+// Raises each household's count to at least what it is in `other`, and returns how much that adds.
+fn raise_counts(edit counts: Map<Text, Int>, other: Map<Text, Int>) -> Int {
   proved require (every _, count in counts { count >= 0 })
     and every _, count in other { count >= 0 }
   claim every household: Text {
@@ -100,17 +120,20 @@ fn raise_counts(edit counts: Map<Text, Int>, other: Map<Text, Int>) {
   }
 
   claim every _, count in counts { count >= 0 }
-  claim (old counts).values().sum() <= counts.values().sum()
+  claim result >= 0 and counts.values().sum() == (old counts).values().sum() + result
   claim other.values().sum() <= counts.values().sum()
   claim counts.values().sum() <= (old counts).values().sum() + other.values().sum()
 
+  var added = 0
   for household, count in other {
     edit most = counts.get_or_insert(household, 0)
+    added += max(count - most, 0)
     most = max(most, count)
   }
 
   proof total_is_no_greater(counts.entry_list(), (old counts).entry_list() + other.entry_list())
   proof total_is_no_greater(other.entry_list(), counts.entry_list())
+  added
 }
 
 // Counts that are each matched by one as large have no greater total.
