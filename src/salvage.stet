@@ -278,9 +278,10 @@ fn find_records(layout: Layout, file: [u8]) -> List<Record> {
   stride = if layout.has_checksum() { 1 } else { layout.record.size }
   spare_start = start_of_spare_zeros(layout, file)
   var records = List<Record>(), offset = layout.header.size
-  var is_valid = layout.has_record_at(file, offset)
+  var is_valid = layout.has_record_at(file, offset), zeros_end = 0
   while offset < spare_start and offset + layout.record.size <= file.size {
     invariant offset >= layout.header.size and is_valid == is_valid_at(layout.record, file, offset)
+    invariant zeros_end <= file.size and every at in offset..zeros_end { file[at] == 0 }
     invariant layout.has_checksum() or (offset - layout.header.size) % layout.record.size == 0
     invariant every record in records {
       is_in_file(layout, file, record) and record.offset < offset
@@ -307,13 +308,40 @@ fn find_records(layout: Layout, file: [u8]) -> List<Record> {
     // search goes on from inside it.
     if is_followed {
       offset += layout.record.size
-    } else {
-      offset += stride
-      is_valid = layout.has_record_at(file, offset)
+      continue
     }
+
+    // If zeros aren't a record here, they aren't at the later offsets of the same run either.
+    if not is_valid and layout.has_checksum() {
+      if zeros_end <= offset { zeros_end = end_of_zeros(file, offset) }
+      proof zeros_are_rejected_alike(layout, file, offset, zeros_end)
+      offset = max(offset, zeros_end - layout.record.size)
+    }
+
+    offset += stride
+    is_valid = layout.has_record_at(file, offset)
   }
 
   records
+}
+
+fn end_of_zeros(file: [u8], start: Size) -> Size {
+  claim start <= result <= file.size and every at in start..result { file[at] == 0 }
+
+  start + (file[start..].find_where(byte => byte != 0) else file.size - start)
+}
+
+proof fn zeros_are_rejected_alike(layout: Layout, file: [u8], start: Size, end: Int) {
+  spec size = layout.record.size
+
+  require end <= file.size and every at in start..end { file[at] == 0 }
+  require not is_valid_at(layout.record, file, start)
+
+  claim every offset in start..=end - size { not is_valid_at(layout.record, file, offset) }
+
+  prove every offset in start..=end - size {
+    file[offset..offset + size] == file[start..start + size]
+  }
 }
 
 // `is_followed` is true if another valid record starts just where this one ends.
