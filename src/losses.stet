@@ -201,12 +201,13 @@ fn losses_in(
   if version.salvage.remnants.is_empty() { return [] }
   stand_ins = stand_ins_for(version, survivors)
   torn = count_each(version.salvage.remnants.map(remnant => remnant.household))
+  renewed = find_renewed(versions, position, stand_ins, origins)
   var losses = List<Loss>()
   for remnant in version.salvage.remnants {
     // A newer record replaces a damaged one. Older ones only do if nothing shows a change since,
     // and there are enough of them for all the household's torn records in this version.
     candidates = stand_ins.get(remnant.household) else []
-    is_made_up_for = candidates.any(survivor => origins[survivor.record.bytes] < position)
+    is_made_up_for = renewed.has(remnant.household)
       or candidates.count(survivor => remnant.agrees_with(survivor.record))
         >= torn[remnant.household]
     prove is_made_up_for != is_lost(remnant, versions, position, survivors)
@@ -239,6 +240,30 @@ fn stand_ins_for(version: Version, survivors: [Survivor]) -> Map<Text, List<Surv
   }
 
   by_household
+}
+
+// Returns the households that have a stand-in which was written after the version at `position`.
+fn find_renewed(
+  versions: [Version],
+  position: Size,
+  stand_ins: Map<Text, List<Survivor>>,
+  origins: Origins,
+) -> Set<Text> {
+  proved require are_origins(origins, versions) and position < versions.size
+  claim every household: Text {
+    result.has(household) == any survivor in (stand_ins.get(household) else []) {
+      is_newer(versions, position, survivor.record.bytes)
+    }
+  }
+
+  var renewed = Set<Text>()
+  for household, survivors in stand_ins {
+    if survivors.any(survivor => origins[survivor.record.bytes] < position) {
+      renewed.add(household)
+    }
+  }
+
+  renewed
 }
 
 // Returns how many times each household appears.
