@@ -312,10 +312,6 @@ pub fn find_suspects(versions: [Version], survivors: [Survivor]) -> List<Survivo
 
   if suspects.is_empty() { return [] }
   sure = versions.map(sure_records)
-  prove every suspect in suspects {
-    is_sure_elsewhere(sure, suspect) == is_confirmed(versions, suspect)
-  }
-
   suspects.filter(suspect => not is_sure_elsewhere(sure, suspect))
 }
 

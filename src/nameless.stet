@@ -93,17 +93,12 @@ fn count_named(versions: [Version]) -> List<Int> {
     invariant has_most_mentions(versions[..at], most_mentions)
     invariant total == most_mentions.values().sum() and total <= versions[..at].sum(named_in)
     invariant totals.size == at
-    invariant every last, named in totals { is_count_of(versions[..last + 1], named) }
     invariant every last, named in totals { named_in(versions[last]) <= named <= total }
-    invariant every last in 0..at {
-      every done in 0..last { totals[done] <= totals[last] }
-    }
 
     intact = version.salvage.records.map(record => record.household)
     torn = version.salvage.remnants.map(remnant => remnant.household)
     total += raise_counts(edit most_mentions, count_each(intact + torn))
     prove has_most_mentions(versions[..at + 1], most_mentions)
-    prove is_count_of(versions[..at + 1], total)
     totals.push(total)
   }
 

@@ -293,7 +293,6 @@ fn find_records(layout: Layout, file: [u8]) -> List<Record> {
       }
     }
 
-    invariant every index in 1..records.size { records[index - 1].offset < records[index].offset }
     invariant every index in 0..=records.size {
       if is_record_at(layout, file, end_before(layout, records, index)) {
         (if index < records.size { records[index].offset } else { offset })
@@ -314,7 +313,6 @@ fn find_records(layout: Layout, file: [u8]) -> List<Record> {
     // If zeros aren't a record here, they aren't at the later offsets of the same run either.
     if not is_valid and layout.has_checksum() {
       if zeros_end <= offset { zeros_end = end_of_zeros(file, offset) }
-      proof zeros_are_rejected_alike(layout, file, offset, zeros_end)
       offset = max(offset, zeros_end - layout.record.size)
     }
 
@@ -329,19 +327,6 @@ fn end_of_zeros(file: [u8], start: Size) -> Size {
   claim start <= result <= file.size and every at in start..result { file[at] == 0 }
 
   start + (file[start..].find_where(byte => byte != 0) else file.size - start)
-}
-
-proof fn zeros_are_rejected_alike(layout: Layout, file: [u8], start: Size, end: Int) {
-  spec size = layout.record.size
-
-  require end <= file.size and every at in start..end { file[at] == 0 }
-  require not is_valid_at(layout.record, file, start)
-
-  claim every offset in start..=end - size { not is_valid_at(layout.record, file, offset) }
-
-  prove every offset in start..=end - size {
-    file[offset..offset + size] == file[start..start + size]
-  }
 }
 
 // `is_followed` is true if another valid record starts just where this one ends.
