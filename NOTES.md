@@ -9,6 +9,27 @@
 - **Is a file whole if it ends exactly at a record, and has no record count?** It may have been cut
   there. It's taken as whole unless it's a temporary twin, or an older version carries on from
   where it stops.
+- **Can the laptop's clock be trusted?** Versions are ordered by their times. If a power cut sets the
+  clock back, a stale twin that's whole seems newest and is recommended, and the current file's
+  changes to the same households aren't listed. The alternative is never to prefer a twin to a whole
+  current file.
+- **Does a twin's count mean that it's finished?** It's taken to. If the crew's program writes a
+  count of 0 first, a twin with just its header is whole and is recommended, with every record
+  listed as older. The same alternative would cover that.
+- **Should a household be collected again if its torn record may have held a change?** It isn't if
+  an older record agrees with what's left, though the change may have been in the part that was
+  lost. Nor is it if a later save has a different record, unless an older file shows that this was
+  only carried over. Listing every torn record would miss nothing, and cost needless visits.
+- **Does the crew's program append after a torn record?** With no checksum, the shifted records
+  aren't found, and their bytes may be read as a wrong name. With one, two torn appends in a row
+  name only the first household, and may count as one record. If their lengths add up to a record's,
+  and the checksum isn't last, the file can pass as whole. Searching for names at every offset would
+  find more, and make some up.
+- **Is a file of nothing but spare zeros whole?** With no header and no older version, it's whole
+  and has no records, since the layout allows it. If zeros also fit every field and there's no
+  count, they're records of household 0. The alternative is to treat it as an empty file.
+- **How large can a file be?** There's no limit, so one that doesn't fit in memory ends the whole
+  survey. With a limit, it could be noted as unreadable instead.
 
 ## Rules that must always hold
 1. The survey never changes my files.

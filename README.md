@@ -38,7 +38,8 @@ A record that's wiped out completely doesn't say whose it was. To name those hou
 `--roster FILE`, a list of the ones that were visited, with one on each line.
 
 The exit code is 0 if all is sound, 1 if something needs a look, 2 if the survey couldn't start, and
-3 if it's incomplete: a file couldn't be read or is still being written, or the report was lost.
+3 if it's incomplete: a file couldn't be read or is still being written, or the report was lost. A
+closed pipe, as with `| head`, ends it with 141, and running out of memory with 102.
 
 ## The layout
 A file is an optional header, and then records of one size. This is example/installs.layout:
@@ -64,7 +65,7 @@ and with no gaps. A word that starts with `#` begins a comment.
 
 | Type | Allows |
 |-|-|
-| `text N` | N bytes of UTF-8 with no control characters, not all spaces. Add `zero-padded` to allow zeros at the end, and `optional` to allow a blank |
+| `text N` | N bytes of UTF-8 with no ASCII control characters, not all spaces. Add `zero-padded` to allow zeros at the end, and `optional` to allow a blank |
 | `u8`, `i8`, `u16le`, `i32be` and so on, up to 64 bits | Any number, or those in a range that follows, such as `0..40` or `1..` |
 | `marker WIRE`, `marker 0x0d0a` | Just those bytes |
 | `crc32le`, `crc32be` | The CRC-32 (zlib's) of all that's before it in the header or record |
@@ -94,7 +95,8 @@ hold of every group that the survey reports on.
 5. A record that can be read from the recommended version or a newer one is in the good portion to
    keep or is listed separately, and never both. That's every valid record at the offsets that
    NOTES.md says are searched. An older record is listed just if it isn't superseded, so no
-   household that has a readable record drops out. Every record that's listed is really in its file.
+   household that has a readable record drops out, and nor does a record that only twins or damaged
+   files have. Every record that's listed is really in its file.
 6. A household is on the list to collect again just if a damaged record names it and nothing makes
    up for that, or it's on the roster and no file has a readable record of it. Which damaged records
    name one, and what makes up for them, are proved to be as NOTES.md says. If its group has no
@@ -107,16 +109,17 @@ hold of every group that the survey reports on.
    household to list.
 
 It's also proved that what's printed is the report of that survey, and that the exit code is 3 if
-printing fails.
+printing returns an error.
 
 The proofs start at the layout and the roster as they were parsed, and stop before the report is put
 into words. So these are only tested:
 - Reading the layout and the roster.
-- Telling folders from files, the name of a file's group, and reading its time.
+- Telling folders from files, the name of a file's group, a tie between patterns, and a file's time.
 - That a file is judged whenever it can be read, and isn't while it's open for writing.
 - Which of the kinds of damage a file is said to have, beyond the rule on zeros.
 - Which valid records may be torn at either end, and which files may have stopped early with no count.
 - The report's wording, that it shows all that the survey found, and the exit codes 0 and 1.
+- That the time grows in step with the files.
 - That the program doesn't panic. Indexes, arithmetic and the shape of a layout are checked at run
   time, wherever the compiler can't rule out a fault.
 
@@ -124,5 +127,7 @@ The tests scar generated files and compare the survey with what was done to them
 with the survey, and fail each call to a simulated disk in turn. The scripts in test/ use a real
 disk.
 
-The survey is held in memory, which takes about six times the size of the files. 760,000 records in
-37 MB took half a second. NOTES.md has the open questions and the finer rules.
+The survey is held in memory, which takes about seven times the size of the files. 760,000 records in
+37 MB took about a second. Two things are slower. Each scar in a record of 64 KB can take seconds,
+as every offset in it is tried, and 20,000 torn records of one household in one file took two.
+NOTES.md has the open questions and the finer rules.

@@ -37,6 +37,12 @@ test "a file never goes to a vaguer form of a pattern that fits it" (blanks: u8,
   if vague != exact { expect membership(patterns, "old-a.bak")?.role == :backup }
 }
 
+test "of two patterns that spell out as much, the longer wins" {
+  listed: List<(Role, Str)> = [(:current, "*.dat"), (:backup, "*??.dat")]
+  patterns = listed.filter_map(((role, text)) => Pattern.parse(role, text))
+  expect membership(patterns, "day01.dat") == Membership { group: "day", role: :backup }
+}
+
 test "other files get none" {
   expect member(each("", ".dat", "notes.txt", "day.DAT", ".day.dat.x7")) == "none"
 }
