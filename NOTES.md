@@ -9,8 +9,8 @@
 - **Is a file whole if it ends exactly at a record, and has no record count?** It may have been cut
   there. It's taken as whole unless it's a temporary twin, or an older version carries on from
   where it stops.
-- **Can the laptop's clock be trusted?** Versions are ordered by their times. If a power cut sets the
-  clock back, a stale twin that's whole seems newest and is recommended, and the current file's
+- **Can the laptop's clock be trusted?** Versions are ordered by their times. If a power cut sets
+  the clock back, a stale twin that's whole seems newest and is recommended, and the current file's
   changes to the same households aren't listed. The alternative is never to prefer a twin to a whole
   current file.
 - **Does a twin's count mean that it's finished?** It's taken to. If the crew's program writes a
@@ -66,10 +66,11 @@
   intact, and only newer versions have it or they agree as far as the torn one goes. If the file has
   several torn records of a household, and there's no newer one, each takes that many that agree
   with it. A change in the part that was lost can't be seen.
-- If a file may stop early and has no count to say by how much, whatever came after its end is listed
-  as lost with no trace, unless a newer version is whole. A file may stop early if it's empty, ends
-  inside its header or a record, is a twin, or is undamaged but stops before an older version does.
-  With spare zeros, so may any damaged file. A count that the file has outgrown says nothing.
+- If a file may stop early and has no count to say by how much, whatever came after its end is
+  listed as lost with no trace, unless a newer version is whole. A file may stop early if it's
+  empty, ends inside its header or a record, is a twin, or is undamaged but stops before an older
+  version does. With spare zeros, so may any damaged file. A count that the file has outgrown says
+  nothing.
 - A record in another group doesn't take a household off the list, though the list mentions it.
 - A household on the roster is listed if no group has a readable record of it.
 - A valid record is listed to be checked if allowed zeros at either end of it run straight into

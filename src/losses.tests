@@ -93,7 +93,7 @@ test "another visit in the same file doesn't confirm a record that zeros made ju
   expect suspects.map(suspect => Int(suspect.record.offset)) == [8]
 }
 
-test "a record's first zeros aren't suspect if a valid one is before it, or a checksum covers them" {
+test "a record's first zeros aren't suspect after a valid one, or under a checksum" {
   numbered = layout_of("current *.dat\nrecord\nhome u16be 1.. household\nsockets u8 0..40")
   expect group_of(numbered, [("a.dat", [0, 1, 0, 0, 2, 4, 9])]).suspects.is_empty()
 
