@@ -2,8 +2,27 @@
 import server/scenarios { CommandResult, main_host, run_command, write_file }
 import ./samples { checked_file, checked_text, plain_file, plain_text, zeroed }
 
+// A count but no checksum, and records that can be written as text.
+const wire_text = """
+  current *.dat
+  temporary *.dat.tmp
+  backup *.dat.bak
+  header
+    magic marker WIRE
+    records u8 count
+  record
+    home text 4 household
+    sockets text 2
+  """
+
+fn wire_file(count: u8, records: Str) -> List<u8> { concat(["WIRE", [count], records]) }
+
 fn with_tool(scene: fn()) {
-  files: List<(Str, [u8])> = [("checked", checked_text.bytes), ("plain", plain_text.bytes)]
+  files: List<(Str, [u8])> = [
+    ("checked", checked_text.bytes),
+    ("plain", plain_text.bytes),
+    ("wire", wire_text.bytes),
+  ]
   scenarios.run(main, autostart: false, files: files, scene)
 }
 
@@ -164,6 +183,65 @@ test "a finished twin that was never renamed is kept, and nothing is lost" with 
         a.tmp  2027-01-05T08:02:00Z  whole, 2 records
         a.dat  2027-01-05T08:01:00Z  whole, 1 record
         Keep a.tmp.
+
+      No household's details are known to be lost.
+
+      Surveyed 1 group of files: 0 sound, 1 to look at.
+      """)
+  })
+}
+
+test "a whole file is kept over a stale twin that the clock makes newer" with scenarios {
+  with_tool(() => {
+    write_files([
+      ("a.dat", wire_file(3, "HH-104HH-209HH-304")),
+      ("a.dat.tmp", wire_file(2, "HH-104HH-203")),
+    ])
+    expect run_command("wire crew") == printed(1, """
+      a:
+        a.dat.tmp  2027-01-05T08:02:00Z  a twin that may be unfinished, 2 records
+        a.dat      2027-01-05T08:01:00Z  whole, 3 records
+        Keep a.dat.
+        Newer records that can still be read:
+          a.dat.tmp at byte 11:  home=HH-2  sockets=03
+
+      No household's details are known to be lost.
+
+      Surveyed 1 group of files: 0 sound, 1 to look at.
+      """)
+  })
+}
+
+test "a finished twin is kept if the current file is damaged" with scenarios {
+  with_tool(() => {
+    write_files([
+      ("a.dat", wire_file(2, "HH-104HH-2\0\0")),
+      ("a.dat.tmp", wire_file(3, "HH-104HH-203HH-304")),
+    ])
+    expect run_command("wire crew") == printed(1, """
+      a:
+        a.dat.tmp  2027-01-05T08:02:00Z  whole, 3 records
+        a.dat      2027-01-05T08:01:00Z  ends in zeros; good for 11 of 17 bytes, 1 record
+        Keep a.dat.tmp.
+
+      No household's details are known to be lost.
+
+      Surveyed 1 group of files: 0 sound, 1 to look at.
+      """)
+  })
+}
+
+test "a finished twin is kept if the current file is missing" with scenarios {
+  with_tool(() => {
+    write_files([
+      ("a.dat.bak", wire_file(2, "HH-104HH-203")),
+      ("a.dat.tmp", wire_file(3, "HH-104HH-203HH-304")),
+    ])
+    expect run_command("wire crew") == printed(1, """
+      a:
+        a.dat.tmp  2027-01-05T08:02:00Z  whole, 3 records
+        a.dat.bak  2027-01-05T08:01:00Z  whole, 2 records
+        Keep a.dat.tmp.
 
       No household's details are known to be lost.
 
