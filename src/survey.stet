@@ -93,6 +93,17 @@ pub fn Group.survivors(self) -> List<Survivor> {
   all_survivors(@versions, @kept, @extras)
 }
 
+// Whatever the clock said, the crew is never told to trade a whole current file for a twin. Unless
+// the group has another current file, it's the one to keep.
+pub proof fn no_twin_replaces_a_whole_file(group: Group, at: Size) {
+  require at < group.versions.size
+  require group.versions[at].role == :current and counts_as_whole(group.versions[at])
+
+  claim group.kept is some(kept) and group.versions[kept].role != :temporary
+  claim group.kept == at
+    or any other, version in group.versions { other != at and version.role == :current }
+}
+
 // Rule 5, in terms of the files' own bytes. A record that can be read from a file that's no older
 // than the one to keep is in the good portion of that one, or is listed.
 pub proof fn no_newer_record_is_left_out(group: Group, at: Size, offset: Size) {
