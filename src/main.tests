@@ -175,14 +175,19 @@ test "a file that's cut short may have held more, even if it has other damage fi
   })
 }
 
-test "a finished twin that was never renamed is kept, and nothing is lost" with scenarios {
+test "what a finished twin adds to a whole file is listed, and nothing is lost" with scenarios {
   with_tool(() => {
-    write_files([("a.dat", checked_file("A")), ("a.tmp", checked_file("A B"))])
-    expect run_command("checked crew") == printed(1, """
+    write_files([
+      ("a.dat", wire_file(2, "HH-104HH-203")),
+      ("a.dat.tmp", wire_file(3, "HH-104HH-203HH-304")),
+    ])
+    expect run_command("wire crew") == printed(1, """
       a:
-        a.tmp  2027-01-05T08:02:00Z  whole, 2 records
-        a.dat  2027-01-05T08:01:00Z  whole, 1 record
-        Keep a.tmp.
+        a.dat.tmp  2027-01-05T08:02:00Z  a twin that may be unfinished, 3 records
+        a.dat      2027-01-05T08:01:00Z  whole, 2 records
+        Keep a.dat.
+        Newer records that can still be read:
+          a.dat.tmp at byte 17:  home=HH-3  sockets=04
 
       No household's details are known to be lost.
 
@@ -322,6 +327,17 @@ test "a file or a folder that can't be read makes the survey incomplete" with sc
       Surveyed 1 group of files: 0 sound, 1 to look at.
       This survey is incomplete.
       """)
+  })
+}
+
+test "a finished twin is kept only with a warning if the current file can't be read"
+    with scenarios {
+  with_tool(() => {
+    write_files([("a.dat", checked_file("A B")), ("a.tmp", checked_file("A"))])
+    main_host().edit_disk(disk => { disk.denied = ["crew/a.dat"] })
+    run = run_command("checked crew")
+    expect run.exit_code == 3
+    expect run.stdout.contains("Keep a.tmp, unless a file that wasn't judged is better.")
   })
 }
 

@@ -143,7 +143,7 @@ pub proof fn no_unsaved_work_is_hidden(group: Group, at: Size, record: Record) {
 }
 
 // Returns whether the crew can leave this group as it is. A twin is a sign of an interrupted save
-// even if it's whole and seems older, since a copied folder's times can't be trusted.
+// even if it's undamaged and seems older, since a copied folder's times can't be trusted.
 pub fn Group.is_sound(self) -> Bool {
   // The report gives a sound group one line, so that mustn't hide anything.
   claim if result {

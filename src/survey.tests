@@ -40,13 +40,14 @@ test "the survey agrees with what happened to the files" (backup: Save, current:
   files = [("a.bak", backup.on_disk()), ("a.dat", current.on_disk()), ("a.tmp", twin.on_disk())]
   group = group_of(checked, files)
   saves = [twin, current, backup]
+  are_whole = [twin.is_whole() and not current.is_whole(), current.is_whole(), backup.is_whole()]
   for position, save in saves {
-    expect group.versions[position].is_whole() == save.is_whole()
+    expect group.versions[position].is_whole() == are_whole[position]
     expect group.versions[position].good_records().map(record => record.bytes)
       == save.intact_records()
   }
 
-  if saves.find_where(save => save.is_whole()) is some(whole) {
+  if are_whole.find(true) is some(whole) {
     expect group.kept == whole
     newer = Set.of(saves[..whole].flat_map(save => save.intact_records()))
     expect Set.of(group.extras.newer.map(survivor => survivor.record.bytes))
@@ -140,6 +141,25 @@ fn check_report(layout: Layout, files: [(Str, List<u8>)]) {
 
 const spare: Layout = layout_of("{samples.checked_text}\nspare zeros")
 
+test "whatever the clock said, a whole file is kept, and finished twins hide and lose nothing" (
+  current: Save,
+  twins: List<(Save, i8)>,
+) {
+  layout = each(checked, spare)
+  var found: List<Version> = [samples.version(layout, "a.dat", 0, current.intended())]
+  for number, (twin, time) in twins.first_items(3) {
+    found.push(samples.version(layout, "{number}.tmp", time, twin.intended()))
+  }
+
+  group = Group.judge(layout, "a", found, [])
+  text = report.render(survey_of(layout, group))
+  expect text.contains(if twins.is_empty() { "a.dat: whole" } else { "Keep a.dat." })
+  expect not text.contains("Collect again") and not text.contains("Lost with no trace")
+
+  written = current.records() + twins.first_items(3).flat_map(twin => twin.0.records())
+  expect Set.of(group.survivors().map(survivor => survivor.record.bytes)) == Set.of(written)
+}
+
 // Some programs write a count of 0 at first, and put in the real one last.
 test "whatever scars a file has, no record is gone without a word" (
   save: Save,
@@ -226,6 +246,14 @@ test "every append that was finished is kept or listed" (appends: List<(Home, So
 
   survivors = group_of(appended, [("a.dat", file)]).survivors()
   expect Set.of(survivors.map(survivor => survivor.record.bytes)).has_all(Set.of(finished))
+}
+
+test "a finished twin has lost nothing, even if more than it counts can be read from it" {
+  roomy = layout_of("{samples.checked_text}\nreserved bytes 12\nspare zeros")
+  twin = concat([header(1), checked_record("A"), checked_record("B"), samples.zeros(12)])
+  group = group_of(roomy, [("a.dat", header(0)), ("a.tmp", twin)])
+  expect group.extras.newer.size == 2
+  expect not report.render(survey_of(roomy, group)).contains("Lost with no trace")
 }
 
 test "a group is sound only if its current file is the one to keep, and it has no twin" {

@@ -6,8 +6,8 @@ import ./names { Role }
 import ./salvage { Record, Salvage, covers_file, good_portion_comes_first, is_in_file, salvage }
 import ./salvage { zeros_leave_no_remnants }
 
-// Why a file that fits the layout still isn't taken as whole. Neither arises if the layout has a
-// count, which shows where a file should end.
+// Why a file that fits the layout still isn't taken as whole. If the layout has a count, which
+// shows where a file should end, only a twin can be in doubt.
 pub type Doubt = may_be_unfinished | stops_before(older_version: Text)
 
 pub type Version {
@@ -77,8 +77,16 @@ pub fn Version.is_whole(self) -> Bool { @examination.damage is none and @doubt i
 // Returns where the file's data stops, if that may be early, and nothing says how much more it
 // should have held. Its examination only knows the first damage, so this looks at the end itself.
 pub fn Version.open_end(self, layout: Layout) -> Size? {
-  if @is_whole() or @salvage.is_counted { return none }
-  if @doubt is not none or @examination.damage is some(:cut_short) { return @size }
+  // A file that has all the records that it counts has lost nothing, even if it's in doubt.
+  claim if @examination.damage is none and layout.count is not none { result is none }
+
+  if @is_whole() { return none }
+  if @doubt is not none {
+    return if layout.count is none { @size } else { none }
+  }
+
+  if @salvage.is_counted { return none }
+  if @examination.damage is some(:cut_short) { return @size }
 
   // Zeros that replaced records can't be told from spare ones, so the length says nothing.
   records_end = @salvage.records.last().map(last => last.offset + layout.record.size)
@@ -138,14 +146,24 @@ spec fn stops_before(version: Version, older: Version) -> Bool {
     }
 }
 
+// With a count, such a file is whole. With none, every twin is in doubt anyway.
+spec fn has_undamaged_current(versions: [Version]) -> Bool {
+  any version in versions {
+    version.role == :current and version.examination.damage is none
+  }
+}
+
 // Whether the version is in doubt just as NOTES.md says.
 spec fn is_fairly_doubted(layout: Layout, versions: [Version], at: Int) -> Bool {
   0 <= at < versions.size
     and (versions[at].doubt is not none)
-      == (layout.count is none
-        and versions[at].examination.damage is none
-        and (versions[at].role == :temporary
-          or any older in at + 1..versions.size { stops_before(versions[at], versions[older]) }))
+      == (versions[at].examination.damage is none
+        and if versions[at].role == :temporary {
+          layout.count is none or has_undamaged_current(versions)
+        } else {
+          layout.count is none
+            and any older in at + 1..versions.size { stops_before(versions[at], versions[older]) }
+        })
 }
 
 pub spec fn are_fairly_doubted(layout: Layout, versions: [Version]) -> Bool {
@@ -163,8 +181,12 @@ pub fn compare(layout: Layout, take versions: List<Version>) -> List<Version> {
   claim are_fairly_doubted(layout, result)
 
   sort_newest_first(edit versions)
+
+  // A power cut can set the clock back, so the times can't show that a twin is the later work.
+  is_current_intact =
+    versions.any(version => version.role == :current and version.examination.damage is none)
   for at in 0..versions.size {
-    doubt = if layout.count is none { doubt_about(versions[at], versions[at + 1..]) } else { none }
+    doubt = doubt_about(layout, versions[at], versions[at + 1..], is_current_intact)
     versions[at].doubt = doubt
   }
 
@@ -194,14 +216,28 @@ fn sort_newest_first(edit versions: List<Version>) {
   versions.reverse()
 }
 
-// Disks lose data in blocks, so records whose size divides a block's are cut exactly between two.
-fn doubt_about(version: Version, older: [Version]) -> Doubt? {
+// `is_current_intact` is true if the group has an undamaged current file.
+fn doubt_about(
+  layout: Layout,
+  version: Version,
+  older: [Version],
+  is_current_intact: Bool,
+) -> Doubt? {
   claim (result is not none)
     == (version.examination.damage is none
-      and (version.role == :temporary or any other in older { stops_before(version, other) }))
+      and if version.role == :temporary {
+        layout.count is none or is_current_intact
+      } else {
+        layout.count is none and any other in older { stops_before(version, other) }
+      })
 
   if version.examination.damage is not none { return none }
-  if version.role == :temporary { return :may_be_unfinished }
+  if version.role == :temporary {
+    return if layout.count is none or is_current_intact { :may_be_unfinished } else { none }
+  }
+
+  // Disks lose data in blocks, so records whose size divides a block's are cut exactly between two.
+  if layout.count is not none { return none }
   longer = try older.first_where(other => other.role != :temporary and carries_on(other, version))
   :stops_before(longer.name)
 }

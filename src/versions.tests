@@ -27,8 +27,15 @@ test "a whole older version is preferred to a damaged newer one with more in it"
 }
 
 test "the newest whole version is kept, even if it's a twin or has fewer records" {
-  expect kept(checked, [("a.dat", checked_file("A")), ("a.tmp", checked_file("A B"))]) == "a.tmp"
+  expect kept(checked, [("a.bak", checked_file("A")), ("a.tmp", checked_file("A B"))]) == "a.tmp"
   expect kept(checked, [("a.bak", checked_file("A B")), ("a.dat", checked_file("A"))]) == "a.dat"
+}
+
+test "beside a whole current file, a twin isn't whole, whichever is newer" {
+  current = ("a.dat", checked_file(each("", "A")))
+  twin = ("a.tmp", checked_file("A B"))
+  group = group_of(checked, each([current, twin], [twin, current]))
+  expect group.versions.filter(found => found.is_whole()).map(found => found.name) == ["a.dat"]
 }
 
 test "without a count, a temporary twin isn't taken as whole" {
