@@ -255,6 +255,81 @@ test "a finished twin is kept if the current file is missing" with scenarios {
   })
 }
 
+test "a twin that's only a header doesn't replace a whole file, and may have held more"
+    with scenarios {
+  with_tool(() => {
+    write_files([("a.dat", wire_file(3, "HH-104HH-209HH-304")), ("a.dat.tmp", wire_file(0, ""))])
+    expect run_command("wire crew") == printed(1, """
+      a:
+        a.dat.tmp  2027-01-05T08:02:00Z  a twin that may be unfinished, 0 records
+        a.dat      2027-01-05T08:01:00Z  whole, 3 records
+        Keep a.dat.
+
+      Lost with no trace of the household:
+        a  anything that a.dat.tmp should have had past byte 5
+
+      Surveyed 1 group of files: 0 sound, 1 to look at.
+      """)
+  })
+}
+
+test "a twin that's only a header isn't kept even if it's alone" with scenarios {
+  with_tool(() => {
+    write_files([("a.dat.tmp", wire_file(0, ""))])
+    expect run_command("wire crew") == printed(1, """
+      a:
+        a.dat.tmp  2027-01-05T08:01:00Z  a twin that may be unfinished, 0 records
+        No version can be recommended.
+
+      Lost with no trace of the household:
+        a  anything that a.dat.tmp should have had past byte 5
+
+      Surveyed 1 group of files: 0 sound, 1 to look at.
+      """)
+  })
+}
+
+test "a whole backup is kept over a twin that's only a header" with scenarios {
+  with_tool(() => {
+    write_files([
+      ("a.dat.bak", wire_file(1, "HH-104")),
+      ("a.dat", wire_file(3, "HH-104HH-203HH-30")),
+      ("a.dat.tmp", wire_file(0, "")),
+    ])
+    expect run_command("wire crew") == printed(1, """
+      a:
+        a.dat.tmp  2027-01-05T08:03:00Z  a twin that may be unfinished, 0 records
+        a.dat      2027-01-05T08:02:00Z  cut short; good for 17 of 22 bytes, 2 records
+        a.dat.bak  2027-01-05T08:01:00Z  whole, 1 record
+        Keep a.dat.bak.
+        Newer records that can still be read:
+          a.dat at byte 11:  home=HH-2  sockets=03
+
+      Collect again from 1 household:
+        HH-3  damaged in a.dat at byte 17
+
+      Lost with no trace of the household:
+        a  anything that a.dat.tmp should have had past byte 5
+
+      Surveyed 1 group of files: 0 sound, 1 to look at.
+      """)
+  })
+}
+
+test "a current file or a backup that counts 0 is whole" with scenarios {
+  with_tool(() => {
+    write_files([("a.dat", wire_file(0, ""))])
+    expect run_command("wire crew") == printed(0, """
+      a.dat: whole, 0 records
+
+      Surveyed 1 group of files: 1 sound, 0 to look at.
+      """)
+
+    write_files([("b.dat.bak", wire_file(0, ""))])
+    expect run_command("wire crew").stdout.contains("whole, 0 records\n  Keep b.dat.bak.")
+  })
+}
+
 test "the roster names the households that have no record left" with scenarios {
   with_tool(() => {
     write_files([("a.dat", checked_file("A")), ("b.dat", checked_file("B"))])
