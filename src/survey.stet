@@ -104,6 +104,13 @@ pub proof fn no_twin_replaces_a_whole_file(group: Group, at: Size) {
     or any other, version in group.versions { other != at and version.role == :current }
 }
 
+// Nor is it ever told to keep a twin with no records.
+pub proof fn no_empty_twin_is_kept(group: Group) {
+  claim if group.kept is some(kept) and group.versions[kept].role == :temporary {
+    group.versions[kept].examination.good_records > 0
+  }
+}
+
 // Rule 5, in terms of the files' own bytes. A record that can be read from a file that's no older
 // than the one to keep is in the good portion of that one, or is listed.
 pub proof fn no_newer_record_is_left_out(group: Group, at: Size, offset: Size) {

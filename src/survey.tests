@@ -185,6 +185,27 @@ test "whatever scars a file has, no record is gone without a word" (
   if bytes.starts_with(save.intended()[..4]) { expect is_all_told and not is_open_ended }
 }
 
+test "a twin that stops before it has a record isn't kept, and a count of 0 hides no loss" (
+  save: Save,
+  stop: u8,
+  is_counted: Bool,
+  current: Save?,
+) {
+  if save.records().is_empty() { return }
+
+  // The save stops before its first record is complete, and its count may not be in yet.
+  started = if is_counted { save.intended() } else { zeroed(save.intended(), 2, 4) }
+  var files = List<(Str, List<u8>)>()
+  if current is some(saved) { files.push(("a.dat", saved.on_disk())) }
+  files.push(("a.tmp", copy started[..Int(stop) % 16]))
+  layout = each(checked, spare)
+  text = report.render(survey_of(layout, group_of(layout, files)))
+  expect not text.contains("Keep a.tmp") and not text.contains("bytes of a.tmp")
+  if not is_counted {
+    expect text.contains("anything that a.tmp should have had past byte")
+  }
+}
+
 // Zeros can change either end of this record, and leave it valid.
 const numbered: Layout = layout_of("""
   current *.dat
