@@ -13,8 +13,6 @@
   but one that's unreadable or open for writing is never taken to be. So a finished twin is
   recommended "unless a file that wasn't judged is better", and the survey exits with 3. The
   alternative is to recommend nothing until the current file can be read.
-- **Does a twin's count mean that it's finished?** It's taken to. If the crew's program writes a
-  count of 0 first, a twin with just its header is whole, unless the current file is.
 - **Should a household be collected again if its torn record may have held a change?** It isn't if
   an older record agrees with what's left, though the change may have been in the part that was
   lost. Nor is it if a later save has a different record, unless an older file shows that this was
@@ -41,6 +39,7 @@
 7. A file that couldn't be read is never passed off as whole.
 8. While a current file is whole, I'm never told to keep a twin, whatever the clock said.
 9. A readable record that only a twin has is in the version to keep, or it's listed.
+10. I'm never told to keep a twin with no records.
 
 ## Other rules
 - Files are related only within one folder, and case matters. If several patterns fit a name, the
@@ -48,8 +47,8 @@
   then the first. A folder with no file that fits is an error.
 - Versions are ordered by modification time, but a backup is never newer than the current file. In a
   tie the twin is newest, and the backup oldest. So copy a crew's folder with its times (`cp -a`).
-- An undamaged twin "may be unfinished", and isn't whole, if the layout has no count, or if a
-  current file is whole, whichever is newer.
+- An undamaged twin "may be unfinished", and isn't whole, if the layout has no count, if it has no
+  records, or if a current file is whole, whichever is newer.
 - An empty file is cut short, even if the layout has no header.
 - A file with more than its header counts is damaged. The valid records past the count are listed,
   but spare zeros there aren't records, even if zeros fit every field.
@@ -73,7 +72,8 @@
   listed as lost with no trace, unless a newer version is whole. A file may stop early if it's
   empty, ends inside its header or a record, is a twin, or is undamaged but stops before an older
   version does. With spare zeros, so may any damaged file. A count that the file has outgrown says
-  nothing. An undamaged twin with all the records that it counts has lost nothing.
+  nothing, and nor does a twin's count of 0. An undamaged twin with all the records that it counts,
+  and at least one, has lost nothing.
 - A record in another group doesn't take a household off the list, though the list mentions it.
 - A household on the roster is listed if no group has a readable record of it.
 - A valid record is listed to be checked if allowed zeros at either end of it run straight into

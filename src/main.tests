@@ -316,6 +316,13 @@ test "a whole backup is kept over a twin that's only a header" with scenarios {
   })
 }
 
+test "a twin that's only a header is past, once a newer file is whole" with scenarios {
+  with_tool(() => {
+    write_files([("a.dat.tmp", wire_file(0, "")), ("a.dat", wire_file(1, "HH-104"))])
+    expect run_command("wire crew").stdout.contains("No household's details are known to be lost.")
+  })
+}
+
 test "a current file or a backup that counts 0 is whole" with scenarios {
   with_tool(() => {
     write_files([("a.dat", wire_file(0, ""))])

@@ -40,7 +40,8 @@ test "the survey agrees with what happened to the files" (backup: Save, current:
   files = [("a.bak", backup.on_disk()), ("a.dat", current.on_disk()), ("a.tmp", twin.on_disk())]
   group = group_of(checked, files)
   saves = [twin, current, backup]
-  are_whole = [twin.is_whole() and not current.is_whole(), current.is_whole(), backup.is_whole()]
+  is_twin_whole = twin.is_whole() and not twin.records().is_empty() and not current.is_whole()
+  are_whole = [is_twin_whole, current.is_whole(), backup.is_whole()]
   for position, save in saves {
     expect group.versions[position].is_whole() == are_whole[position]
     expect group.versions[position].good_records().map(record => record.bytes)
@@ -154,7 +155,11 @@ test "whatever the clock said, a whole file is kept, and finished twins hide and
   group = Group.judge(layout, "a", found, [])
   text = report.render(survey_of(layout, group))
   expect text.contains(if twins.is_empty() { "a.dat: whole" } else { "Keep a.dat." })
-  expect not text.contains("Collect again") and not text.contains("Lost with no trace")
+  expect not text.contains("Collect again")
+
+  // A twin with no records may be a save that never finished, unless the current file came later.
+  expect text.contains("Lost with no trace")
+    == twins.first_items(3).any(((twin, time)) => twin.records().is_empty() and time >= 0)
 
   written = current.records() + twins.first_items(3).flat_map(twin => twin.0.records())
   expect Set.of(group.survivors().map(survivor => survivor.record.bytes)) == Set.of(written)
@@ -182,7 +187,9 @@ test "whatever scars a file has, no record is gone without a word" (
   looks_finished = group.versions[0].is_whole()
     or (not is_twin and not layout.allows_spare_zeros and bytes.size % 12 == 4)
   expect is_all_told or is_open_ended or looks_finished
-  if bytes.starts_with(save.intended()[..4]) { expect is_all_told and not is_open_ended }
+  if bytes.starts_with(save.intended()[..4]) {
+    expect is_all_told and is_open_ended == (is_twin and save.records().is_empty())
+  }
 }
 
 test "a twin that stops before it has a record isn't kept, and a count of 0 hides no loss" (

@@ -74,15 +74,28 @@ pub spec fn counts_as_whole(version: Version) -> Bool {
 
 pub fn Version.is_whole(self) -> Bool { @examination.damage is none and @doubt is none }
 
+// Returns whether an undamaged version's count shows that its save got to the end. A count of 0
+// doesn't, as a program may write that first, and put in the real one last.
+fn has_counted_records(layout: Layout, version: Version) -> Bool {
+  layout.count is not none and version.examination.good_records > 0
+}
+
 // Returns where the file's data stops, if that may be early, and nothing says how much more it
 // should have held. Its examination only knows the first damage, so this looks at the end itself.
 pub fn Version.open_end(self, layout: Layout) -> Size? {
   // A file that has all the records that it counts has lost nothing, even if it's in doubt.
-  claim if @examination.damage is none and layout.count is not none { result is none }
+  claim if @examination.damage is none
+      and layout.count is not none
+      and @examination.good_records > 0 {
+    result is none
+  }
+
+  // But one that's in doubt and has no records may have been meant to hold any number.
+  claim if @doubt is not none and @examination.good_records == 0 { result == @size }
 
   if @is_whole() { return none }
   if @doubt is not none {
-    return if layout.count is none { @size } else { none }
+    return if has_counted_records(layout, self) { none } else { @size }
   }
 
   if @salvage.is_counted { return none }
@@ -159,7 +172,9 @@ spec fn is_fairly_doubted(layout: Layout, versions: [Version], at: Int) -> Bool 
     and (versions[at].doubt is not none)
       == (versions[at].examination.damage is none
         and if versions[at].role == :temporary {
-          layout.count is none or has_undamaged_current(versions)
+          layout.count is none
+            or versions[at].examination.good_records == 0
+            or has_undamaged_current(versions)
         } else {
           layout.count is none
             and any older in at + 1..versions.size { stops_before(versions[at], versions[older]) }
@@ -226,14 +241,15 @@ fn doubt_about(
   claim (result is not none)
     == (version.examination.damage is none
       and if version.role == :temporary {
-        layout.count is none or is_current_intact
+        layout.count is none or version.examination.good_records == 0 or is_current_intact
       } else {
         layout.count is none and any other in older { stops_before(version, other) }
       })
 
   if version.examination.damage is not none { return none }
   if version.role == :temporary {
-    return if layout.count is none or is_current_intact { :may_be_unfinished } else { none }
+    if has_counted_records(layout, version) and not is_current_intact { return none }
+    return :may_be_unfinished
   }
 
   // Disks lose data in blocks, so records whose size divides a block's are cut exactly between two.
