@@ -1,32 +1,10 @@
 # Notes
 
 ## Open questions about the spec
-- **What does a record layout look like?** The spec doesn't say. Here a file is an optional header
-  and then records of one fixed size, which a small text file describes. Records that vary in
-  length, as in CSV, aren't supported.
-- **How is a household named if its record is wiped out completely?** It can't be, from the files
-  alone. The survey counts such records, and takes an optional list of the households visited.
-- **Is a file whole if it ends exactly at a record, and has no record count?** It may have been cut
-  there. It's taken as whole unless it's a temporary twin, or an older version carries on from
-  where it stops.
 - **Should a twin be recommended if the current file couldn't be judged?** That file may be whole,
   but one that's unreadable or open for writing is never taken to be. So a finished twin is
   recommended "unless a file that wasn't judged is better", and the survey exits with 3. The
   alternative is to recommend nothing until the current file can be read.
-- **Should a household be collected again if its torn record may have held a change?** It isn't if
-  an older record agrees with what's left, though the change may have been in the part that was
-  lost. Nor is it if a later save has a different record, unless an older file shows that this was
-  only carried over. Listing every torn record would miss nothing, and cost needless visits.
-- **Does the crew's program append after a torn record?** With no checksum, the shifted records
-  aren't found, and their bytes may be read as a wrong name. With one, two torn appends in a row
-  name only the first household, and may count as one record. If their lengths add up to a record's,
-  and the checksum isn't last, the file can pass as whole. Searching for names at every offset would
-  find more, and make some up.
-- **Is a file of nothing but spare zeros whole?** With no header and no older version, it's whole
-  and has no records, since the layout allows it. If zeros also fit every field and there's no
-  count, they're records of household 0. The alternative is to treat it as an empty file.
-- **How large can a file be?** There's no limit, so one that doesn't fit in memory ends the whole
-  survey. With a limit, it could be noted as unreadable instead.
 
 ## Rules that must always hold
 1. The survey never changes my files.
@@ -49,6 +27,8 @@
   tie the twin is newest, and the backup oldest. So copy a crew's folder with its times (`cp -a`).
 - An undamaged twin "may be unfinished", and isn't whole, if the layout has no count, if it has no
   records, or if a current file is whole, whichever is newer.
+- With no count, any other undamaged file is whole, unless an older version that isn't a twin has
+  the same households in order, and then more.
 - An empty file is cut short, even if the layout has no header.
 - A file with more than its header counts is damaged. The valid records past the count are listed,
   but spare zeros there aren't records, even if zeros fit every field.

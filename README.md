@@ -34,6 +34,10 @@ That prints:
 
     Surveyed 3 groups of files: 1 sound, 2 to look at.
 
+A twin is taken as whole only if it has all the records that its header counts, and at least one,
+and no current file beside it is whole. Any other undamaged twin is shown as "a twin that may be
+unfinished". A record that only a twin has is always in the version to keep, or is listed.
+
 A record that's wiped out completely doesn't say whose it was. To name those households too, add
 `--roster FILE`, a list of the ones that were visited, with one on each line.
 
@@ -74,9 +78,33 @@ and with no gaps. A word that starts with `#` begins a comment.
 One field of the record ends with `household`, and one of the header may end with `count`. A line
 `spare zeros` allows zeros after the last record, for files that are made at their full size.
 
-Damage can only be seen where the layout forbids it, so give the tightest one that's true. Without a
-count, a file that's cut between two records may pass as whole. Without a checksum, so may a record
-whose end turned to zeros that it's allowed to have.
+Damage can only be seen where the layout forbids it, so give the tightest one that's true.
+
+## Limits
+- Records that vary in length, as in CSV, aren't supported.
+- A record that's wiped out completely can be counted, but only a roster can name its household.
+- Without a count, a file that's cut between two records passes as whole, unless it's a twin or an
+  older version carries on from where it stops.
+- Without a checksum, a record may pass as whole if its end turned to zeros that it's allowed.
+- Versions are ordered by their times, so a clock that's set back can swap "newer" and "older".
+- Where no current file is whole, a clock that's set back can still get a stale twin kept.
+- Where no current file is whole, a twin that has all the records it counts, and at least one, is
+  taken as finished, though the crew's program may have had more to write.
+- A household isn't collected again if an older record agrees with what's left of its torn one,
+  though the part that was lost may have held a change.
+- Nor is it if a later save has a different record of it, unless an older file shows that this
+  record was only carried over.
+- Without a checksum, records that were appended after a torn one aren't found, and their bytes may
+  be read as a wrong name.
+- With a checksum, two torn appends in a row name only the first household, and may count as one
+  record.
+- If two torn appends add up to a record's length, and the checksum isn't last, the file can pass as
+  whole.
+- With `spare zeros`, no header and no older version, a file of nothing but zeros is whole and has
+  no records, unless it's a twin.
+- If zeros fit every field and there's no count, a file's spare zeros are read as records of
+  household 0.
+- A file's size has no limit, so one that doesn't fit in memory ends the whole survey.
 
 ## What's proved, and what's only tested
 These are proved, for any run that doesn't panic. They're numbered as the rules in NOTES.md are, and
@@ -107,6 +135,10 @@ hold of every group that the survey reports on.
    Every such file that fits a pattern is noted, or is judged by the bytes that were read from it. A
    survey that noted anything exits with 3. One that's called sound has no damage, and no record or
    household to list.
+8. While a current file is whole, no twin is recommended, whatever the times. If it's the group's
+   only current file, it's the one to keep. A file that couldn't be judged doesn't count as whole.
+9. A record that only twins have is in the good portion to keep, or is listed, as in 5.
+10. No twin without a good record is recommended.
 
 It's also proved that what's printed is the report of that survey, and that the exit code is 3 if
 printing returns an error.
@@ -117,7 +149,7 @@ into words. So these are only tested:
 - Telling folders from files, the name of a file's group, a tie between patterns, and a file's time.
 - That a file is judged whenever it can be read, and isn't while it's open for writing.
 - Which of the kinds of damage a file is said to have, beyond the rule on zeros.
-- Which valid records may be torn at either end, and which files may have stopped early with no count.
+- Which valid records may be torn at either end, and which files are said to have stopped early.
 - The report's wording, that it shows all that the survey found, and the exit codes 0 and 1.
 - That the time grows in step with the files.
 - That the program doesn't panic. Indexes, arithmetic and the shape of a layout are checked at run
@@ -130,4 +162,4 @@ disk.
 The survey is held in memory, which takes about seven times the size of the files. 760,000 records in
 37 MB took about a second. Two things are slower. Each scar in a record of 64 KB can take seconds,
 as every offset in it is tried, and 20,000 torn records of one household in one file took two.
-NOTES.md has the open questions and the finer rules.
+NOTES.md has an open question and the finer rules.
