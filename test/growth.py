@@ -61,6 +61,12 @@ def a_year_of_leftover_twins():
     assert "Keep a.dat." in report and "No household's details are known to be lost." in report
 
 
+def very_many_small_twins_of_every_kind():
+    saved = installs([record(1)])
+    leftovers = twins([saved, installs([]), saved[:-20], b""] * 25_000)
+    assert "Keep a.dat." in survey("small twins", INSTALLS, [("a.dat", saved)] + leftovers)
+
+
 def long_records_that_turn_to_zeros():
     saved = b"".join(long_record(home) for home in range(1000))
     report = survey("zeros", NOTES, [("a.dat", zeroed(saved, 100 * 8008))])
@@ -94,4 +100,5 @@ def every_scar_in_every_kind_of_group():
 
 every_scar_in_every_kind_of_group()
 a_year_of_leftover_twins()
+very_many_small_twins_of_every_kind()
 long_records_that_turn_to_zeros()
