@@ -56,25 +56,30 @@ pub fn count_nameless(versions: [Version]) -> i128 {
 
   if versions.all(version => version.is_whole()) { return 0 }
   named = count_named(versions)
-  var nameless = i128(0)
-  for position, version in versions {
-    if version.is_whole() { continue }
-    nameless =
-      max(nameless, version.salvage.expected_records - named[last_witness(versions, position)])
+  var nameless = i128(0), witness = versions.size - 1
+  for position, version in reverse versions {
+    invariant witness == last_witness(versions, min(position, versions.size - 1))
+
+    if version.is_whole() {
+      witness = position
+    } else {
+      nameless = max(nameless, version.salvage.expected_records - named[witness])
+    }
   }
 
   nameless
 }
 
-// Returns the oldest version that may name the records of the one at `position`. It was made from
-// the last whole version before it, so what only earlier ones had wasn't in it.
-fn last_witness(versions: [Version], position: Size) -> Size {
+// The oldest version that may name the records of the one at `position`. It was made from the
+// last whole version before it, so what only earlier ones had wasn't in it.
+spec fn last_witness(versions: [Version], position: Size) -> Size {
   require position < versions.size
   claim position <= result < versions.size
   claim every at in position..result { not counts_as_whole(versions[at]) }
   claim result == versions.size - 1 or counts_as_whole(versions[result])
 
-  steps = versions[position..].find_where(older => older.is_whole()) else return versions.size - 1
+  steps =
+    versions[position..].find_where(older => counts_as_whole(older)) else return versions.size - 1
   position + steps
 }
 
