@@ -1,13 +1,12 @@
 # Notes
 
 ## Open questions about the spec
-- **Should a twin be recommended if the current file couldn't be judged?** That file may be whole,
-  but one that's unreadable or open for writing is never taken to be. So a finished twin is
-  recommended "unless a file that wasn't judged is better", and the survey exits with 3. The
-  alternative is to recommend nothing until the current file can be read.
+- **Should a restored file be padded if the zeros would be read as a record that it doesn't have?**
+  That takes `spare zeros`, no count, and a record that zeros fit. Padding would make up a household
+  0, against rule 12, so such a file isn't padded. The alternative is not to restore its group.
 
 ## Rules that must always hold
-1. The survey never changes my files.
+1. My own files never change, and without `--restore` the program only reads.
 2. The good portion of a file always ends at a complete record, and all of it fits the layout.
 3. Zeros are called damage only where my layout forbids them.
 4. I'm never told to keep a damaged version while a whole one survives, nor an older whole version
@@ -18,6 +17,11 @@
 8. While a current file is whole, I'm never told to keep a twin, whatever the clock said.
 9. A readable record that only a twin has is in the version to keep, or it's listed.
 10. I'm never told to keep a twin with no records.
+11. Whenever the power fails, OUT is either absent or complete, and it's safely on disk before I'm
+    told so.
+12. Every restored file is whole by my layout, and has only its group's records, unaltered.
+13. Each record that the survey keeps or lists in a restored group is in its file, or is shown as
+    held back.
 
 ## Other rules
 - Files are related only within one folder, and case matters. If several patterns fit a name, the
@@ -64,3 +68,11 @@
 - Links below the folder aren't followed. A link or a pipe that's named like a version isn't judged,
   and nor is a file that a program has open for writing, where Linux can tell.
 - Times are in UTC. The system may update a file's access time when it's read.
+- For a restore, a file has a record intact if the survey can read it there, even past the damage.
+- A group with no current file can't be given a name if the first `current` pattern has a `?`, or if
+  its name would be taken for another group's, a twin's or a backup's. Nor can it be `.` or `..`,
+  have more than 255 bytes, or be the name of a restored subfolder.
+- OUT is made even if no group can be restored. Its files have new times and the usual permissions.
+- If OUT can't be written, no report is printed. If only the report can't be, OUT stays.
+- An interrupted restore may leave `.partial-tree-of-NAME` beside OUT, which the next restore to OUT
+  removes. A group that's in such a folder isn't restored, and to restore from inside one is exit 2.

@@ -90,6 +90,8 @@ Damage can only be seen where the layout forbids it, so give the tightest one th
 - Where no current file is whole, a clock that's set back can still get a stale twin kept.
 - Where no current file is whole, a twin that has all the records it counts, and at least one, is
   taken as finished, though the crew's program may have had more to write.
+- A current file that can't be judged isn't taken as whole, though it may be. So a finished twin
+  beside it is recommended "unless a file that wasn't judged is better", and the exit code is 3.
 - A household isn't collected again if an older record agrees with what's left of its torn one,
   though the part that was lost may have held a change.
 - Nor is it if a later save has a different record of it, unless an older file shows that this
