@@ -183,7 +183,18 @@ pub fn Number.decode(self, bytes: [u8]) -> i128 {
   value
 }
 
-fn checksum_of(bytes: [u8], order: ByteOrder) -> [u8; 4] {
+// Returns the `size` bytes that hold `value`, or none if it's out of range.
+pub fn Number.encode(self, value: Size, size: Int) -> List<u8>? {
+  require 1 <= size <= 8
+
+  if not (@low <= value <= @high) { return none }
+  match @order {
+    :little_endian => copy u64(value).le_bytes()[..size]
+    :big_endian => copy u64(value).be_bytes()[8 - size..]
+  }
+}
+
+pub fn checksum_of(bytes: [u8], order: ByteOrder) -> [u8; 4] {
   claim number_in(result[..], false, order) == crc.crc32_of(0, bytes)
 
   sum = crc.crc32(0, bytes)

@@ -15,6 +15,7 @@ pub type Version {
   pub readonly role: Role,
   pub readonly modified: FileTime,
   pub readonly size: Size,
+  pub readonly header: List<u8>?,  // none unless it has a valid one
   pub readonly examination: Examination,
   pub readonly salvage: Salvage,
   pub readonly doubt: Doubt? = none,
@@ -60,6 +61,7 @@ pub fn Version.of(
     role,
     modified,
     size: bytes.size,
+    header: if examination.good_size > 0 { copy bytes[..layout.header.size] } else { none },
     examination,
     salvage: found,
     layout: proof_only(layout),
