@@ -1,4 +1,7 @@
 // Tells from a file's name which group of related files it's in, and what part it plays there.
+import system
+
+const max_name_bytes = 255  // Linux's limit
 
 // In the order of a save: the old file is backed up, and a temporary twin is to take its place.
 pub type Role = backup | current | temporary
@@ -52,6 +55,23 @@ pub fn membership(patterns: [Pattern], path: Str) -> Membership? {
   var group: Text = path[..name_start]
   for char in name[best.before.size..name.size - best.after.size] { group.push_char(char) }
   Membership { group, role: best.role }
+}
+
+// Returns the path that the first `current` pattern gives the group, or none if no file could have
+// it, or a survey wouldn't take it for that group's current file.
+pub fn current_name(patterns: [Pattern], group: Str) -> Text? {
+  pattern = try patterns.first_where(pattern => pattern.role == :current)
+  if pattern.before.has('?') or pattern.after.has('?') { return none }
+  name_start = (group.find_last('/') else -1) + 1
+  var name = ""
+  for char in pattern.before + group[name_start..].char_list() + pattern.after {
+    name.push_char(char)
+  }
+
+  file_name = try system.FileName.of(system.raw_name_bytes(name))
+  if file_name.bytes.size > max_name_bytes { return none }
+  path = "{group[..name_start]}{name}"
+  if membership(patterns, path) == Membership { group, role: :current } { path } else { none }
 }
 
 fn Pattern.matches(self, name: [Char]) -> Bool {

@@ -50,3 +50,21 @@ test "other files get none" {
 test "a pattern is a name with one star" {
   expect Pattern.parse(:current, each("day.dat", "*.*", "old/*.dat")) is none
 }
+
+fn name_given(current: Str, group: Str) -> Text? {
+  listed: List<(Role, Str)> = [(:backup, "old-*.dat"), (:current, current), (:current, "*.x.dat")]
+  current_name(listed.filter_map(((role, text)) => Pattern.parse(role, text)), group)
+}
+
+test "a group is named by the first `current` pattern" {
+  expect name_given("*.dat", "día") == "día.dat"
+  expect name_given("day-*.dat", "north/east/7?") == "north/east/day-7?.dat"
+  expect name_given("*.dat", "north/{"a".repeat(251)}") is not none
+}
+
+test "it gets no name that's unknown, impossible or another file's" {
+  expect name_given(each("*.da?", "?*.dat"), "a") is none
+  expect name_given("*", each(".", "..", "north/..")) is none
+  expect name_given("*.dat", each("a".repeat(252), "é".repeat(126))) is none
+  expect name_given("*.dat", each("old-a", "a.x")) is none
+}
