@@ -6,11 +6,13 @@ import unicode
 import ./examination { Damage }
 import ./extras { Survivor }
 import ./layout { Layout }
+import ./restoration { Refusal, Restoration, RestoredFile }
 import ./revisits { Revisit, list_revisits }
 import ./survey { Group, Obstacle, Survey }
 import ./versions { Version }
 
 const passed_over_examples = 5
+const suspects_title = "Check these, as the damage may reach into them:"
 
 // Names and values come from the files, so every line is made safe for a terminal as it's added.
 data Page { text: Text = "" }
@@ -32,14 +34,35 @@ pub fn render(survey: Survey) -> Text {
       page.add_sound_group(group)
     } else {
       page.add_scarred_group(survey.layout, group)
+      page.end_paragraph()
     }
   }
 
-  page.end_paragraph()
-  page.add_revisits(survey)
-  page.end_paragraph()
-  page.add_summary(survey)
+  page.add_conclusions(survey)
   page.text
+}
+
+// There's a restoration for each of the survey's groups, and `out` is the folder that they're in.
+pub fn render_restored(survey: Survey, restorations: [Restoration], out: Str) -> Text {
+  var page = Page {}
+  for at, group in survey.groups {
+    match restorations[at] {
+      :restored(file) => page.add_restored_group(survey.layout, group, file)
+      :refused(refusal) => page.add_refused_group(survey.layout, group, refusal)
+    }
+  }
+
+  page.add_conclusions(survey)
+  restored = restorations.count(restoration => restoration is :restored(_))
+  page.line("Restored {restored.with_noun("group", "groups")} to {out}.")
+  page.text
+}
+
+fn Page.add_conclusions(edit self, survey: Survey) {
+  @end_paragraph()
+  @add_revisits(survey)
+  @end_paragraph()
+  @add_summary(survey)
 }
 
 fn Page.add_sound_group(edit self, group: Group) {
@@ -58,8 +81,32 @@ fn Page.add_scarred_group(edit self, layout: Layout, group: Group) {
   @line("  {advice(group)}")
   @add_survivors("Newer records that can still be read:", layout, group, group.extras.newer)
   @add_survivors("Records that only older versions have:", layout, group, group.extras.older)
-  @add_survivors("Check these, as the damage may reach into them:", layout, group, group.suspects)
+  @add_survivors(suspects_title, layout, group, group.suspects)
+}
+
+fn Page.add_restored_group(edit self, layout: Layout, group: Group, file: RestoredFile) {
+  source = if group.kept is some(kept) { " from {group.versions[kept].name}" } else { "" }
+  @line("{file.name}: restored{source}, {file.records.with_noun("record", "records")}")
+  @add_survivors("Added:", layout, group, file.added)
+  @add_survivors("Held back:", layout, group, file.held_back)
+  @add_survivors(suspects_title, layout, group, group.suspects)
+}
+
+fn Page.add_refused_group(edit self, layout: Layout, group: Group, refusal: Refusal) {
+  if group.is_sound() { @add_sound_group(group) } else { @add_scarred_group(layout, group) }
+  @line("  Not restored: {refusal_text(refusal)}.")
   @end_paragraph()
+}
+
+fn refusal_text(refusal: Refusal) -> Text {
+  match refusal {
+    :not_judged => "one of its files couldn't be judged"
+    :no_records => "it has no whole version, and no record that can be read"
+    :bad_header(:unknown_field(name)) => "no version has a valid header to take `{name}` from"
+    :bad_header(:count_out_of_range(records)) => "the header's count can't hold {records}"
+    :no_name => "it has no current file, and the first `current` pattern gives it no valid name"
+    :leftover => "an interrupted restore left it behind"
+  }
 }
 
 fn Page.add_survivors(edit self, title: Str, layout: Layout, group: Group, survivors: [Survivor]) {

@@ -1,5 +1,6 @@
 // These tests save known records, scar the files, and compare the survey with what was really done.
 import ./report
+import ./restoration { restore_groups }
 import ./revisits { list_revisits }
 import ./samples { checked, checked_record, group_of, header, layout_of, plain, zeroed }
 
@@ -138,6 +139,32 @@ fn check_report(layout: Layout, files: [(Str, List<u8>)]) {
   }
 
   expect described[group.versions.size].join(" ") == advice
+}
+
+test "a restore's report says what became of each record, and is otherwise the survey's" (
+  files: List<samples.DrawnFile>,
+) {
+  layout = each(checked, plain)
+  group = samples.drawn_group(layout, files)
+  survey = Survey { layout, roster: ["a", "z"], groups: [group] }
+  restorations = restore_groups(survey)
+  (shown, rest) = report.render_restored(survey, restorations, "out").cut_text("\n\n")
+  (surveyed, survey_rest) = report.render(survey).cut_text("\n\n")
+  :restored(file) = restorations[0] else {
+    expect shown
+      == "{surveyed}\n  Not restored: it has no whole version, and no record that can be read."
+    expect rest == "{survey_rest else ""}Restored 0 groups to out.\n"
+    return
+  }
+
+  expect rest == "{survey_rest else ""}Restored 1 group to out.\n"
+  expect section(shown, "Added:") == rows(group, file.added)
+  expect section(shown, "Held back:") == rows(group, file.held_back)
+  expect section(shown, "Check these") == rows(group, group.suspects)
+
+  records = (file.bytes.size - layout.header.size) / layout.record.size
+  source = group.kept.map(kept => " from {group.versions[kept].name}") else ""
+  expect shown.starts_with("{file.name}: restored{source}, {records} record")
 }
 
 const spare: Layout = layout_of("{samples.checked_text}\nspare zeros")
