@@ -476,3 +476,216 @@ test "a survey that can't start says why" with scenarios {
     expect run_command("checked").exit_code == 2
   })
 }
+
+// Returns the files whose paths start with the prefix, by the rest of their paths.
+fn files_at(prefix: Str) -> Map<Text, List<u8>> {
+  var found = Map<Text, List<u8>>()
+  for path, bytes in main_host().edit_disk(disk => copy disk.files) {
+    if path.strip_prefix(prefix) is some(rest) { found[rest] = bytes }
+  }
+
+  found
+}
+
+// Runs a restore to out, and checks that it writes just these files and changes no other.
+fn restore_writing(command: Str, expected: [(Str, List<u8>)]) -> CommandResult {
+  var files = files_at("")
+  for (name, bytes) in expected { files["out/{name}"] = bytes }
+  run = run_command("{command} --restore out")
+  expect files_at("") == files
+  run
+}
+
+fn write_two_groups() {
+  write_files([
+    ("b.dat", wire_file(1, "HH-902")),
+    ("east/a.dat.bak", wire_file(2, "HH-104HH-203")),
+    ("east/a.dat", wire_file(5, "HH-104HH-209HH-105HH-304HH-40")),
+    ("notes.txt", copy "ladder\n".bytes),
+  ])
+}
+
+fn two_groups_restored() -> List<(Str, List<u8>)> {
+  [("b.dat", wire_file(1, "HH-902")), ("east/a.dat", wire_file(4, "HH-104HH-203HH-105HH-304"))]
+}
+
+test "a restore writes one whole file for each group, and only once" with scenarios {
+  with_tool(() => {
+    write_two_groups()
+    expect restore_writing("wire crew", two_groups_restored()) == printed(1, """
+      b.dat: restored from b.dat, 1 record
+      east/a.dat: restored from east/a.dat.bak, 4 records
+        Added:
+          east/a.dat at byte 17:  home=HH-1  sockets=05
+          east/a.dat at byte 23:  home=HH-3  sockets=04
+        Held back:
+          east/a.dat at byte 11:  home=HH-2  sockets=09
+
+      Collect again from 1 household:
+        HH-4  damaged in east/a.dat at byte 29
+
+      Passed over 1 file that no pattern fits: notes.txt
+      Surveyed 2 groups of files: 1 sound, 1 to look at.
+      Restored 2 groups to out.
+      """)
+    expect restore_writing("wire crew", []) == refused("out: it already exists")
+    expect run_command("wire out") == printed(0, """
+      b.dat: whole, 1 record
+      east/a.dat: whole, 4 records
+
+      Surveyed 2 groups of files: 2 sound, 0 to look at.
+      """)
+  })
+}
+
+test "beside a whole version, a change and every older record are held back" with scenarios {
+  with_tool(() => {
+    write_file("roster", "HH-1\nHH-5\nHH-6\n")
+    write_files([
+      ("a.dat.bak", wire_file(2, "HH-104HH-502")),
+      ("a.dat", wire_file(2, "HH-104HH-209")),
+      ("a.dat.tmp", wire_file(3, "HH-104HH-203HH-304")),
+    ])
+    restored = [("a.dat", wire_file(3, "HH-104HH-209HH-304"))]
+    expect restore_writing("wire crew --roster roster", restored) == printed(1, """
+      a.dat: restored from a.dat, 3 records
+        Added:
+          a.dat.tmp at byte 17:  home=HH-3  sockets=04
+        Held back:
+          a.dat.tmp at byte 11:  home=HH-2  sockets=03
+          a.dat.bak at byte 11:  home=HH-5  sockets=02
+
+      Collect again from 1 household:
+        HH-6  on the roster, but no record of it could be read
+
+      Surveyed 1 group of files: 0 sound, 1 to look at.
+      Restored 1 group to out.
+      """)
+  })
+}
+
+test "a group with no whole version is restored from what can be read" with scenarios {
+  with_tool(() => {
+    write_files([
+      ("a.dat.bak", wire_file(4, "HH-104HH-203HH-502HH")),
+      ("a.dat", wire_file(5, "HH-104HH-209HH-304") + samples.zeros(12)),
+      ("b.dat.tmp", wire_file(2, "HH-604HH-7")),
+      ("c.dat", concat([samples.zeros(11), "HH-804HH-901"])),
+    ])
+    restored = [
+      ("a.dat", wire_file(4, "HH-104HH-209HH-304HH-502")),
+      ("b.dat", wire_file(1, "HH-604")),
+      ("c.dat", wire_file(2, "HH-804HH-901")),
+    ]
+    expect restore_writing("wire crew", restored) == printed(1, """
+      a.dat: restored from a.dat, 4 records
+        Added:
+          a.dat.bak at byte 17:  home=HH-5  sockets=02
+        Held back:
+          a.dat.bak at byte 11:  home=HH-2  sockets=03
+      b.dat: restored from b.dat.tmp, 1 record
+      c.dat: restored, 2 records
+        Added:
+          c.dat at byte 11:  home=HH-8  sockets=04
+          c.dat at byte 17:  home=HH-9  sockets=01
+
+      Collect again from 1 household:
+        HH-7  damaged in b.dat.tmp at byte 11
+
+      Lost with no trace of the household:
+        a  at least 1 record
+        c  at least 1 record
+
+      Surveyed 3 groups of files: 0 sound, 3 to look at.
+      Restored 3 groups to out.
+      """)
+    expect run_command("wire out") == printed(0, """
+      a.dat: whole, 4 records
+      b.dat: whole, 1 record
+      c.dat: whole, 2 records
+
+      Surveyed 3 groups of files: 3 sound, 0 to look at.
+      """)
+  })
+}
+
+test "a group that can't be restored is shown as surveyed, and the others still are"
+    with scenarios {
+  with_tool(() => {
+    write_file("two", wire_text.replace("u8 count", "u8 0..2 count"))
+    write_files([
+      ("a.dat", []),
+      ("b.dat", wire_file(2, "HH-104HH-203")),
+      ("b.dat.tmp", wire_file(1, "HH-304")),
+      ("c.dat", wire_file(1, "HH-902")),
+    ])
+    expect restore_writing("two crew", [("c.dat", wire_file(1, "HH-902"))]) == printed(1, """
+      a:
+        a.dat  2027-01-05T08:01:00Z  cut short; good for 0 of 0 bytes, 0 records
+        No version can be recommended.
+        Not restored: it has no whole version, and no record that can be read.
+
+      b:
+        b.dat.tmp  2027-01-05T08:03:00Z  a twin that may be unfinished, 1 record
+        b.dat      2027-01-05T08:02:00Z  whole, 2 records
+        Keep b.dat.
+        Newer records that can still be read:
+          b.dat.tmp at byte 5:  home=HH-3  sockets=04
+        Not restored: the header's count can't hold 3.
+
+      c.dat: restored from c.dat, 1 record
+
+      Lost with no trace of the household:
+        a  anything that a.dat should have had past byte 0
+
+      Surveyed 3 groups of files: 1 sound, 2 to look at.
+      Restored 1 group to out.
+      """)
+  })
+}
+
+test "a restore exits as its survey does, and makes OUT even if it stays empty" with scenarios {
+  with_tool(() => {
+    write_files([("a.bak", checked_file("A")), ("a.dat", checked_file("A B"))])
+    expect run_command("checked crew --restore sound").exit_code == 0
+
+    main_host().edit_disk(disk => { disk.denied = ["crew/a.dat"] })
+    expect restore_writing("checked crew", []) == printed(3, """
+      a:
+        a.bak  2027-01-05T08:01:00Z  whole, 1 record
+        Couldn't judge a.dat: access is denied
+        Keep a.bak, unless a file that wasn't judged is better.
+        Not restored: one of its files couldn't be judged.
+
+      Surveyed 1 group of files: 0 sound, 1 to look at.
+      This survey is incomplete.
+      Restored 0 groups to out.
+      """)
+    expect main_host().edit_disk(disk => disk.is_folder("out"))
+  })
+}
+
+test "nothing is written if OUT can't be used, or the survey can't start" with scenarios {
+  with_tool(() => {
+    write_two_groups()
+    write_file(".partial-tree-of-out/tree/a.dat", wire_file(1, "HH-104"))
+    refusals: List<(Str, Str)> = [
+      ("crew --restore crew", "crew: it already exists"),
+      ("crew --restore plain", "plain: it already exists"),
+      ("crew --restore crew/east/new", "crew/east/new: it's inside crew, which is being surveyed"),
+      (". --restore out", "out: it's inside ., which is being surveyed"),
+      ("crew --restore gone/out", "gone/out: it has no parent folder"),
+      ("crew --restore plain/out", "plain/out: it isn't a folder"),
+      ("gone --restore out", "gone: no such file or folder"),
+      (
+        ".partial-tree-of-out --restore out",
+        ".partial-tree-of-out: an interrupted restore left it behind",
+      ),
+    ]
+    disk_before = main_host().edit_disk(disk => (copy disk.files, copy disk.folders))
+    for (arguments, message) in refusals {
+      expect run_command("wire {arguments}") == refused(message)
+      expect main_host().edit_disk(disk => (copy disk.files, copy disk.folders)) == disk_before
+    }
+  })
+}
