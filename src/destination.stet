@@ -48,8 +48,50 @@ pub fn save(out: cli.File, restorations: [Restoration]) {
     }
   }) catch failure {
     if not has_begun { refuse_unusable(out, failure) }
-    fail WriteFailed { reason: failure.operator_message() }
+    reason = failure.operator_message()
+
+    // The last sync comes after OUT has its name, so it may be there, and yet not be on the disk.
+    if has_begun and not failure.had_no_effect() {
+      withdraw(out, restorations) catch stuck {
+        fail WriteFailed {
+          reason: "{reason}; don't rely on anything left there: {stuck.unquoted()}",
+        }
+      }
+    }
+
+    fail WriteFailed { reason }
   }
+}
+
+// Removing OUT in place would leave a part of it at a power cut. So it goes back to the private
+// folder that it was built in, which the next restore clears. `stet check` warns that this is
+// outside the limits, but they allow it along with OUT.
+fn withdraw(out: cli.File, restorations: [Restoration]) {
+  if not holds_just(out.path(), restorations) { return }
+  name = out.path().name() else panic("a folder that was saved has a name")
+  stage: Path = "{out.setting().parent_folder()}/.partial-tree-of-{name}"
+  io.make_private_folders(stage, durable: false)
+  io.rename(out.path(), "{stage}/withdrawn", durable: false)
+
+  // OUT is gone, so the rest only tidies up. Its files have to stay until that's on the disk.
+  {
+    io.sync(stage)
+    io.sync_parent(out.path())
+    io.remove_tree("{stage}/withdrawn", durable: false)
+    _ = io.remove_folder_if_empty(stage, durable: false)
+  } catch _ {}
+}
+
+// Someone else may have made a folder of that name meanwhile, and theirs mustn't be touched.
+fn holds_just(path: Path, restorations: [Restoration]) -> Bool {
+  if io.stat_no_follow(path)?.kind != :folder { return false }
+  folder = io.Folder.open_to_read(path)
+  files = folder.walk(enter: _ => true).count(entry => entry.stat.kind != :folder)
+  files == restorations.count(restoration => restoration is :restored(_))
+    and restorations.all(restoration => {
+      :restored(file) = restoration else return true
+      folder.exists(file.name) and folder.read(file.name) == file.bytes
+    })
 }
 
 fn refuse_unusable(out: cli.File, failure: error.Error) {

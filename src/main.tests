@@ -1,5 +1,8 @@
 // These tests run the real main on a simulated machine.
-import server/scenarios { CommandResult, main_host, run_command, write_file }
+import tasks
+import server/scenarios {
+  CommandResult, main_host, power_loss, read_file_bytes, run_command, write_file,
+}
 import ./samples { checked_file, checked_text, plain_file, plain_text, zeroed }
 
 // A count but no checksum, and records that can be written as text.
@@ -687,5 +690,103 @@ test "nothing is written if OUT can't be used, or the survey can't start" with s
       expect run_command("wire {arguments}") == refused(message)
       expect main_host().edit_disk(disk => (copy disk.files, copy disk.folders)) == disk_before
     }
+  })
+}
+
+fn has_out() -> Bool { main_host().edit_disk(disk => disk.is_folder("out")) }
+
+fn is_out_complete() -> Bool {
+  files_at("out/") == Map.of(two_groups_restored(), ((name, bytes)) => ("{name}", bytes))
+}
+
+fn says_restored(run: CommandResult) -> Bool { run.stdout.contains("Restored ") }
+
+test "whatever fails, OUT is absent or complete, and is on the disk if I'm told so" with scenarios {
+  with_tool(() => {
+    write_two_groups()
+    crew = files_at("crew/")
+    run = simulate(() => run_command("wire crew --restore out"))
+    if run.stderr.contains("couldn't restore") { expect run.exit_code == 3 and not has_out() }
+
+    power_loss()
+    expect files_at("crew/") == crew
+    if says_restored(run) { expect has_out() }
+
+    // A read that fails leaves its group out, and the report says so.
+    if run.stdout.contains("This survey is incomplete.") {
+      for (name, bytes) in two_groups_restored() {
+        is_reported = run.stdout.contains("{name}: restored")
+        expect read_file_bytes("out/{name}") == if is_reported { some(bytes) } else { none }
+      }
+
+      return
+    }
+
+    if has_out() {
+      expect is_out_complete()
+      return
+    }
+
+    // The next run has less to write, so anything that it took over would show.
+    expect run_command("wire crew/east --restore out").exit_code == 1
+    expect files_at("out/").keys() == ["a.dat"]
+    expect read_file_bytes("out/a.dat") == two_groups_restored()[1].1
+  })
+}
+
+test "if a change to the disk fails, the restore says so and leaves no OUT" with scenarios {
+  with_tool(() => {
+    write_two_groups()
+    var failed_runs = 0
+    for changes_before in 0..1000 {
+      out = "out-{changes_before}"
+      main_host().edit_disk(disk => { disk.failing_changes = [changes_before] })
+      run = run_command("wire crew --restore {out}")
+      if main_host().edit_disk(disk => not disk.failing_changes.is_empty()) { break }
+      if says_restored(run) {
+        expect run.exit_code == 1 and files_at("{out}/").size == 2
+      } else {
+        expect run.exit_code == 3 and run.stdout.is_empty()
+        expect run.stderr.starts_with("powercut: couldn't restore: ")
+        expect not main_host().edit_disk(disk => disk.is_folder(out))
+        failed_runs += 1
+      }
+    }
+
+    expect failed_runs >= 4
+  })
+}
+
+test "a disk that stops syncing leaves no OUT" with scenarios {
+  with_tool(() => {
+    write_two_groups()
+    main_host().edit_disk(disk => { disk.syncs_before_failure = each(0..8) })
+    run = run_command("wire crew --restore out")
+    expect says_restored(run) == has_out()
+    expect run.exit_code == if has_out() { 1 } else { 3 }
+    power_loss()
+    expect is_out_complete() or not (has_out() or says_restored(run))
+  })
+}
+
+test "a full disk is reported" with scenarios {
+  with_tool(() => {
+    write_two_groups()
+    main_host().edit_disk(disk => { disk.free_bytes = 20 })
+    expect restore_writing("wire crew", []) == CommandResult {
+      exit_code: 3,
+      stderr: "powercut: couldn't restore: east/a.dat: the disk is full\n",
+    }
+
+    expect not has_out()
+  })
+}
+
+test "of two restores at once, just one writes OUT" with scenarios {
+  with_tool(() => {
+    write_two_groups()
+    runs = simulate(only: [], () => tasks.map_index(2, _ => run_command("wire crew --restore out")))
+    expect runs.count(run => says_restored(run)) == 1
+    expect is_out_complete()
   })
 }
