@@ -36,7 +36,7 @@ def long_record(home):
     return body + zlib.crc32(body).to_bytes(4, "little")
 
 
-def survey(case, layout, files):
+def survey(case, layout, files, restore=False):
     """Takes the files oldest first, and returns the report."""
     with tempfile.TemporaryDirectory(dir=".") as top:
         Path(top, "layout").write_text(layout)
@@ -44,6 +44,8 @@ def survey(case, layout, files):
             write(f"{top}/crew/{name}", minute, contents)
         before = resource.getrusage(resource.RUSAGE_CHILDREN).ru_utime
         command = [os.environ["PROGRAM"], f"{top}/layout", f"{top}/crew"]
+        if restore:
+            command += ["--restore", f"{top}/out"]
         done = subprocess.run(command, capture_output=True, text=True, timeout=120)
         seconds = resource.getrusage(resource.RUSAGE_CHILDREN).ru_utime - before
     assert done.returncode == 1, (case, done.returncode, done.stderr)
@@ -65,6 +67,22 @@ def very_many_small_twins_of_every_kind():
     saved = installs([record(1)])
     leftovers = twins([saved, installs([]), saved[:-20], b""] * 25_000)
     assert "Keep a.dat." in survey("small twins", INSTALLS, [("a.dat", saved)] + leftovers)
+
+
+def a_restore_of_very_many_visits_to_one_household():
+    visits = [record(1, notes=str(visit)) for visit in range(100_000)]
+    backup = ("a.dat.bak", installs(visits[:50_000]))
+    for title, newer in [("Added:", visits), ("Held back:", visits[:49_999] + visits[50_000:])]:
+        files = [backup, ("a.dat", installs(newer + [record(2)])[:-20])]
+        report = survey("visits", INSTALLS, files, restore=True)
+        assert report.splitlines()[1] == f"  {title}" and report.count("home=HH-1 ") == 50_000
+
+
+def a_restore_from_very_many_twins():
+    saved = installs([record(home) for home in range(50_000)])
+    leftovers = twins([installs([record(home)]) for home in range(50_000, 90_000)])
+    report = survey("restored twins", INSTALLS, [("a.dat", saved)] + leftovers, restore=True)
+    assert report.startswith("a.dat: restored from a.dat, 90,000 records")
 
 
 def long_records_that_turn_to_zeros():
@@ -102,3 +120,5 @@ every_scar_in_every_kind_of_group()
 a_year_of_leftover_twins()
 very_many_small_twins_of_every_kind()
 long_records_that_turn_to_zeros()
+a_restore_of_very_many_visits_to_one_household()
+a_restore_from_very_many_twins()

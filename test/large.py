@@ -36,3 +36,9 @@ Lost with no trace of the household:
 Surveyed 3,001 groups of files: 2,000 sound, 1,001 to look at.
 """
 ), done.stdout[-500:]
+
+done = subprocess.run([*command, "--restore", "out"], capture_output=True, text=True, timeout=120)
+assert done.returncode == 1, done.stderr
+assert done.stdout.endswith("Restored 3,001 groups to out.\n"), done.stdout[-500:]
+assert Path("out/all.dat").read_bytes() == installs(records[:380_000])
+assert len(list(Path("out").rglob("*.dat"))) == 3_001
