@@ -30,6 +30,15 @@ fn already_exists(out: cli.File) -> Unusable {
 
 // OUT is on the disk when this returns.
 pub fn save(out: cli.File, restorations: [Restoration]) {
+  claim before file_trees.save_tree_with(path, options, _) {
+    path.display() == out.path().display()
+      and options.durable
+      and not options.replace_target
+      and not options.allow_empty_target
+  }
+
+  claim if succeeds { file_trees.save_tree_with returned _ }
+
   // The default limits are meant for archives, and any path that was surveyed has to fit.
   options = system.TreeOptions {
     max_total_bytes: Size.largest(),

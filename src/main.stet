@@ -14,6 +14,23 @@ import ./survey { Outcome, Survey }
 // Apart from saving OUT, the program only ever reads.
 claim never uses files except [files.read, destination.save]
 
+// It saves just what the survey gave, and only to the OUT that was named, once that's been checked.
+claim before destination.save(out, restorations) {
+  (any folders.survey_folder(_, _, _) returned survey { restorations == restore_groups(survey) })
+    and any cli.read<Options>(_, _, _, _, _) returned options {
+      options.restore is some(named)
+        and identical(named, out)
+        and destination.check(out, options.folder) returned _
+    }
+}
+
+// A restore is never reported before it's been saved.
+claim before io.with_stdout {
+  every cli.read<Options>(_, _, _, _, _) returned options {
+    options.restore is none or destination.save returned _
+  }
+}
+
 const could_not_start: u8 = 2
 
 // Surveys a crew's folders for the scars of power loss, and says which version of each file to
@@ -67,6 +84,8 @@ fn run(options: Options) -> Survey {
 
 // Returns the report, once OUT is on the disk.
 fn restore(survey: Survey, out: cli.File) -> Text {
+  proved require every group in survey.groups { identical(group.layout, survey.layout) }
+
   restorations = restore_groups(survey)
   text = report.render_restored(survey, restorations, out.text())
   destination.save(out, restorations)

@@ -1,8 +1,8 @@
 // Decides which of the records that a survey lists go into a group's restored file.
-import ./extras { Survivor }
+import ./extras { Survivor, is_among, is_from, kept_records }
 import ./salvage { Record }
 import ./survey { Group }
-import ./versions { Version }
+import ./versions { Version, counts_as_whole }
 
 pub data Merge {
   records: List<Record>,  // the good records of the version to keep, and then the added ones
@@ -13,7 +13,49 @@ pub data Merge {
 // The bytes of each household's records.
 type Visits = Map<Text, Set<List<u8>>>
 
+// Whether one of the records is of the survivor's household, and isn't in the survivor's own file.
+spec fn is_change(versions: [Version], records: [Record], survivor: Survivor) -> Bool {
+  survivor.version < versions.size and any record in records {
+    record.household == survivor.record.household
+      and not is_among(versions[survivor.version].salvage.records, record.bytes)
+  }
+}
+
+spec fn is_outdated(group: Group, survivor: Survivor) -> Bool {
+  group.extras.older.has(survivor)
+    and group.kept is some(kept)
+    and counts_as_whole(group.versions[kept])
+}
+
+// Whether each record that the survey keeps or lists is in the file or is held back, and the file
+// has no other.
+pub spec fn accounts_for_records(group: Group, merged: Merge) -> Bool {
+  merged.records
+      == kept_records(group.versions, group.kept) + merged.added.map(survivor => survivor.record)
+    and every survivor: Survivor {
+      (merged.added.has(survivor) or merged.held_back.has(survivor))
+        == (group.extras.newer.has(survivor) or group.extras.older.has(survivor))
+    }
+}
+
 pub fn merge(group: Group) -> Merge {
+  claim accounts_for_records(group, result)
+  claim if group.kept is none and group.extras.newer.size > 0 { result.records.size > 0 }
+
+  // Nothing that may be stale is added, and nothing else is held back.
+  claim every survivor in result.added { not is_outdated(group, survivor) }
+  claim every at, survivor in result.added {
+    not is_change(
+      group.versions,
+      result.records[..result.records.size - result.added.size + at],
+      survivor,
+    )
+  }
+
+  claim every survivor in result.held_back {
+    is_outdated(group, survivor) or is_change(group.versions, result.records, survivor)
+  }
+
   kept = group.kept else return add_survivors([], group.versions, group.extras.newer)
   good = group.versions[kept].good_records()
   if not group.versions[kept].is_whole() {
@@ -26,14 +68,71 @@ pub fn merge(group: Group) -> Merge {
   merged
 }
 
+spec fn has_visit(visits: Visits, household: Text, bytes: List<u8>) -> Bool {
+  visits.get(household) is some(known) and known.has(bytes)
+}
+
+spec fn are_visits_of(visits: Visits, records: [Record]) -> Bool {
+  every household: Text, bytes: List<u8> {
+    has_visit(visits, household, bytes)
+      == any record in records { record.household == household and record.bytes == bytes }
+  }
+}
+
+// Whether each survivor so far was added unless it's a change, and held back only if it is.
+spec fn is_fair(versions: [Version], good: [Record], merged: Merge) -> Bool {
+  merged.records == good + merged.added.map(survivor => survivor.record)
+    and (every at, survivor in merged.added {
+      not is_change(versions, merged.records[..good.size + at], survivor)
+    })
+    and every survivor in merged.held_back { is_change(versions, merged.records, survivor) }
+}
+
+spec fn has_placed(merged: Merge, survivor: Survivor) -> Bool {
+  merged.added.has(survivor) or merged.held_back.has(survivor)
+}
+
 fn add_survivors(good: [Record], versions: [Version], survivors: [Survivor]) -> Merge {
+  proved require every survivor in survivors { is_from(versions, survivor) }
+  claim is_fair(versions, good, result)
+  claim every survivor: Survivor { has_placed(result, survivor) == survivors.has(survivor) }
+
   var merged = Merge { records: good }, visits = Visits()
-  for record in good { note_visit(edit visits, record) }
+  for at, record in good {
+    invariant are_visits_of(visits, good[..at])
+
+    note_visit(edit visits, record)
+  }
 
   // A file's records never hold each other back, so each household is looked at once for each file.
-  for run in survivors.chunks_by(survivor => survivor.version) {
+  runs = survivors.chunks_by(survivor => survivor.version)
+  prove runs.flat_map(run => run) == survivors
+  prove every survivor: Survivor {
+    survivors.has(survivor) == any run in runs { run.has(survivor) }
+  }
+
+  for number, run in runs {
+    invariant is_fair(versions, good, merged) and are_visits_of(visits, merged.records)
+    invariant every survivor: Survivor {
+      has_placed(merged, survivor) == any done in runs[..number] { done.has(survivor) }
+    }
+
+    prove every survivor in run {
+      survivor.version == run[0].version and is_from(versions, survivor)
+    }
+
     changed = changed_households(visits, versions[run[0].version], run)
-    for survivor in run {
+    for at, survivor in run {
+      invariant is_fair(versions, good, merged) and are_visits_of(visits, merged.records)
+      invariant every other in run {
+        changed.has(other.record.household) == is_change(versions, merged.records, other)
+      }
+
+      invariant every other: Survivor {
+        has_placed(merged, other)
+          == (run[..at].has(other) or any done in runs[..number] { done.has(other) })
+      }
+
       if changed.has(survivor.record.household) {
         merged.held_back.push(survivor)
       } else {
@@ -48,12 +147,25 @@ fn add_survivors(good: [Record], versions: [Version], survivors: [Survivor]) -> 
 }
 
 fn note_visit(edit visits: Visits, record: Record) {
+  claim every household: Text, bytes: List<u8> {
+    has_visit(visits, household, bytes)
+      == (has_visit(old visits, household, bytes)
+        or (household == record.household and bytes == record.bytes))
+  }
+
   visits.get_or_insert(record.household, Set()).add(record.bytes)
 }
 
 // Returns those of the survivors' households that have a visit which their version lacks. Its
 // record of such a household may be a stale form of that visit, and not a second one.
 fn changed_households(visits: Visits, version: Version, survivors: [Survivor]) -> Set<Text> {
+  claim every survivor in survivors {
+    result.has(survivor.record.household) == any bytes: List<u8> {
+      has_visit(visits, survivor.record.household, bytes)
+        and not is_among(version.salvage.records, bytes)
+    }
+  }
+
   intact = Set.of(version.salvage.records.map(record => record.bytes))
   var households = Set.of(survivors.map(survivor => survivor.record.household))
   households.retain(household => visits.get(household) is some(known) and not intact.has_all(known))

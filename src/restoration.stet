@@ -1,11 +1,13 @@
 // What a restore makes of each group, before any of it is written.
 import file_trees
-import ./extras { Survivor }
+import ./extras { Survivor, is_from, kept_records }
 import ./layout { Layout }
 import ./merge { merge }
 import ./names { current_name }
-import ./rebuild { BadHeader, rebuild }
+import ./rebuild { BadHeader, are_valid, is_whole_file_of, rebuild }
+import ./salvage { is_in_file }
 import ./survey { Group, Survey }
+import ./versions { counts_as_whole }
 
 pub data RestoredFile {
   name: Text,
@@ -18,8 +20,36 @@ pub data RestoredFile {
 pub type Refusal = not_judged | no_records | bad_header(BadHeader) | no_name | leftover
 pub type Restoration = restored(RestoredFile) | refused(Refusal)
 
+// Rules 12 and 13.
+spec fn is_restored_from(group: Group, file: RestoredFile) -> Bool {
+  records = kept_records(group.versions, group.kept) + file.added.map(survivor => survivor.record)
+  is_whole_file_of(group.layout, file.bytes, records)
+    and file.records == records.size
+    and (every record in records {
+      any version in group.versions { is_in_file(group.layout, version.file, record) }
+    })
+    and every survivor in group.extras.newer + group.extras.older {
+      file.added.has(survivor) or file.held_back.has(survivor)
+    }
+}
+
+spec fn is_right_for(group: Group, restoration: Restoration) -> Bool {
+  match restoration {
+    :restored(file) => group.obstacles.size == 0 and is_restored_from(group, file)
+    :refused(:not_judged) => group.obstacles.size > 0
+    :refused(:no_records) => every version in group.versions {
+      not counts_as_whole(version) and version.salvage.records.size == 0
+    }
+    :refused(_) => true
+  }
+}
+
 // Returns a restoration for each group, in the same order.
 pub fn restore_groups(survey: Survey) -> List<Restoration> {
+  proved require every group in survey.groups { identical(group.layout, survey.layout) }
+  claim result.size == survey.groups.size
+  claim every at, group in survey.groups { is_right_for(group, result[at]) }
+
   var restorations = survey.groups.map(group => restore_group(survey.layout, group))
 
   // A name that a pattern gave may be a subfolder's.
@@ -34,6 +64,9 @@ pub fn restore_groups(survey: Survey) -> List<Restoration> {
 }
 
 fn restore_group(layout: Layout, group: Group) -> Restoration {
+  proved require identical(group.layout, layout)
+  claim is_right_for(group, result)
+
   if not group.obstacles.is_empty() { return :refused(:not_judged) }
   if group.kept is none and group.extras.newer.is_empty() { return :refused(:no_records) }
   current = group.versions.first_where(version => version.role == :current)
@@ -41,6 +74,21 @@ fn restore_group(layout: Layout, group: Group) -> Restoration {
   if is_leftover(name) { return :refused(:leftover) }
 
   merged = merge(group)
+  prove every survivor in merged.added {
+    group.extras.newer.has(survivor) or group.extras.older.has(survivor)
+  }
+
+  prove every survivor in merged.added { is_from(group.versions, survivor) }
+  prove every record in merged.records {
+    any version in group.versions { version.salvage.records.has(record) }
+  }
+
+  prove every record in merged.records {
+    any version in group.versions { is_in_file(layout, version.file, record) }
+  }
+
+  prove are_valid(layout, merged.records)
+  prove if group.kept is none { merged.records.size > 0 }
   bytes = rebuild(layout, group, merged.records) catch problem {
     return :refused(:bad_header(problem))
   }

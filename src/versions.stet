@@ -1,7 +1,8 @@
 // Puts a group's files in order of age, judges which are whole, and picks the one to keep.
 import system { FileTime }
 import ./examination { Examination, examine }
-import ./layout { Layout, start_of_record }
+import ./fields { only_zeros }
+import ./layout { Layout, is_valid_at, start_of_record }
 import ./names { Role }
 import ./salvage { Record, Salvage, covers_file, good_portion_comes_first, is_in_file, salvage }
 import ./salvage { zeros_leave_no_remnants }
@@ -34,6 +35,14 @@ pub type Version {
   claim @examination.good_records <= @salvage.records.size
   claim every index in 0..@examination.good_records {
     @salvage.records[index].offset == start_of_record(@layout, index)
+  }
+
+  // An undamaged file with no header and no records is spare zeros, and at least one.
+  claim if @examination.damage is none and @layout.header.size + @examination.good_records == 0 {
+    @size > 0
+      and @layout.allows_spare_zeros
+      and only_zeros(@file)
+      and (@layout.count is not none or not is_valid_at(@layout.record, @file, 0))
   }
 
   // No household is blamed on a file that has no damage.
