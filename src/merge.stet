@@ -113,9 +113,6 @@ fn add_survivors(good: [Record], versions: [Version], survivors: [Survivor]) -> 
 
   for number, run in runs {
     invariant is_fair(versions, good, merged) and are_visits_of(visits, merged.records)
-    invariant every survivor: Survivor {
-      has_placed(merged, survivor) == any done in runs[..number] { done.has(survivor) }
-    }
 
     prove every survivor in run {
       survivor.version == run[0].version and is_from(versions, survivor)

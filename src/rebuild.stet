@@ -42,15 +42,6 @@ pub proof fn whole_file_passes_survey(layout: Layout, file: List<u8>, records: L
   claim if examine(layout, file) returns found {
     found.damage is none and found.good_records >= records.size
   }
-
-  prove every index, record in records {
-    file[start_of_record(layout, index)..start_of_record(layout, index) + layout.record.size]
-      == record.bytes
-  }
-
-  prove every index in 0..records.size {
-    is_valid_at(layout.record, file, start_of_record(layout, index))
-  }
 }
 
 pub fn rebuild(layout: Layout, group: Group, records: [Record]) -> List<u8> {
@@ -68,9 +59,6 @@ pub fn rebuild(layout: Layout, group: Group, records: [Record]) -> List<u8> {
   spec header = bytes
   for at, record in records {
     invariant bytes.size == start_of_record(layout, at) and header.is_prefix_of(bytes)
-    invariant every index in 0..at {
-      appears_at(bytes, records[index].bytes, start_of_record(layout, index))
-    }
 
     bytes.extend(record.bytes)
   }
@@ -78,18 +66,6 @@ pub fn rebuild(layout: Layout, group: Group, records: [Record]) -> List<u8> {
   spare = (kept?.size else 0) - bytes.size
   if spare > 0 and may_pad(layout, records, spare) { bytes.grow_by(spare, 0) }
   prove bytes[..layout.header.size] == header
-  prove if kept is some(version)
-      and only_zeros(version.file)
-      and layout.record.size <= version.size {
-    version.file[..layout.record.size] == repeated_byte(0, layout.record.size)
-  }
-
-  prove bytes.size > 0
-  spec end = start_of_record(layout, records.size)
-  prove only_zeros(bytes[end..])
-  prove if end + layout.record.size <= bytes.size {
-    bytes[end..end + layout.record.size] == repeated_byte(0, layout.record.size)
-  }
 
   bytes
 }

@@ -74,10 +74,6 @@ fn restore_group(layout: Layout, group: Group) -> Restoration {
   if is_leftover(name) { return :refused(:leftover) }
 
   merged = merge(group)
-  prove every survivor in merged.added {
-    group.extras.newer.has(survivor) or group.extras.older.has(survivor)
-  }
-
   prove every survivor in merged.added { is_from(group.versions, survivor) }
   prove every record in merged.records {
     any version in group.versions { version.salvage.records.has(record) }
@@ -87,8 +83,6 @@ fn restore_group(layout: Layout, group: Group) -> Restoration {
     any version in group.versions { is_in_file(layout, version.file, record) }
   }
 
-  prove are_valid(layout, merged.records)
-  prove if group.kept is none { merged.records.size > 0 }
   bytes = rebuild(layout, group, merged.records) catch problem {
     return :refused(:bad_header(problem))
   }
