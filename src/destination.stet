@@ -72,21 +72,23 @@ pub fn save(out: cli.File, restorations: [Restoration]) {
   }
 }
 
-// Removing OUT in place would leave a part of it at a power cut. So it goes back to the private
-// folder that it was built in, which the next restore clears. `stet check` warns that this is
-// outside the limits, but they allow it along with OUT.
+// Removing OUT in place would leave a part of it at a power cut. So it first goes back to the
+// private folder that it was built in. `stet check` warns that this is outside the limits, but they
+// allow it along with OUT.
 fn withdraw(out: cli.File, restorations: [Restoration]) {
+  stat = io.stat_no_follow(out.path()) else return
   if not holds_just(out.path(), restorations) { return }
   name = out.path().name() else panic("a folder that was saved has a name")
   stage: Path = "{out.setting().parent_folder()}/.partial-tree-of-{name}"
+  withdrawn: Path = "{stage}/withdrawn-{stat.inode}"  // An earlier one may still be there.
   io.make_private_folders(stage, durable: false)
-  io.rename(out.path(), "{stage}/withdrawn", durable: false)
+  io.rename(out.path(), withdrawn, durable: false)
 
   // OUT is gone, so the rest only tidies up. Its files have to stay until that's on the disk.
   {
     io.sync(stage)
     io.sync_parent(out.path())
-    io.remove_tree("{stage}/withdrawn", durable: false)
+    io.remove_tree(withdrawn, durable: false)
     _ = io.remove_folder_if_empty(stage, durable: false)
   } catch _ {}
 }

@@ -769,6 +769,21 @@ test "a disk that stops syncing leaves no OUT" with scenarios {
   })
 }
 
+test "a folder that was taken back doesn't stop the next run, or get into it" with scenarios {
+  with_tool(() => {
+    write_two_groups()
+
+    // The disk fails later each time, so some run gets as far as the last sync, and twice.
+    for syncs in 0..100 {
+      main_host().edit_disk(disk => { disk.syncs_before_failure = syncs / 2 })
+      if says_restored(run_command("wire crew --restore out")) { break }
+      expect not has_out()
+    }
+
+    expect is_out_complete()
+  })
+}
+
 test "a full disk is reported" with scenarios {
   with_tool(() => {
     write_two_groups()
