@@ -29,7 +29,7 @@ spec fn is_outdated(group: Group, survivor: Survivor) -> Bool {
 
 // Whether each record that the survey keeps or lists is in the file or is held back, and the file
 // has no other.
-pub spec fn accounts_for_records(group: Group, merged: Merge) -> Bool {
+spec fn accounts_for_records(group: Group, merged: Merge) -> Bool {
   merged.records
       == kept_records(group.versions, group.kept) + merged.added.map(survivor => survivor.record)
     and every survivor: Survivor {
@@ -38,23 +38,27 @@ pub spec fn accounts_for_records(group: Group, merged: Merge) -> Bool {
     }
 }
 
+// Whether nothing that may be stale is added, and nothing else is held back.
+pub spec fn holds_back_fairly(
+  group: Group,
+  records: [Record],
+  added: [Survivor],
+  held_back: [Survivor],
+) -> Bool {
+  added.size <= records.size
+    and (every at, survivor in added {
+      not is_outdated(group, survivor)
+        and not is_change(group.versions, records[..records.size - added.size + at], survivor)
+    })
+    and every survivor in held_back {
+      is_outdated(group, survivor) or is_change(group.versions, records, survivor)
+    }
+}
+
 pub fn merge(group: Group) -> Merge {
   claim accounts_for_records(group, result)
   claim if group.kept is none and group.extras.newer.size > 0 { result.records.size > 0 }
-
-  // Nothing that may be stale is added, and nothing else is held back.
-  claim every survivor in result.added { not is_outdated(group, survivor) }
-  claim every at, survivor in result.added {
-    not is_change(
-      group.versions,
-      result.records[..result.records.size - result.added.size + at],
-      survivor,
-    )
-  }
-
-  claim every survivor in result.held_back {
-    is_outdated(group, survivor) or is_change(group.versions, result.records, survivor)
-  }
+  claim holds_back_fairly(group, result.records, result.added, result.held_back)
 
   kept = group.kept else return add_survivors([], group.versions, group.extras.newer)
   good = group.versions[kept].good_records()

@@ -2,7 +2,7 @@
 import file_trees
 import ./extras { Survivor, is_from, kept_records }
 import ./layout { Layout }
-import ./merge { merge }
+import ./merge { holds_back_fairly, merge }
 import ./names { current_name }
 import ./rebuild { BadHeader, are_valid, is_whole_file_of, rebuild }
 import ./salvage { is_in_file }
@@ -25,6 +25,7 @@ spec fn is_restored_from(group: Group, file: RestoredFile) -> Bool {
   records = kept_records(group.versions, group.kept) + file.added.map(survivor => survivor.record)
   is_whole_file_of(group.layout, file.bytes, records)
     and file.records == records.size
+    and holds_back_fairly(group, records, file.added, file.held_back)
     and (every record in records {
       any version in group.versions { is_in_file(group.layout, version.file, record) }
     })
