@@ -3,7 +3,8 @@
 `powercut` surveys a field crew's folders for the scars of sudden power loss: files that end in
 zeros, are cut short, or sit beside a half-finished twin. Given the record layout, it finds where
 each file's valid data stops, recommends the version to keep, and lists the households whose details
-must be collected again. It runs on Linux, and only reads.
+must be collected again. It can also restore the crew's files to a new folder. It runs on Linux, and
+never changes the files that it surveys.
 
     stet build -o tmp/powercut
     python3 example/make_crew.py tmp/crew
@@ -44,6 +45,39 @@ A record that's wiped out completely doesn't say whose it was. To name those hou
 The exit code is 0 if all is sound, 1 if something needs a look, 2 if the survey couldn't start, and
 3 if it's incomplete: a file couldn't be read or is still being written, or the report was lost. A
 closed pipe, as with `| head`, ends it with 141, and running out of memory with 102.
+
+## Restoring
+    tmp/powercut example/installs.layout tmp/crew --restore tmp/out
+
+`--restore OUT` writes one whole file for each group to a new folder. Without it, the program only
+reads. A file has its group's subfolder, and the name of its newest current file, or else the one
+that the first `current` pattern gives. Other files aren't copied.
+
+1. It starts with the good records of the version to keep, if any.
+2. The survey's newer records are then taken in the order listed, and after them its older ones.
+3. Each is added at the end, unless the file already has a record of that household which this
+   record's own file doesn't have intact. So a second visit is added, but a change, which may be
+   stale, is held back for you to judge.
+4. If the version to keep is whole, every older record is held back.
+5. The header is the kept version's, or else the newest valid one, with its count and checksums made
+   right. If there's none, one is made, if it needs only markers, a count and checksums.
+6. With `spare zeros`, it's padded to the kept version's length, unless that would make up a record.
+   A whole version with nothing added is copied exactly.
+
+The report shows a restored group like this, with any records that are held back or to be checked:
+
+    east/tuesday.dat: restored from east/tuesday.dat.bak, 10 records
+      Added:
+        east/tuesday.dat at byte 431:  home=HH-20  date=20270105  sockets=6  meter=M-00000020  notes=roof needs a mast
+
+A group isn't restored if one of its files couldn't be judged, if it has neither a whole version nor
+a readable record, or if no valid header, count or name can be given to it. It's then shown as in a
+survey, with a line "Not restored:" and why. The other groups still are.
+
+OUT appears complete or not at all, and is on the disk before the report is printed. The exit code
+is the survey's, but it's 2 if OUT exists, is inside the surveyed folder or has no parent folder,
+and 3 if a write fails, which leaves no OUT. An interrupted restore may leave a hidden folder beside
+OUT, which the next restore to OUT removes.
 
 ## The layout
 A file is an optional header, and then records of one size. This is example/installs.layout:
@@ -107,11 +141,17 @@ Damage can only be seen where the layout forbids it, so give the tightest one th
 - If zeros fit every field and there's no count, a file's spare zeros are read as records of
   household 0.
 - A file's size has no limit, so one that doesn't fit in memory ends the whole survey.
+- A restore can't remove what another user's interrupted one left beside the same OUT, and exits
+  with 3.
+- If the very last sync fails, OUT is taken back. Its files may then stay in the hidden folder,
+  which is in no run's way, until you remove it. If OUT can't even be moved, as when the disk is
+  gone or its name has over 238 bytes, it stays, complete, and the message says not to rely on it.
 
 ## What's proved, and what's only tested
 These are proved, for any run that doesn't panic. They're numbered as the rules in NOTES.md are, and
 hold of every group that the survey reports on.
-1. The program makes no file operation but reading.
+1. The program makes no file operation but reading, apart from saving OUT. It saves only with
+   `--restore`, to the OUT that was named, once its check of OUT has passed.
 2. A good portion is empty, or is a valid header and then complete, valid records, which are the
    ones that the survey takes as good. It stops only at the header's count, or where no valid record
    follows. A file is called undamaged just if it isn't empty, has a valid header, has as many valid
@@ -141,9 +181,19 @@ hold of every group that the survey reports on.
    only current file, it's the one to keep. A file that couldn't be judged doesn't count as whole.
 9. A record that only twins have is in the good portion to keep, or is listed, as in 5.
 10. No twin without a good record is recommended.
+11. A restore's report is printed only after the library's call that saves a new folder durably has
+    succeeded. What a power cut leaves is only tested.
+12. The file that's made for a group is a valid header, the kept version's good records, the added
+    ones, and then at most spare zeros that can't be read as any other record. A survey finds no
+    damage in it. Each record is unaltered from one of the group's files. That the header is valid
+    and has the right count is checked on every call.
+13. Each record that the survey lists for such a group is added or held back. None is added that
+    steps 3 and 4 of "Restoring" hold back. One is held back only by step 4, or if the finished file
+    has a record of its household that its own file lacks. No group with an unjudged file is
+    restored, and none is refused as unjudged, or as having no record, unless that's so.
 
-It's also proved that what's printed is the report of that survey, and that the exit code is 3 if
-printing returns an error.
+It's also proved that what's printed is the report of that survey, or of the files that were made
+from it and passed to be saved, and that the exit code is 3 if printing or a write to OUT fails.
 
 The proofs start at the layout and the roster as they were parsed, and stop before the report is put
 into words. So these are only tested:
@@ -152,16 +202,20 @@ into words. So these are only tested:
 - That a file is judged whenever it can be read, and isn't while it's open for writing.
 - Which of the kinds of damage a file is said to have, beyond the rule on zeros.
 - Which valid records may be torn at either end, and which files are said to have stopped early.
+- A restored file's name, which header it takes, its padding, the order of the added records, that a
+  whole version is copied exactly, and when a group is refused for its header, count or name.
+- That OUT holds just the files that were made, and is absent or complete whatever fails. Which
+  places are refused as OUT, and that saving it touches nothing else.
 - The report's wording, that it shows all that the survey found, and the exit codes 0 and 1.
 - That the time grows in step with the files.
 - That the program doesn't panic. Indexes, arithmetic and the shape of a layout are checked at run
   time, wherever the compiler can't rule out a fault.
 
 The tests scar generated files and compare the survey with what was done to them, compare the report
-with the survey, and fail each call to a simulated disk in turn. The scripts in test/ use a real
-disk.
+with the survey, and fail each call to a simulated disk in turn. They kill a restore and cut its
+power at each write, and run two at once. The scripts in test/ use a real disk.
 
-The survey is held in memory, which takes about seven times the size of the files. 760,000 records in
-37 MB took about a second. Two things are slower. Each scar in a record of 64 KB can take seconds,
-as every offset in it is tried, and 20,000 torn records of one household in one file took two.
-NOTES.md has an open question and the finer rules.
+The survey is held in memory, which takes about seven times the size of the files. 760,000 records
+in 37 MB took about a second, and two with `--restore`. Two things are slower. Each scar in a record
+of 64 KB can take seconds, as every offset in it is tried, and 20,000 torn records of one household
+in one file took two. NOTES.md has an open question and the finer rules.
