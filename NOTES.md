@@ -1,9 +1,7 @@
 # Notes
 
 ## Open questions about the spec
-- **Should a restored file be padded if the zeros would be read as a record that it doesn't have?**
-  That takes `spare zeros`, no count, and a record that zeros fit. Padding would make up a household
-  0, against rule 12, so such a file isn't padded. The alternative is not to restore its group.
+None.
 
 ## Rules that must always hold
 1. My own files never change, and without `--restore` the program only reads.

@@ -140,6 +140,9 @@ Damage can only be seen where the layout forbids it, so give the tightest one th
   no records, unless it's a twin.
 - If zeros fit every field and there's no count, a file's spare zeros are read as records of
   household 0.
+- A restored file isn't padded where the zeros would be read as a record that it doesn't have. That
+  takes `spare zeros`, no count and a record that zeros fit. It may then be shorter than the version
+  that was kept.
 - A file's size has no limit, so one that doesn't fit in memory ends the whole survey.
 - A restore can't remove what another user's interrupted one left beside the same OUT, and exits
   with 3.
