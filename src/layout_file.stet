@@ -2,7 +2,7 @@
 import codec
 import ./fields { ByteOrder, Field, Kind, Number, TextRule }
 import ./layout { Layout, Shape }
-import ./names { Pattern, Role }
+import ./names { Glob, Pattern, Role }
 
 // `line` is none if no one line is at fault.
 pub data InvalidLayout { line: Int?, problem: Text }
@@ -70,19 +70,15 @@ fn Draft.add_line(edit self, words: [Str]) {
     ["record"] => @section = :record
     ["spare", "zeros"] => @allows_spare_zeros = true
     [word, _, ..] if @section is none and Role.from_name(word) is some(role) => {
-      @add_patterns(role, words[1..])
+      for text in words[1..] { @patterns.push(Pattern { role, glob: parse_glob(text) }) }
     }
     [name, _, ..] => @add_field(name, words[1..])
     [word] => fail BadLine { problem: "the line ends too soon after `{word}`" }
   }
 }
 
-fn Draft.add_patterns(edit self, role: Role, words: [Str]) {
-  for word in words {
-    pattern = Pattern.parse(role, word)
-      else fail BadLine { problem: "`{word}` isn't a file's name with one `*` in it" }
-    @patterns.push(pattern)
-  }
+fn parse_glob(word: Str) -> Glob {
+  Glob.parse(word) else fail BadLine { problem: "`{word}` isn't a file's name with one `*` in it" }
 }
 
 fn Draft.add_field(edit self, name: Str, words: [Str]) {

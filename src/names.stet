@@ -6,27 +6,30 @@ const max_name_bytes = 255  // Linux's limit
 // In the order of a save: the old file is backed up, and a temporary twin is to take its place.
 pub type Role = backup | current | temporary
 
-// A pattern such as `*.dat.tmp`. The `*` stands for the group's name, and `?` for one character.
-pub data Pattern { role: Role, before: List<Char>, after: List<Char> }
+// A form of name, such as `*.dat.tmp`. The `*` stands for one character or more, and `?` for one.
+pub data Glob { before: List<Char>, after: List<Char> }
+
+// The files that play a role. What the `*` stands for is their group's name.
+pub data Pattern { role: Role, glob: Glob }
 
 pub data Membership { group: Text, role: Role }
 
 // Returns none unless the text is a file's name with exactly one `*`.
-pub fn Pattern.parse(role: Role, text: Str) -> Pattern? {
+pub fn Glob.parse(text: Str) -> Glob? {
   (before, some(after)) = text.cut('*') else return none
   if after.has('*') or text.has('/') { return none }
-  Pattern { role, before: before.char_list(), after: after.char_list() }
+  Glob { before: before.char_list(), after: after.char_list() }
 }
 
-spec fn fits(pattern: Pattern, name: [Char]) -> Bool {
-  after_start = name.size - pattern.after.size
-  pattern.before.size < after_start
-    and (every at, char in pattern.before { char == '?' or char == name[at] })
-    and every at, char in pattern.after { char == '?' or char == name[after_start + at] }
+spec fn fits(glob: Glob, name: [Char]) -> Bool {
+  after_start = name.size - glob.after.size
+  glob.before.size < after_start
+    and (every at, char in glob.before { char == '?' or char == name[at] })
+    and every at, char in glob.after { char == '?' or char == name[after_start + at] }
 }
 
-spec fn spelled_out(pattern: Pattern) -> Int {
-  pattern.before.count(char => char != '?') + pattern.after.count(char => char != '?')
+spec fn spelled_out(glob: Glob) -> Int {
+  glob.before.count(char => char != '?') + glob.after.count(char => char != '?')
 }
 
 // If several patterns match, the one that spells out more of the name wins, then the longer, and
@@ -35,25 +38,29 @@ spec fn spelled_out(pattern: Pattern) -> Int {
 pub fn membership(patterns: [Pattern], path: Str) -> Membership? {
   // A file is passed over only if its name fits no pattern.
   spec file_name = path[(path.find_last('/') else -1) + 1..].char_list()
-  claim (result is none) == every pattern in patterns { not fits(pattern, file_name) }
+  claim (result is none) == every pattern in patterns { not fits(pattern.glob, file_name) }
   claim if result is some(found) {
     any pattern in patterns {
-      pattern.role == found.role and fits(pattern, file_name) and every other in patterns {
-        not fits(other, file_name) or spelled_out(other) <= spelled_out(pattern)
+      pattern.role == found.role and fits(pattern.glob, file_name) and every other in patterns {
+        not fits(other.glob, file_name) or spelled_out(other.glob) <= spelled_out(pattern.glob)
       }
     }
   }
 
   name_start = (path.find_last('/') else -1) + 1
   name = path[name_start..].char_list()
-  matching = patterns.filter(pattern => pattern.matches(name))
+  matching = patterns.filter(pattern => pattern.glob.matches(name))
   best = try matching.min_by(pattern => {
-    exact = pattern.before.count(char => char != '?') + pattern.after.count(char => char != '?')
-    (-exact, -(pattern.before.size + pattern.after.size))
+    glob = pattern.glob
+    exact = glob.before.count(char => char != '?') + glob.after.count(char => char != '?')
+    (-exact, -(glob.before.size + glob.after.size))
   })
 
   var group: Text = path[..name_start]
-  for char in name[best.before.size..name.size - best.after.size] { group.push_char(char) }
+  for char in name[best.glob.before.size..name.size - best.glob.after.size] {
+    group.push_char(char)
+  }
+
   Membership { group, role: best.role }
 }
 
@@ -61,12 +68,11 @@ pub fn membership(patterns: [Pattern], path: Str) -> Membership? {
 // it, or a survey wouldn't take it for that group's current file.
 pub fn current_name(patterns: [Pattern], group: Str) -> Text? {
   pattern = try patterns.first_where(pattern => pattern.role == :current)
-  if pattern.before.has('?') or pattern.after.has('?') { return none }
+  glob = pattern.glob
+  if glob.before.has('?') or glob.after.has('?') { return none }
   name_start = (group.find_last('/') else -1) + 1
   var name = ""
-  for char in pattern.before + group[name_start..].char_list() + pattern.after {
-    name.push_char(char)
-  }
+  for char in glob.before + group[name_start..].char_list() + glob.after { name.push_char(char) }
 
   file_name = try system.FileName.of(system.raw_name_bytes(name))
   if file_name.bytes.size > max_name_bytes { return none }
@@ -74,7 +80,7 @@ pub fn current_name(patterns: [Pattern], group: Str) -> Text? {
   if membership(patterns, path) == Membership { group, role: :current } { path } else { none }
 }
 
-fn Pattern.matches(self, name: [Char]) -> Bool {
+fn Glob.matches(self, name: [Char]) -> Bool {
   claim result == fits(self, name)
 
   name.size > @before.size + @after.size

@@ -1,3 +1,9 @@
+fn glob_of(text: Str) -> Glob { Glob.parse(text) else panic("a sample pattern is invalid") }
+
+fn patterns_of(listed: [(Role, Str)]) -> List<Pattern> {
+  listed.map(((role, text)) => Pattern { role, glob: glob_of(text) })
+}
+
 fn member(file_name: Str) -> Text {
   listed: List<(Role, Str)> = [
     (:current, "*.dat"),
@@ -6,7 +12,7 @@ fn member(file_name: Str) -> Text {
     (:temporary, ".*.dat.???"),
     (:backup, "old-*.dat"),
   ]
-  patterns = listed.filter_map(((role, text)) => Pattern.parse(role, text))
+  patterns = patterns_of(listed)
   found = membership(patterns, file_name) else return "none"
   "{found.group} {found.role}"
 }
@@ -32,14 +38,14 @@ test "a file never goes to a vaguer form of a pattern that fits it" (blanks: u8,
   exact = "{blanked("old-", blanks >> 4)}*{blanked(".bak", blanks)}"
   vague = "{blanked("old-", (blanks | more) >> 4)}*{blanked(".bak", blanks | more)}"
   listed: List<(Role, Str)> = [(:temporary, vague), (:backup, exact)]
-  patterns = listed.filter_map(((role, text)) => Pattern.parse(role, text))
+  patterns = patterns_of(listed)
   expect membership(patterns.reversed(), "old-a.bak")?.role == :backup
   if vague != exact { expect membership(patterns, "old-a.bak")?.role == :backup }
 }
 
 test "of two patterns that spell out as much, the longer wins" {
   listed: List<(Role, Str)> = [(:current, "*.dat"), (:backup, "*??.dat")]
-  patterns = listed.filter_map(((role, text)) => Pattern.parse(role, text))
+  patterns = patterns_of(listed)
   expect membership(patterns, "day01.dat") == Membership { group: "day", role: :backup }
 }
 
@@ -48,12 +54,12 @@ test "other files get none" {
 }
 
 test "a pattern is a name with one star" {
-  expect Pattern.parse(:current, each("day.dat", "*.*", "old/*.dat")) is none
+  expect Glob.parse(each("day.dat", "*.*", "old/*.dat")) is none
 }
 
 fn name_given(current: Str, group: Str) -> Text? {
   listed: List<(Role, Str)> = [(:backup, "old-*.dat"), (:current, current), (:current, "*.x.dat")]
-  current_name(listed.filter_map(((role, text)) => Pattern.parse(role, text)), group)
+  current_name(patterns_of(listed), group)
 }
 
 test "a group is named by the first `current` pattern" {
