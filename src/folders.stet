@@ -1,7 +1,7 @@
 // Walks the crew's folders, and reads each group of related files. No link is followed.
 import io
 import ./layout { Layout }
-import ./names { Role, membership }
+import ./names { Role, is_ignored, membership }
 import ./survey { Group, Obstacle, Survey }
 import ./versions { Version }
 
@@ -33,11 +33,12 @@ pub fn survey_folder(layout: Layout, roster: [Text], path: Path) -> Survey {
       and every group in result.groups { identical(group.layout, layout) }
   }
 
-  // No file that was found is dropped, and nor is a folder that couldn't be searched.
+  // No file that was found is dropped unless it's ignored, and no folder that couldn't be searched.
   claim if succeeds {
     any list_files(_, _) returned listing {
-      result.obstacles == listing.obstacles
-        and every name in listing.files { accounts_for(result, name) }
+      result.obstacles == listing.obstacles and every name in listing.files {
+        is_ignored(layout.ignored, name) or accounts_for(result, name)
+      }
     }
   }
 
@@ -50,9 +51,11 @@ pub fn survey_folder(layout: Layout, roster: [Text], path: Path) -> Survey {
 
   top = io.Folder.open_to_read(path)
   listing = list_files(top, layout)
-  (members, passed_over) = group_files(layout, listing.files)
+  files = listing.files.filter(name => not is_ignored(layout.ignored, name))
+  ignored_files = listing.files.size - files.size
+  (members, passed_over) = group_files(layout, files)
   groups = read_groups(layout, top, members)
-  Survey { layout, roster, groups, obstacles: listing.obstacles, passed_over }
+  Survey { layout, roster, groups, obstacles: listing.obstacles, passed_over, ignored_files }
 }
 
 // Returns each group's members, and the files that fit no pattern.
@@ -140,8 +143,10 @@ fn list_files(top: io.Folder, layout: Layout) -> Listing {
     invariant every io.Folder.list_names(_, folder) failed _ { is_noted(obstacles, folder) }
 
     stat = top.stat(name) catch error {
-      // A version is left for its group to report, since the advice there depends on it.
-      is_version = membership(layout.patterns, name) is not none
+      // A version is left for its group to report, since the advice there depends on it. A stray's
+      // name is noted here, as it may be a folder's, and those are never ignored.
+      is_version =
+        membership(layout.patterns, name) is not none and not is_ignored(layout.ignored, name)
       if is_version { files.push(name) } else { obstacles.push(obstacle(name, error)) }
       continue
     }

@@ -1,12 +1,13 @@
 // What a sound file looks like: a header, which may be empty, and then records of one size.
 import ./fields { Field, allows, forbids_zeros, is_all_zeros, number_in }
-import ./names { Pattern }
+import ./names { Glob, Pattern }
 
 // The fields of a header or of a record, in order and with no gaps.
 pub data Shape { fields: List<Field> = [], size: Size = 0 }
 
 pub data Layout {
   patterns: List<Pattern>,
+  ignored: List<Glob>,  // the names of strays, which outrank `patterns`
   header: Shape,
   record: Shape,
   household: Field,          // the record's field that says whose it is

@@ -12,6 +12,7 @@ type Section = header | record
 
 data Draft {
   patterns: List<Pattern> = [],
+  ignored: List<Glob> = [],
   section: Section? = none,
   header: Shape = Shape {},
   record: Shape = Shape {},
@@ -55,6 +56,7 @@ pub fn parse(text: Str) -> Layout {
 
   Layout {
     patterns: draft.patterns,
+    ignored: draft.ignored,
     header: draft.header,
     record: draft.record,
     household,
@@ -72,6 +74,7 @@ fn Draft.add_line(edit self, words: [Str]) {
     [word, _, ..] if @section is none and Role.from_name(word) is some(role) => {
       for text in words[1..] { @patterns.push(Pattern { role, glob: parse_glob(text) }) }
     }
+    ["ignore", _, ..] if @section is none => @ignored.append(words[1..].map(parse_glob))
     [name, _, ..] => @add_field(name, words[1..])
     [word] => fail BadLine { problem: "the line ends too soon after `{word}`" }
   }

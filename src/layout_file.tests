@@ -3,6 +3,7 @@ const every_kind = """
 
   current  *.dat
   backup   *.bak *.dat~
+  ignore   ._*
   header
     magic    marker WIRE
     records  u16be 0..500 count
@@ -89,6 +90,30 @@ test "patterns come first, so a field may be named for the electric current" {
   expect parse(every_kind).patterns.map(pattern => pattern.role) == [:current, :backup, :backup]
   expect parse("current *\nrecord\ncurrent u8 household").household.name == "current"
   expect parse(each("current day.dat", "files *.dat")) fails InvalidLayout { line: some(1), .. }
+}
+
+test "`ignore` lines go anywhere among the patterns, and add up" {
+  layout = parse("ignore a* b*  # c*\ncurrent *\nignore *d\nrecord\nignore u8 household")
+  expect layout.ignored == ["a*", "b*", "*d"].filter_map(text => Glob.parse(text))
+  expect layout.patterns.size == 1 and layout.household.name == "ignore"
+}
+
+test "a wrong `ignore` line is refused just as a wrong `backup` line is" {
+  text = each(
+    "backup *.a settings.dat",
+    "backup *.*",
+    "backup east/*",
+    "record\nx u8 household\nbackup ._*",
+    "backup *\nrecord\nx u8 household",
+  )
+  expect refusal_of(text) is not none
+  expect refusal_of(text.replace("backup", "ignore")) == refusal_of(text)
+  expect refusal_of("ignore")?.problem == "the line ends too soon after `ignore`"
+}
+
+fn refusal_of(text: Str) -> InvalidLayout? {
+  _ = parse(text) catch invalid { return invalid }
+  none
 }
 
 test "a damaged layout is read or refused, and never panics" (position: u16, byte: u8) {

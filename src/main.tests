@@ -805,3 +805,153 @@ test "of two restores at once, just one writes OUT" with scenarios {
     expect is_out_complete()
   })
 }
+
+// What a Mac leaves beside a file. Read as records, it names a household.
+const mac_stray: List<u8> = concat([[0, 5, 0x16, 7, 0, 2, 0, 0], "Mac OS X        "])
+const settings: List<u8> = copy "language=en\nvillage=east\n".bytes
+
+// Writes "layout", which is "wire" with an `ignore` line after its patterns.
+fn write_layout_ignoring(patterns: Str) {
+  write_file("layout", wire_text.replace("header", "ignore {patterns}\nheader"))
+}
+
+test "strays that are ignored don't make a healthy folder look damaged" with scenarios {
+  with_tool(() => {
+    write_layout_ignoring("._* settings.*")
+    write_files([
+      ("a.dat", wire_file(2, "HH-104HH-203")),
+      ("._a.dat", mac_stray),
+      ("east/settings.dat", settings),
+    ])
+    expect run_command("layout crew") == printed(0, """
+      a.dat: whole, 2 records
+
+      Ignored 2 files.
+      Surveyed 1 group of files: 1 sound, 0 to look at.
+      """)
+    expect run_command("wire crew").stdout.ends_with("3 groups of files: 1 sound, 2 to look at.\n")
+  })
+}
+
+test "an ignored file isn't passed over, case matters, and no folder is ignored" with scenarios {
+  with_tool(() => {
+    write_file("layout", "ignore *.jp?\n" + wire_text.replace("header", "ignore practice*\nheader"))
+    write_files([
+      ("practice-hill/b.dat", wire_file(1, "HH-902")),
+      ("practice.jpg", ['x']),
+      ("mast.jpg", ['x']),
+      ("roof.JPG", ['x']),
+      ("notes.txt", copy "ladder\n".bytes),
+    ])
+    expect run_command("layout crew") == printed(0, """
+      practice-hill/b.dat: whole, 1 record
+
+      Passed over 2 files that no pattern fits: notes.txt, roof.JPG
+      Ignored 2 files.
+      Surveyed 1 group of files: 1 sound, 0 to look at.
+      """)
+  })
+}
+
+test "an ignored file isn't restored, even if it's whole" with scenarios {
+  with_tool(() => {
+    write_layout_ignoring("._* practice*")
+    write_files([
+      ("practice.dat.bak", wire_file(1, "HH-901")),
+      ("practice.dat", wire_file(1, "HH-901")),
+      ("._a.dat", mac_stray),
+      ("a.dat.bak", wire_file(1, "HH-104")),
+      ("a.dat", wire_file(3, "HH-104HH-203HH-30")),
+    ])
+    expect restore_writing("layout crew", [("a.dat", wire_file(2, "HH-104HH-203"))])
+      == printed(1, """
+        a.dat: restored from a.dat.bak, 2 records
+          Added:
+            a.dat at byte 11:  home=HH-2  sockets=03
+
+        Collect again from 1 household:
+          HH-3  damaged in a.dat at byte 17
+
+        Ignored 3 files.
+        Surveyed 1 group of files: 0 sound, 1 to look at.
+        Restored 1 group to out.
+        """)
+    expect run_command("wire out") == printed(0, """
+      a.dat: whole, 2 records
+
+      Surveyed 1 group of files: 1 sound, 0 to look at.
+      """)
+  })
+}
+
+test "a survey can't start if every file is ignored, or an `ignore` pattern is bad" with scenarios {
+  with_tool(() => {
+    write_layout_ignoring("settings.*")
+    write_files([("settings.dat", settings)])
+    expect run_command(each("layout crew", "layout crew --restore out"))
+      == refused("crew: no file fits the layout's patterns")
+    expect not has_out()
+
+    write_layout_ignoring("settings.dat")
+    write_files([("a.dat", wire_file(1, "HH-104"))])
+    expect run_command("layout crew")
+      == refused("layout:4: `settings.dat` isn't a file's name with one `*` in it")
+  })
+}
+
+test "a field may be named `ignore`, and nothing is said if no file is ignored" with scenarios {
+  with_tool(() => {
+    write_file("layout", wire_text.replace("header", "ignore ._*\nheader") + "\n  ignore bytes 1")
+    write_files([("a.dat", wire_file(1, "HH-104x"))])
+    expect run_command("layout crew") == printed(0, """
+      a.dat: whole, 1 record
+
+      Surveyed 1 group of files: 1 sound, 0 to look at.
+      """)
+  })
+}
+
+test "whichever call fails, a folder with a stray's name isn't dropped in silence" with scenarios {
+  with_tool(() => {
+    write_layout_ignoring("practice*")
+    folder = each("practice-hill", "practice.dat")
+    write_files([("a.dat", wire_file(1, "HH-104")), ("{folder}/b.dat", wire_file(1, "HH-20"))])
+    complete = run_command("layout crew")
+    expect complete.stdout.contains("HH-2  damaged in {folder}/b.dat")
+
+    var noted_runs = 0
+    for calls_before in 0..1000 {
+      main_host().edit_disk(disk => { disk.failing_calls = [calls_before] })
+      run = run_command("layout crew")
+      expect run == complete or run.exit_code is 2 | 3
+      expect not run.stdout.contains("Ignored")
+      if run.stdout.contains("Couldn't judge {folder}:") { noted_runs += 1 }
+      if main_host().edit_disk(disk => not disk.failing_calls.is_empty()) { break }
+    }
+
+    expect noted_runs >= 2  // Looking it up failed, and so did listing it.
+  })
+}
+
+// Each stray would otherwise be a version in the group `a`, with the same households as its files.
+test "an ignored stray changes nothing but the count, whatever it holds" (
+  current: samples.DrawnFile,
+  backup: samples.DrawnFile,
+  stray: samples.DrawnFile,
+) with scenarios {
+  with_tool(() => {
+    write_file("layout", "{stray.role} *.stray\nignore *y\n{checked_text}")
+    write_file("visited", "a\nb\n")
+    write_files([
+      ("a.bak", backup.bytes(samples.checked)),
+      ("a.dat", current.bytes(samples.checked)),
+    ])
+    alone = run_command("checked crew --roster visited --restore alone")
+
+    write_file("crew/a.stray", stray.bytes(samples.checked))
+    report = alone.stdout.replace("Surveyed", "Ignored 1 file.\nSurveyed").replace("alone", "out")
+    expect run_command("layout crew --roster visited --restore out")
+      == CommandResult { ..alone, stdout: report }
+    expect files_at("out/") == files_at("alone/")
+  })
+}

@@ -32,6 +32,12 @@ spec fn spelled_out(glob: Glob) -> Int {
   glob.before.count(char => char != '?') + glob.after.count(char => char != '?')
 }
 
+// Only the file's own name counts, and not its folders'.
+pub fn is_ignored(ignored: [Glob], path: Str) -> Bool {
+  name = path[(path.find_last('/') else -1) + 1..].char_list()
+  ignored.any(glob => glob.matches(name))
+}
+
 // If several patterns match, the one that spells out more of the name wins, then the longer, and
 // then the first. A group's name starts with its folder's path, so files in different folders are
 // never related.

@@ -57,6 +57,19 @@ test "a pattern is a name with one star" {
   expect Glob.parse(each("day.dat", "*.*", "old/*.dat")) is none
 }
 
+test "a file is ignored if its own name fits, in any folder" {
+  ignored = ["._*", "practice*", "*.jp?"].map(glob_of)
+  folder = each("", "north/", "practice-hill/._east/")
+  for name in ["._a.dat", "practice.dat", "mast.jpg", "mast.jpé"] {
+    expect is_ignored(ignored, "{folder}{name}")
+    expect not is_ignored([], "{folder}{name}")
+  }
+
+  for name in ["a.dat", "a._b", "Practice.dat", "practice", "mast.JPG", "mast.jpeg"] {
+    expect not is_ignored(ignored, "{folder}{name}")
+  }
+}
+
 fn name_given(current: Str, group: Str) -> Text? {
   listed: List<(Role, Str)> = [(:backup, "old-*.dat"), (:current, current), (:current, "*.x.dat")]
   current_name(patterns_of(listed), group)

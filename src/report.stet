@@ -216,6 +216,10 @@ fn Page.add_summary(edit self, survey: Survey) {
     @line("Passed over {files} that no pattern fits: {examples}{more}")
   }
 
+  if survey.ignored_files > 0 {
+    @line("Ignored {survey.ignored_files.with_noun("file", "files")}.")
+  }
+
   sound = survey.groups.count(group => group.is_sound())
   groups = survey.groups.size.with_noun("group", "groups")
   others = survey.groups.size - sound

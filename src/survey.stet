@@ -45,6 +45,7 @@ pub data Survey {
   groups: List<Group> = [],
   obstacles: List<Obstacle> = [],  // those that belong to no group
   passed_over: List<Text> = [],    // the files that fit none of the layout's patterns
+  ignored_files: Size = 0,
 }
 
 pub table Outcome | exit_code: u8 {
