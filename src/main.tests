@@ -884,6 +884,31 @@ test "an ignored file isn't restored, even if it's whole" with scenarios {
   })
 }
 
+test "a stray's backup is surveyed, but isn't restored under the stray's name" with scenarios {
+  with_tool(() => {
+    write_layout_ignoring("*-test.dat")
+    write_files([
+      ("a-test.dat.bak", wire_file(1, "HH-901")),
+      ("a-test.dat", wire_file(2, "HH-901HH-802")),
+      ("b.dat", wire_file(1, "HH-104")),
+    ])
+    expect restore_writing("layout crew", [("b.dat", wire_file(1, "HH-104"))]) == printed(1, """
+      a-test:
+        a-test.dat.bak  2027-01-05T08:01:00Z  whole, 1 record
+        Keep a-test.dat.bak.
+        Not restored: it has no current file, and the first `current` pattern gives it no valid name.
+
+      b.dat: restored from b.dat, 1 record
+
+      No household's details are known to be lost.
+
+      Ignored 1 file.
+      Surveyed 2 groups of files: 1 sound, 1 to look at.
+      Restored 1 group to out.
+      """)
+  })
+}
+
 test "a survey can't start if every file is ignored, or an `ignore` pattern is bad" with scenarios {
   with_tool(() => {
     write_layout_ignoring("settings.*")

@@ -72,7 +72,7 @@ pub fn membership(patterns: [Pattern], path: Str) -> Membership? {
 
 // Returns the path that the first `current` pattern gives the group, or none if no file could have
 // it, or a survey wouldn't take it for that group's current file.
-pub fn current_name(patterns: [Pattern], group: Str) -> Text? {
+pub fn current_name(patterns: [Pattern], ignored: [Glob], group: Str) -> Text? {
   pattern = try patterns.first_where(pattern => pattern.role == :current)
   glob = pattern.glob
   if glob.before.has('?') or glob.after.has('?') { return none }
@@ -83,6 +83,7 @@ pub fn current_name(patterns: [Pattern], group: Str) -> Text? {
   file_name = try system.FileName.of(system.raw_name_bytes(name))
   if file_name.bytes.size > max_name_bytes { return none }
   path = "{group[..name_start]}{name}"
+  if is_ignored(ignored, path) { return none }
   if membership(patterns, path) == Membership { group, role: :current } { path } else { none }
 }
 

@@ -72,7 +72,7 @@ test "a file is ignored if its own name fits, in any folder" {
 
 fn name_given(current: Str, group: Str) -> Text? {
   listed: List<(Role, Str)> = [(:backup, "old-*.dat"), (:current, current), (:current, "*.x.dat")]
-  current_name(patterns_of(listed), group)
+  current_name(patterns_of(listed), [glob_of("*-test.dat")], group)
 }
 
 test "a group is named by the first `current` pattern" {
@@ -86,4 +86,9 @@ test "it gets no name that's unknown, impossible or another file's" {
   expect name_given("*", each(".", "..", "north/..")) is none
   expect name_given("*.dat", each("a".repeat(252), "é".repeat(126))) is none
   expect name_given("*.dat", each("old-a", "a.x")) is none
+}
+
+test "nor does it get one that a survey would ignore" {
+  expect name_given("*.dat", each("a-test", "north/a-test")) is none
+  expect name_given("*.dat", "a-test.dat/b") == "a-test.dat/b.dat"
 }
