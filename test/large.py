@@ -42,3 +42,14 @@ assert done.returncode == 1, done.stderr
 assert done.stdout.endswith("Restored 3,001 groups to out.\n"), done.stdout[-500:]
 assert Path("out/all.dat").read_bytes() == installs(records[:380_000])
 assert len(list(Path("out").rglob("*.dat"))) == 3_001
+
+# A stray beside every file changes nothing but the count.
+for path in list(Path("crew").rglob("*.dat*")):
+    path.with_name(f"._{path.name}").write_bytes(installs(records[:2])[:-20])
+Path("ignoring").write_text("ignore ._*\n" + (EXAMPLE / "installs.layout").read_text())
+Path("out").rename("first-out")
+command = [os.environ["PROGRAM"], "ignoring", "crew", "--restore", "out"]
+again = subprocess.run(command, capture_output=True, text=True, timeout=120)
+assert again.returncode == 1, again.stderr
+assert again.stdout == done.stdout.replace("Surveyed", "Ignored 4,002 files.\nSurveyed")
+assert len(list(Path("out").rglob("*.dat"))) == 3_001

@@ -11,8 +11,8 @@ sys.path.insert(0, str(EXAMPLE))
 from make_crew import installs, make_crew, record, write
 
 
-def survey(folder, exit_code, stdout=subprocess.PIPE):
-    command = [os.environ["PROGRAM"], EXAMPLE / "installs.layout", folder]
+def survey(folder, exit_code, stdout=subprocess.PIPE, layout=EXAMPLE / "installs.layout"):
+    command = [os.environ["PROGRAM"], layout, folder]
     done = subprocess.run(command, stdout=stdout, stderr=subprocess.PIPE, text=True, timeout=60)
     assert done.returncode == exit_code, done
     return done.stdout
@@ -63,6 +63,23 @@ def links_and_pipes_are_not_followed():
     expect_line(report, "Passed over 1 file that no pattern fits: loop")
 
 
+def a_stray_is_ignored_even_if_it_could_not_be_judged():
+    Path("ignoring").write_text("ignore ._*\n" + (EXAMPLE / "installs.layout").read_text())
+    write("strays/._east/a.dat", 0, installs([record(1)]))
+    write(b"strays/._\xff.dat", 0, b"")
+    os.symlink("._east", "strays/._link.dat")
+    os.symlink("gone", "strays/._dangling.dat")
+    os.mkfifo("strays/._pipe.dat")
+    with open("strays/._east/._busy.dat", "wb"):
+        report = survey("strays", 0, layout="ignoring")
+    assert report.splitlines() == [
+        "._east/a.dat: whole, 1 record",
+        "",
+        "Ignored 5 files.",
+        "Surveyed 1 group of files: 1 sound, 0 to look at.",
+    ], report
+
+
 def odd_names_are_read_and_safe_to_print():
     write(b"names/\xff\x1b[2J\n.dat", 0, installs([record(1)]))
     expect_line(survey("names", 0), "\ufffd\ufffd[2J\ufffd.dat: whole, 1 record")
@@ -78,5 +95,6 @@ the_example_is_reported_and_left_unchanged()
 a_save_under_way_is_not_a_scar()
 a_hole_is_read_as_zeros()
 links_and_pipes_are_not_followed()
+a_stray_is_ignored_even_if_it_could_not_be_judged()
 odd_names_are_read_and_safe_to_print()
 a_lost_report_is_incomplete()
