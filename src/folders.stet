@@ -26,6 +26,12 @@ spec fn accounts_for(survey: Survey, name: Text) -> Bool {
   }
 }
 
+// Whether none of the group's files is a stray, be it judged or noted.
+spec fn has_no_stray(layout: Layout, group: Group) -> Bool {
+  (every version in group.versions { not is_ignored(layout.ignored, version.name) })
+    and every noted in group.obstacles { not is_ignored(layout.ignored, noted.name) }
+}
+
 pub fn survey_folder(layout: Layout, roster: [Text], path: Path) -> Survey {
   claim if succeeds {
     identical(result.layout, layout)
@@ -49,6 +55,15 @@ pub fn survey_folder(layout: Layout, roster: [Text], path: Path) -> Survey {
     }
   }
 
+  // Rule 14. A stray is only counted. Losses and restored records all come from a group's versions.
+  claim if succeeds {
+    (every group in result.groups { has_no_stray(layout, group) })
+      and (every name in result.passed_over { not is_ignored(layout.ignored, name) })
+      and any list_files(_, _) returned listing {
+        result.ignored_files == listing.files.count(name => is_ignored(layout.ignored, name))
+      }
+  }
+
   top = io.Folder.open_to_read(path)
   listing = list_files(top, layout)
   files = listing.files.filter(name => not is_ignored(layout.ignored, name))
@@ -68,6 +83,12 @@ fn group_files(layout: Layout, files: [Text]) -> (Map<Text, List<Member>>, List<
     }
   }
 
+  claim every _, group in result.0 {
+    every member in group { files.has(member.name) }
+  }
+
+  claim every name in result.1 { files.has(name) }
+
   var members = Map<Text, List<Member>>(), passed_over = List<Text>()
   for name in files {
     if membership(layout.patterns, name) is some(found) {
@@ -81,6 +102,11 @@ fn group_files(layout: Layout, files: [Text]) -> (Map<Text, List<Member>>, List<
 }
 
 fn read_groups(layout: Layout, top: io.Folder, members: Map<Text, List<Member>>) -> List<Group> {
+  proved require every _, files in members {
+    every member in files { not is_ignored(layout.ignored, member.name) }
+  }
+
+  claim every group in result { has_no_stray(layout, group) }
   claim every group in result { identical(group.layout, layout) }
   claim every name, files in members {
     any group in result {
@@ -112,6 +138,10 @@ spec fn is_reached(files: [Text], obstacles: [Obstacle], path: [u8]) -> Bool {
     or any io.Folder.list_names(_, folder) returned _ { folder == path }
 }
 
+spec fn is_no_folder(name: Text) -> Bool {
+  any io.Folder.stat(_, path) returned stat { path == name and stat?.kind != :folder }
+}
+
 // Returns the sorted paths of all that isn't a folder. A power cut can damage a single inode, and
 // `Folder.walk` would then lose the whole folder that it's in, so each name is looked up alone.
 fn list_files(top: io.Folder, layout: Layout) -> Listing {
@@ -127,6 +157,11 @@ fn list_files(top: io.Folder, layout: Layout) -> Listing {
 
   claim if succeeds {
     every io.Folder.list_names(_, folder) failed _ { is_noted(result.obstacles, folder) }
+  }
+
+  // No folder is ignored: a stray's name is taken as a file's only once it's been looked up.
+  claim if succeeds {
+    every name in result.files { not is_ignored(layout.ignored, name) or is_no_folder(name) }
   }
 
   var files = List<Text>()
@@ -183,6 +218,8 @@ spec fn was_read(name: Text, bytes: [u8]) -> Bool {
 }
 
 fn read_group(layout: Layout, top: io.Folder, name: Str, members: [Member]) -> Group {
+  proved require every member in members { not is_ignored(layout.ignored, member.name) }
+  claim has_no_stray(layout, result)
   claim result.name == name and identical(result.layout, layout)
   claim every member in members { is_judged_or_noted(result, member) }
 

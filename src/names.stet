@@ -34,6 +34,9 @@ spec fn spelled_out(glob: Glob) -> Int {
 
 // Only the file's own name counts, and not its folders'.
 pub fn is_ignored(ignored: [Glob], path: Str) -> Bool {
+  spec file_name = path[(path.find_last('/') else -1) + 1..].char_list()
+  claim result == any glob in ignored { fits(glob, file_name) }
+
   name = path[(path.find_last('/') else -1) + 1..].char_list()
   ignored.any(glob => glob.matches(name))
 }
@@ -73,6 +76,8 @@ pub fn membership(patterns: [Pattern], path: Str) -> Membership? {
 // Returns the path that the first `current` pattern gives the group, or none if no file could have
 // it, or a survey wouldn't take it for that group's current file.
 pub fn current_name(patterns: [Pattern], ignored: [Glob], group: Str) -> Text? {
+  claim if result is some(given) { not is_ignored(ignored, given) }
+
   pattern = try patterns.first_where(pattern => pattern.role == :current)
   glob = pattern.glob
   if glob.before.has('?') or glob.after.has('?') { return none }
