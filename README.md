@@ -112,6 +112,17 @@ and with no gaps. A word that starts with `#` begins a comment.
 One field of the record ends with `household`, and one of the header may end with `count`. A line
 `spare zeros` allows zeros after the last record, for files that are made at their full size.
 
+To leave out stray files, such as the `._tue.dat` that a Mac leaves, add one or more lines like this
+anywhere among the first lines:
+
+    ignore     ._* settings.*
+
+Its patterns have the same form as the others: one `*`, which stands for at least one character. A
+file whose name fits is ignored, even if another pattern fits it too. It isn't judged, shown,
+restored or counted as passed over, and the report just says "Ignored 2 files." Only the file's own
+name is matched, in any subfolder, and case matters. A folder is never ignored. If nothing is left
+to survey, the exit code is 2.
+
 Damage can only be seen where the layout forbids it, so give the tightest one that's true.
 
 ## Limits
@@ -177,9 +188,9 @@ hold of every group that the survey reports on.
    records lost with no trace are the most that any version was meant to hold beyond those that can
    be named.
 7. Every name that a folder lists is searched as a folder, taken as a file or noted as unreadable.
-   Every such file that fits a pattern is noted, or is judged by the bytes that were read from it. A
-   survey that noted anything exits with 3. One that's called sound has no damage, and no record or
-   household to list.
+   Every such file that fits a pattern and isn't ignored is noted, or is judged by the bytes that
+   were read from it. A survey that noted anything exits with 3. One that's called sound has no
+   damage, and no record or household to list.
 8. While a current file is whole, no twin is recommended, whatever the times. If it's the group's
    only current file, it's the one to keep. A file that couldn't be judged doesn't count as whole.
 9. A record that only twins have is in the good portion to keep, or is listed, as in 5.
@@ -194,6 +205,9 @@ hold of every group that the survey reports on.
     steps 3 and 4 of "Restoring" hold back. One is held back only by step 4, or if the finished file
     has a record of its household that its own file lacks. No group with an unjudged file is
     restored, and none is refused as unjudged, or as having no record, unless that's so.
+14. A file is ignored just if its own name fits an `ignore` pattern. It's then counted, isn't passed
+    over, and is in no group, so no lost household and no restored record comes from it. A name is
+    ignored only once it's been looked up, and found not to be a folder's.
 
 It's also proved that what's printed is the report of that survey, or of the files that were made
 from it and passed to be saved, and that the exit code is 3 if printing or a write to OUT fails.
@@ -209,6 +223,7 @@ into words. So these are only tested:
   whole version is copied exactly, and when a group is refused for its header, count or name.
 - That OUT holds just the files that were made, and is absent or complete whatever fails. Which
   places are refused as OUT, and that saving it touches nothing else.
+- That the rest of the report, and OUT, are the same with an ignored file as without it.
 - The report's wording, that it shows all that the survey found, and the exit codes 0 and 1.
 - That the time grows in step with the files.
 - That the program doesn't panic. Indexes, arithmetic and the shape of a layout are checked at run
@@ -221,4 +236,4 @@ power at each write, and run two at once. The scripts in test/ use a real disk.
 The survey is held in memory, which takes about seven times the size of the files. 760,000 records
 in 37 MB took about a second, and two with `--restore`. Two things are slower. Each scar in a record
 of 64 KB can take seconds, as every offset in it is tried, and 20,000 torn records of one household
-in one file took two. NOTES.md has an open question and the finer rules.
+in one file took two. NOTES.md has the finer rules.
