@@ -162,69 +162,78 @@ Damage can only be seen where the layout forbids it, so give the tightest one th
   gone or its name has over 238 bytes, it stays, complete, and the message says not to rely on it.
 
 ## What's proved, and what's only tested
-These are proved, for any run that doesn't panic. They're numbered as the rules in NOTES.md are, and
-hold of every group that the survey reports on.
-1. The program makes no file operation but reading, apart from saving OUT. It saves only with
-   `--restore`, to the OUT that was named, once its check of OUT has passed.
-2. A good portion is empty, or is a valid header and then complete, valid records, which are the
-   ones that the survey takes as good. It stops only at the header's count, or where no valid record
-   follows. A file is called undamaged just if it isn't empty, has a valid header, has as many valid
-   records as any count says, and has nothing after them but spare zeros that the layout allows.
+These are proved of every group in a survey, for any run that doesn't panic. They're numbered as the
+rules in NOTES.md are.
+1. The program only reads, apart from saving OUT. It saves only with `--restore`, to the OUT that
+   was named, once its check of OUT has passed.
+2. A good portion is empty, or is a valid header and then complete, valid records. It stops only at
+   the header's count, or where no valid record follows. A file is called undamaged just if it isn't
+   empty, its good portion has the header and every record that it counts, and nothing follows but
+   spare zeros that the layout allows.
 3. Each field accepts just the bytes that the table above says, so allowed zeros are accepted. Zeros
-   are blamed only if a field ends in ones that its type forbids, or they follow the last counted
-   record and the layout has no spare zeros.
-4. A group keeps every version that it's given, in the order of age that NOTES.md gives, and in
-   doubt only as it says. The newest whole one is recommended. If there's none, it's the one with
-   the most good records.
-5. A record that can be read from the recommended version or a newer one is in the good portion to
-   keep or is listed separately, and never both. That's every valid record at the offsets that
-   NOTES.md says are searched. An older record is listed just if it isn't superseded, so no
-   household that has a readable record drops out, and nor does a record that only twins or damaged
-   files have. Every record that's listed is really in its file.
+   are blamed only where a field forbids them, or after the last counted record if the layout has no
+   `spare zeros`.
+4. The newest whole version is recommended. If none is whole, it's the one with the most good
+   records. Which version is newer, and which undamaged ones aren't whole, are as NOTES.md says.
+5. Each record that can be read from the recommended version or a newer one is in the good portion
+   to keep, or is listed, and never both. "Can be read" means that it's valid, at an offset that
+   NOTES.md says is searched. Any other record of an older version is listed too, with one
+   exception: a whole file that isn't a twin had it, the recommended version is whole, and a kept or
+   newer record is of the same household. Every record that's listed is really in its file.
 6. A household is on the list to collect again just if a damaged record names it and nothing makes
-   up for that, or it's on the roster and no file has a readable record of it. Which damaged records
-   name one, and what makes up for them, are proved to be as NOTES.md says. If its group has no
-   record of it left, it's always listed, and a file with no damage never puts one there. The
-   records lost with no trace are the most that any version was meant to hold beyond those that can
-   be named.
-7. Every name that a folder lists is searched as a folder, taken as a file or noted as unreadable.
-   Every such file that fits a pattern and isn't ignored is noted, or is judged by the bytes that
-   were read from it. A survey that noted anything exits with 3. One that's called sound has no
-   damage, and no record or household to list.
+   up for that, or it's on the roster and no surveyed file has a readable record of it. NOTES.md
+   says how a name is read, and what makes up for a record. A named household is always listed if
+   its group has no record of it left, and an undamaged file never puts one on the list. The number
+   "lost with no trace" is the most records that a version was meant to hold, less those that the
+   group's versions can name.
+7. Every name in a folder is searched as a folder, taken as a file or noted as unreadable. Each file
+   that fits a pattern and isn't ignored is judged by its own bytes, or is noted as not judged. A
+   survey that noted anything exits with 3. One that's called sound has no damage, and no record or
+   household to list.
 8. While a current file is whole, no twin is recommended, whatever the times. If it's the group's
    only current file, it's the one to keep. A file that couldn't be judged doesn't count as whole.
-9. A record that only twins have is in the good portion to keep, or is listed, as in 5.
+9. A record that only twins or damaged files have is in the good portion to keep, or is listed.
 10. No twin without a good record is recommended.
-11. A restore's report is printed only after the library's call that saves a new folder durably has
-    succeeded. What a power cut leaves is only tested.
-12. The file that's made for a group is a valid header, the kept version's good records, the added
-    ones, and then at most spare zeros that can't be read as any other record. A survey finds no
-    damage in it. Each record is unaltered from one of the group's files. That the header is valid
-    and has the right count is checked on every call.
-13. Each record that the survey lists for such a group is added or held back. None is added that
-    steps 3 and 4 of "Restoring" hold back. One is held back only by step 4, or if the finished file
+11. A restore's report is printed only after the library has said that OUT is safely on the disk.
+    What a power cut leaves is only tested.
+12. A restored file is a valid header, the kept version's good records, the added ones, and then at
+    most spare zeros. Each record is unaltered from one of the group's files, and the zeros can't be
+    read as a record that the file doesn't already have. A survey finds no damage in it. That the
+    header is valid and has the right count is checked on every call.
+13. Each record that the survey lists for a restored group is added or held back. None is added that
+    steps 3 and 4 of "Restoring" hold back. One is held back only by step 4, or if the restored file
     has a record of its household that its own file lacks. No group with an unjudged file is
     restored, and none is refused as unjudged, or as having no record, unless that's so.
-14. A file is ignored just if its own name fits an `ignore` pattern. It's then counted, isn't passed
-    over, and is in no group, so no lost household and no restored record comes from it. A name is
-    ignored only once it's been looked up, and found not to be a folder's.
+14. A file is ignored just if its own name fits an `ignore` pattern, and a folder never is. An
+    ignored file is counted, isn't passed over, and is in no group, so no lost household and no
+    restored record comes from it. Its twin or backup is still surveyed, unless that fits too.
 
-It's also proved that what's printed is the report of that survey, or of the files that were made
-from it and passed to be saved, and that the exit code is 3 if printing or a write to OUT fails.
+It's also proved that what's printed is the report of that survey or restore. The exit code is 3 if
+printing fails, and 2 or 3 if OUT can't be saved.
+
+The rules above have two gaps:
+- In 5, 9 and 13, records with the same bytes count as one. So a visit that repeats an earlier one
+  exactly can be left out of the lists and of OUT, with no warning.
+- In 6, the name that's read from a damaged record may not be the true one. More records may be gone
+  than are counted, even when the report says that none is known to be lost.
 
 The proofs start at the layout and the roster as they were parsed, and stop before the report is put
 into words. So these are only tested:
 - Reading the layout and the roster.
-- Telling folders from files, the name of a file's group, a tie between patterns, and a file's time.
+- That every subfolder is searched, and not passed over as a file.
+- The name of a file's group, a tie between patterns, and a file's time.
 - That a file is judged whenever it can be read, and isn't while it's open for writing.
 - Which of the kinds of damage a file is said to have, beyond the rule on zeros.
 - Which valid records may be torn at either end, and which files are said to have stopped early.
-- A restored file's name, which header it takes, its padding, the order of the added records, that a
-  whole version is copied exactly, and when a group is refused for its header, count or name.
+- That a group is restored whenever it can be. The proofs allow any group to be refused for its
+  header, count or name, or as an interrupted restore's leftover.
+- A restored file's name, which header it takes, its padding, the order of the added records, and
+  that a whole version is copied exactly.
 - That OUT holds just the files that were made, and is absent or complete whatever fails. Which
   places are refused as OUT, and that saving it touches nothing else.
 - That the rest of the report, and OUT, are the same with an ignored file as without it.
-- The report's wording, that it shows all that the survey found, and the exit codes 0 and 1.
+- The report's wording, and that it shows all that the survey found.
+- The exit codes 0 and 1, and that a failed write to OUT gives 3 and not 2.
 - That the time grows in step with the files.
 - That the program doesn't panic. Indexes, arithmetic and the shape of a layout are checked at run
   time, wherever the compiler can't rule out a fault.
