@@ -103,3 +103,89 @@ from limits that you accepted before there was a `--restore`.
     be restored as 3 records, and OUT has 4.
 11. **Some scarred files are called sound,** as the Limits say: one that's cut between records with
     no count, one whose end turned to allowed zeros with no checksum, and one of only spare zeros.
+
+## 2027-01-07, a second review, at e80ba34
+Three more bugs were found. The program wasn't changed, so the three above are still there, and the
+numbers here carry on from them. Files and the layout are given as above, and `_` is a zero byte.
+
+### What was tried
+- 18,000 random groups whose true records were known, with cuts, zero tails and lost sectors. A
+  third had records of 300 to 1,500 bytes. OUT, the households named and the number lost were
+  compared with the truth. That found bug 6, and gap 13.
+- Appends after a missing or torn header, damaged backups with no count, and second visits.
+- Files and folders that are denied to the user, running out of memory, 3,000 folders with only 64
+  open files allowed, paths of 6,000 bytes, hard links, and mapped or leased files. All were handled
+  rightly, though another program's write lease holds the survey up for 45 s.
+- Rosters with other line ends and encodings, households in other scripts, file names that differ
+  only in bytes that aren't UTF-8, huge fields and counts, 1,000 backups, and 50 MB of noise.
+- Memory: 12 MB of 6-byte records took 600 MB. That's 50 times their size, and README.md says seven.
+- Not tried: a real power cut, another user's files, and any file system but ext4.
+
+### Bug 4: an intact record after a missing or torn header is dropped without a word
+The layout is example/installs.layout without its `count` line, and `record` is from
+example/make_crew.py. A power cut left a.dat empty, and the crew's program went on appending to it.
+
+    a.dat.bak  b"WIRE" + record(10)
+    a.dat      record(11) + record(12)
+
+**Right:** HH-11 and HH-12 are both listed as newer, and `--restore` adds both. HH-11's record is
+complete, and its checksum is right. SPEC.md and rule 5 say that no newer readable record is left
+out, and NOTES.md says that with a checksum they're "sought at every offset".
+
+**Seen:** only HH-12 is listed and added, and "No household's details are known to be lost." HH-11
+is in neither the report nor OUT. With a roster, it says of HH-11 that "no record of it could be
+read". It's the same if a.dat starts with a torn header, `WI`. The record is also missed with the
+unchanged example layout, after any of 0 to 7 bytes of the header.
+
+### Bug 5: a file that stops before its backup does is called whole, if the backup is damaged early
+The layout has no `count` line.
+
+    a.dat.bak  ____ HH-104 HH-203 HH-305
+    a.dat      WIRE HH-104 HH-203
+
+**Right:** a.dat "stops before the older a.dat.bak does", anything past its byte 16 is lost with no
+trace, and `--restore` adds HH-3. NOTES.md says that such a file isn't whole if an older version
+"has the same households in order, and then more". README.md's Limits agree, and neither asks that
+those records come before the older version's damage.
+
+**Seen:** a.dat is "whole, 2 records", and "No household's details are known to be lost." HH-3 is
+listed as older, but it's held back, and isn't in OUT. With a backup of
+`WIRE HH-104 HH-203 ______ HH-401 HH-502`, a.dat is also called whole, and OUT lacks HH-4 and HH-5.
+
+### Bug 6: a lost sector inside a long record sends the crew back, though the backup has it whole
+The record is `home text 4 household` and `plan text 1500`. a.dat.bak is `WIRE \x01 HH-1` and 1,500
+of `w`. a.dat is a copy of it, with bytes 512 to 1023 zeroed.
+
+**Right:** no household is to be collected again. README.md says that one isn't "if an older record
+agrees with what's left of its torn one", and every byte that's left agrees. The program gives that
+answer if more is lost, with zeros from byte 512 to the end.
+
+**Seen:** "Collect again from 1 household", which is HH-1. It's the same with a checksum, and if the
+damaged copy is a twin beside a whole a.dat.
+
+### For the owner to decide
+As above, each was seen, and README.md, NOTES.md or a ticket allows it.
+
+12. **A second visit that only a backup has can vanish, with exit code 0.** a.dat.bak is
+    `WIRE \x03 HH-104 HH-203 HH-109`, and a.dat is `WIRE \x02 HH-104 HH-203`. The group is sound,
+    and `HH-109` is neither shown nor restored. That also happens if the backup has the later time.
+    Should it be listed, as a household that only the backup has is?
+13. **With no checksum, a torn record can get into OUT in place of its intact copy.** With
+    `notes text 4 zero-padded optional` for `sockets`, a.dat.bak is `WIRE \x02 HH-1mast HH`, and
+    a.dat is `WIRE \x02 HH-1ma__ ________`. OUT has "ma", to be checked, and "mast" is held back.
+14. **Visits can be restored in the wrong order, with no warning.** a.dat.bak is `WIRE \x01 HH-203`,
+    a.dat is `WIRE \x04 HH-203 HH-104 HH-109 HH`, and a.dat.tmp is `WIRE \x03 HH-203 ______ HH-109`.
+    OUT has `HH-203 HH-109 HH-104`, so its last word on HH-1 is the earlier visit.
+15. **"At least 1 record" can be said to be lost when none is.** a.dat.bak is
+    `WIRE \x02 HH-104 HH-203`, and a.dat is `WIRE \x03 ______ HH-203 HH-109`, with a second visit.
+    The wiped record is in the backup, yet it's counted as lost, and the second visit is held back.
+16. **One scar can make up household 0, even with a checksum.** There's no header, and the record is
+    `u32le household`, `text 12` and `crc32le`. Of 26 records, the last has lost its first 12 bytes,
+    up to the end of a sector. The crew is sent to "0", and the real loss isn't counted.
+17. **A current file that's only a header is restored empty.** With a.dat.bak
+    `WIRE \x02 HH-104 HH-203` and a.dat `WIRE \x00`, both records are held back. You ruled that such
+    a file is whole before there was a `--restore`, but a program that writes its count last leaves
+    one at a power cut.
+18. **A roster that a power cut left empty is accepted without a word,** and the exit code is 0.
+19. **Private records become readable by all.** A file of mode 600 in a folder of mode 700 is
+    restored as 644 in 755, with the usual umask.
