@@ -884,6 +884,59 @@ test "an ignored file isn't restored, even if it's whole" with scenarios {
   })
 }
 
+// The same, with the names that editors and rsync give their backups and twins.
+fn write_editors_layout_ignoring(patterns: Str) {
+  related = "temporary .*.dat.??????\nbackup *.dat~\nignore {patterns}"
+  write_file("layout", wire_text.replace("header", "{related}\nheader"))
+}
+
+test "a backup that fits an `ignore` pattern is surveyed with its file" with scenarios {
+  with_tool(() => {
+    write_editors_layout_ignoring("*~")
+    write_files([
+      ("a.dat~", wire_file(3, "HH-104HH-203HH-305")),
+      ("a.dat", wire_file(3, "HH-104HH-2") + samples.zeros(8)),
+      ("notes.txt~", copy "ladder\n".bytes),
+    ])
+    expect restore_writing("layout crew", [("a.dat", wire_file(3, "HH-104HH-203HH-305"))])
+      == printed(1, """
+        a.dat: restored from a.dat~, 3 records
+
+        No household's details are known to be lost.
+
+        Ignored 1 file.
+        Surveyed 1 group of files: 0 sound, 1 to look at.
+        Restored 1 group to out.
+        """)
+  })
+}
+
+test "so is a twin, but a stray's backup is ignored with the stray" with scenarios {
+  with_tool(() => {
+    write_editors_layout_ignoring(".* practice*.dat")
+    write_files([
+      ("a.dat", wire_file(2, "HH-104HH-203")),
+      (".a.dat.Ab12Cd", wire_file(4, "HH-104HH-203HH-305HH-40")),
+      ("._.a.dat.Ab12Cd", mac_stray),
+      ("practice1.dat.bak", wire_file(2, "HH-801HH-90")),
+      ("practice1.dat", wire_file(1, "HH-801")),
+    ])
+    expect restore_writing("layout crew", [("a.dat", wire_file(3, "HH-104HH-203HH-305"))])
+      == printed(1, """
+        a.dat: restored from a.dat, 3 records
+          Added:
+            .a.dat.Ab12Cd at byte 17:  home=HH-3  sockets=05
+
+        Collect again from 1 household:
+          HH-4  damaged in .a.dat.Ab12Cd at byte 23
+
+        Ignored 3 files.
+        Surveyed 1 group of files: 0 sound, 1 to look at.
+        Restored 1 group to out.
+        """)
+  })
+}
+
 test "a stray's backup is surveyed, but isn't restored under the stray's name" with scenarios {
   with_tool(() => {
     write_layout_ignoring("*-test.dat")
