@@ -26,6 +26,11 @@ spec fn accounts_for(survey: Survey, name: Text) -> Bool {
   }
 }
 
+spec fn is_of_surveyed_group(survey: Survey, name: Text) -> Bool {
+  found = membership(survey.layout.patterns, name) else return false
+  any group in survey.groups { group.name == found.group }
+}
+
 // Whether none of the group's files is a stray, be it judged or noted.
 spec fn has_no_stray(layout: Layout, group: Group) -> Bool {
   (every version in group.versions { not is_ignored(layout.ignored, version.name) })
@@ -44,6 +49,15 @@ pub fn survey_folder(layout: Layout, roster: [Text], path: Path) -> Survey {
     any list_files(_, _) returned listing {
       result.obstacles == listing.obstacles and every name in listing.files {
         is_ignored(layout.ignored, name) or accounts_for(result, name)
+      }
+    }
+  }
+
+  // No group is surveyed in part, so the rules on a group's versions hold of all its files.
+  claim if succeeds {
+    any list_files(_, _) returned listing {
+      every name in listing.files {
+        if is_of_surveyed_group(result, name) { accounts_for(result, name) }
       }
     }
   }

@@ -1033,3 +1033,66 @@ test "an ignored stray changes nothing but the count, whatever it holds" (
     expect files_at("out/") == files_at("alone/")
   })
 }
+
+// Each role has a name that ends in x, and one that doesn't. A group with no current file
+// is restored under a name that ends in x.
+const two_names_text = "current *.dax\ntemporary *.tmx\nbackup *.bax\n{checked_text}"
+
+data MaybeStray { is_in_b: Bool, ends_in_x: Bool, file: samples.DrawnFile }
+
+fn MaybeStray.name(self) -> Text {
+  endings = if @ends_in_x { ["bax", "dax", "tmx"] } else { ["bak", "dat", "tmp"] }
+  "{if @is_in_b { "b" } else { "a" }}.{endings[Int(@file.role)]}"
+}
+
+fn MaybeStray.is_ignored_among(self, files: [MaybeStray]) -> Bool {
+  group = files.filter(other => other.is_in_b == @is_in_b)
+  current = group.filter(other => other.file.role == :current)
+  (if current.is_empty() { group } else { current }).all(other => other.ends_in_x)
+}
+
+test "`ignore` only takes whole groups away, and changes nothing of the others" (
+  drawn: List<MaybeStray>,
+) with scenarios {
+  files = Map.of(drawn.first_items(8), file => (file.name(), file)).values()
+  with_tool(() => {
+    write_file("unaware", two_names_text)
+    write_file("layout", "ignore *x\n{two_names_text}")
+    write_file("visited", "a\nb\n")
+    surveyed = files.filter(file => not file.is_ignored_among(files))
+    write_file("crew/c.dat", checked_file("C"))
+    for file in surveyed {
+      write_files([(file.name(), file.file.bytes(samples.checked))])
+    }
+
+    alone = run_command("unaware crew --roster visited --restore alone")
+
+    ignored = files.filter(file => file.is_ignored_among(files))
+    for file in ignored {
+      write_file("crew/{file.name()}", file.file.bytes(samples.checked))
+    }
+
+    write_file("crew/notes.x", "ladder")
+    count = "Ignored {(ignored.size + 1).with_noun("file", "files")}."
+    report = alone.stdout.replace("Surveyed", "{count}\nSurveyed").replace("alone", "out")
+    expect run_command("layout crew --roster visited --restore out")
+      == CommandResult { ..alone, stdout: report }
+    expect files_at("out/") == files_at("alone/")
+  })
+}
+
+test "nor does it change what's said of a surveyed group when a call fails" with scenarios {
+  with_tool(() => {
+    write_layout_ignoring("*.bak")
+    write_files([("a.dat.bak", wire_file(1, "HH-104")), ("a.dat", wire_file(1, "HH-1"))])
+    for calls_before in 0..1000 {
+      main_host().edit_disk(disk => { disk.failing_calls = [calls_before] })
+      unaware = run_command("wire crew")
+      if main_host().edit_disk(disk => not disk.failing_calls.is_empty()) { break }
+
+      main_host().edit_disk(disk => { disk.failing_calls = [calls_before] })
+      run = run_command("layout crew")
+      expect (run.exit_code, run.stdout) == (unaware.exit_code, unaware.stdout)
+    }
+  })
+}
