@@ -21,15 +21,17 @@ None.
 13. Each record that the survey keeps or lists in a restored group is in its file, or is shown as
     held back.
 14. A stray that's ignored never sends the crew back to a household, and never gets into OUT.
+15. An `ignore` line never changes what I'm told about a group that's surveyed. So these rules hold
+    of every file of such a group, even one that fits the line.
 
 ## Other rules
 - Files are related only within one folder, and case matters. If several patterns fit a name, the
   one that spells out most of it wins, and a `?` spells out nothing. In a tie it's the longer, and
   then the first. A folder with no file that fits is an error.
-- An ignored file is no version of any group, so the other rules take it as absent. Its twin or its
-  backup is still surveyed unless that's ignored too, and its records don't answer for the roster.
-- A name that can't be looked up may be a folder, so it's noted as unreadable even if an `ignore`
-  pattern fits it. A link or a pipe is ignored as a file is.
+- An ignored group's records don't answer for the roster.
+- A name that can't be looked up may be a folder, so it's noted as unreadable, and isn't counted,
+  even if it would be ignored. In judging whether a group is ignored, it's taken for a file, and so
+  is a link or a pipe.
 - Versions are ordered by modification time, but a backup is never newer than the current file. In a
   tie the twin is newest, and the backup oldest. So copy a crew's folder with its times (`cp -a`).
 - An undamaged twin "may be unfinished", and isn't whole, if the layout has no count, if it has no
@@ -73,8 +75,9 @@ None.
 - Times are in UTC. The system may update a file's access time when it's read.
 - For a restore, a file has a record intact if the survey can read it there, even past the damage.
 - A group with no current file can't be given a name if the first `current` pattern has a `?`, or if
-  its name would be ignored, or taken for another group's, a twin's or a backup's. Nor can it be `.`
-  or `..`, have more than 255 bytes, or be the name of a restored subfolder.
+  its name would be taken for another group's, a twin's or a backup's. Nor can it be `.` or `..`,
+  have more than 255 bytes, or be the name of a restored subfolder. It may fit an `ignore` pattern,
+  and then a survey of OUT ignores it.
 - OUT is made even if no group can be restored. Its files have new times and the usual permissions.
 - If OUT can't be written, no report is printed. If only the report can't be, OUT stays.
 - An interrupted restore may leave `.partial-tree-of-NAME` beside OUT, which the next restore to OUT

@@ -117,11 +117,16 @@ anywhere among the first lines:
 
     ignore     ._* settings.*
 
-Its patterns have the same form as the others: one `*`, which stands for at least one character. A
-file whose name fits is ignored, even if another pattern fits it too. It isn't judged, shown,
-restored or counted as passed over, and the report just says "Ignored 2 files." Only the file's own
-name is matched, in any subfolder, and case matters. A folder is never ignored. If nothing is left
-to survey, the exit code is 2.
+Its patterns have the same form as the others: one `*`, which stands for at least one character.
+Only a file's own name is matched, in any subfolder, and case matters. A folder is never ignored.
+
+A group is ignored whole or not at all. It's ignored if all its current files fit or, where it has
+none, if all its files do. Otherwise all its files are surveyed, even those that fit. A file of no
+group is ignored if it fits. An ignored file isn't judged, shown, restored or counted as passed
+over, and the report just says "Ignored 2 files." If nothing is left to survey, the exit code is 2.
+
+**A lone twin or backup that fits is still ignored.** With `ignore *~`, if a power cut took a.dat
+and left only a.dat~, you're told nothing of its records. So keep the patterns narrow.
 
 Damage can only be seen where the layout forbids it, so give the tightest one that's true.
 
@@ -204,9 +209,11 @@ rules in NOTES.md are.
     steps 3 and 4 of "Restoring" hold back. One is held back only by step 4, or if the restored file
     has a record of its household that its own file lacks. No group with an unjudged file is
     restored, and none is refused as unjudged, or as having no record, unless that's so.
-14. A file is ignored just if its own name fits an `ignore` pattern, and a folder never is. An
-    ignored file is counted, isn't passed over, and is in no group, so no lost household and no
-    restored record comes from it. Its twin or backup is still surveyed, unless that fits too.
+14. A file is ignored just if "The layout" says so. An ignored file is counted, isn't passed over,
+    and is in no surveyed group, so no lost household and no restored record comes from it. A name
+    that may be a folder's is noted, and is never just counted.
+15. Every file of a surveyed group is judged, or is noted as not judged, even if it fits an `ignore`
+    pattern. So all of the above holds of it.
 
 It's also proved that what's printed is the report of that survey or restore. The exit code is 3 if
 printing fails, and 2 or 3 if OUT can't be saved.
@@ -231,7 +238,8 @@ into words. So these are only tested:
   that a whole version is copied exactly.
 - That OUT holds just the files that were made, and is absent or complete whatever fails. Which
   places are refused as OUT, and that saving it touches nothing else.
-- That the rest of the report, and OUT, are the same with an ignored file as without it.
+- That the rest of the report, and OUT, are just as they'd be with no `ignore` line and no ignored
+  files.
 - The report's wording, and that it shows all that the survey found.
 - The exit codes 0 and 1, and that a failed write to OUT gives 3 and not 2.
 - That the time grows in step with the files.

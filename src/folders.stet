@@ -1,12 +1,19 @@
 // Walks the crew's folders, and reads each group of related files. No link is followed.
 import io
 import ./layout { Layout }
-import ./names { Role, is_ignored, membership }
+import ./names { Role, membership }
+import ./strays { find_strays, is_ignored_group, is_stray }
 import ./survey { Group, Obstacle, Survey }
 import ./versions { Version }
 
 data Member { name: Text, role: Role }
-data Listing { files: List<Text>, obstacles: List<Obstacle> }
+
+data Listing {
+  files: List<Text>,
+  unconfirmed: List<Obstacle>,  // those of the files that couldn't be looked up, so may be folders
+  obstacles: List<Obstacle>,
+}
+
 data StillOpen {}
 
 spec fn is_noted(obstacles: [Obstacle], name: [u8]) -> Bool {
@@ -31,10 +38,20 @@ spec fn is_of_surveyed_group(survey: Survey, name: Text) -> Bool {
   any group in survey.groups { group.name == found.group }
 }
 
+// Whether each of the group's files is one of the members, be it judged or noted.
+spec fn has_only(group: Group, members: [Member]) -> Bool {
+  (every version in group.versions {
+    any member in members { member.name == version.name }
+  })
+    and every noted in group.obstacles {
+      any member in members { member.name == noted.name }
+    }
+}
+
 // Whether none of the group's files is a stray, be it judged or noted.
-spec fn has_no_stray(layout: Layout, group: Group) -> Bool {
-  (every version in group.versions { not is_ignored(layout.ignored, version.name) })
-    and every noted in group.obstacles { not is_ignored(layout.ignored, noted.name) }
+spec fn has_no_stray(layout: Layout, files: [Text], group: Group) -> Bool {
+  (every version in group.versions { not is_stray(layout, files, version.name) })
+    and every noted in group.obstacles { not is_stray(layout, files, noted.name) }
 }
 
 pub fn survey_folder(layout: Layout, roster: [Text], path: Path) -> Survey {
@@ -44,12 +61,21 @@ pub fn survey_folder(layout: Layout, roster: [Text], path: Path) -> Survey {
       and every group in result.groups { identical(group.layout, layout) }
   }
 
-  // No file that was found is dropped unless it's ignored, and no folder that couldn't be searched.
+  // No file that was found is dropped unless it's ignored.
   claim if succeeds {
     any list_files(_, _) returned listing {
-      result.obstacles == listing.obstacles and every name in listing.files {
-        is_ignored(layout.ignored, name) or accounts_for(result, name)
+      every name in listing.files {
+        is_stray(layout, listing.files, name) or accounts_for(result, name)
       }
+    }
+  }
+
+  // Nor is any folder that couldn't be searched, or any stray that may be a folder.
+  claim if succeeds {
+    any list_files(_, _) returned listing {
+      result.obstacles
+        == listing.obstacles
+          + listing.unconfirmed.filter(noted => is_stray(layout, listing.files, noted.name))
     }
   }
 
@@ -71,20 +97,41 @@ pub fn survey_folder(layout: Layout, roster: [Text], path: Path) -> Survey {
 
   // Rule 14. A stray is only counted. Losses and restored records all come from a group's versions.
   claim if succeeds {
-    (every group in result.groups { has_no_stray(layout, group) })
-      and (every name in result.passed_over { not is_ignored(layout.ignored, name) })
-      and any list_files(_, _) returned listing {
-        result.ignored_files == listing.files.count(name => is_ignored(layout.ignored, name))
-      }
+    any list_files(_, _) returned listing {
+      (every group in result.groups { has_no_stray(layout, listing.files, group) })
+        and (every name in result.passed_over { not is_stray(layout, listing.files, name) })
+        and result.ignored_files
+          == listing.files.count(name => is_stray(layout, listing.files, name))
+            - listing.unconfirmed.count(noted => is_stray(layout, listing.files, noted.name))
+    }
   }
 
   top = io.Folder.open_to_read(path)
   listing = list_files(top, layout)
-  files = listing.files.filter(name => not is_ignored(layout.ignored, name))
-  ignored_files = listing.files.size - files.size
+  strays = find_strays(layout, listing.files)
+  files = listing.files.filter(name => not strays.has(name))
   (members, passed_over) = group_files(layout, files)
   groups = read_groups(layout, top, members)
-  Survey { layout, roster, groups, obstacles: listing.obstacles, passed_over, ignored_files }
+  prove every name in files { not is_stray(layout, listing.files, name) }
+  prove every name in listing.files { is_stray(layout, listing.files, name) or files.has(name) }
+  prove every group in groups { has_no_stray(layout, listing.files, group) }
+  prove every group in groups { not is_ignored_group(layout, listing.files, group.name) }
+  prove listing.files.size - files.size
+    == listing.files.count(name => is_stray(layout, listing.files, name))
+
+  // A folder is never ignored, so a stray that may be one is noted, and isn't counted.
+  doubtful = listing.unconfirmed.filter(noted => strays.has(noted.name))
+  proof filter_same(
+    listing.unconfirmed,
+    noted => strays.has(noted.name),
+    noted => is_stray(layout, listing.files, noted.name),
+  )
+
+  ignored_files = listing.files.size - files.size - doubtful.size
+  obstacles = listing.obstacles + doubtful
+  survey = Survey { layout, roster, groups, obstacles, passed_over, ignored_files }
+  prove every name in files { accounts_for(survey, name) }
+  survey
 }
 
 // Returns each group's members, and the files that fit no pattern.
@@ -99,6 +146,10 @@ fn group_files(layout: Layout, files: [Text]) -> (Map<Text, List<Member>>, List<
 
   claim every _, group in result.0 {
     every member in group { files.has(member.name) }
+  }
+
+  claim every group, _ in result.0 {
+    any name in files { membership(layout.patterns, name)?.group == group }
   }
 
   claim every name in result.1 { files.has(name) }
@@ -116,11 +167,10 @@ fn group_files(layout: Layout, files: [Text]) -> (Map<Text, List<Member>>, List<
 }
 
 fn read_groups(layout: Layout, top: io.Folder, members: Map<Text, List<Member>>) -> List<Group> {
-  proved require every _, files in members {
-    every member in files { not is_ignored(layout.ignored, member.name) }
+  claim every group in result {
+    members.get(group.name) is some(files) and has_only(group, files)
   }
 
-  claim every group in result { has_no_stray(layout, group) }
   claim every group in result { identical(group.layout, layout) }
   claim every name, files in members {
     any group in result {
@@ -173,13 +223,14 @@ fn list_files(top: io.Folder, layout: Layout) -> Listing {
     every io.Folder.list_names(_, folder) failed _ { is_noted(result.obstacles, folder) }
   }
 
-  // No folder is ignored: a stray's name is taken as a file's only once it's been looked up.
+  // No folder is ignored: a name is taken as a file's only once it's been looked up, or is marked.
   claim if succeeds {
-    every name in result.files { not is_ignored(layout.ignored, name) or is_no_folder(name) }
+    (every name in result.files { is_no_folder(name) or is_noted(result.unconfirmed, name) })
+      and every noted in result.unconfirmed { result.files.has(noted.name) }
   }
 
   var files = List<Text>()
-  var obstacles = List<Obstacle>()
+  var unconfirmed = List<Obstacle>(), obstacles = List<Obstacle>()
   var waiting = paths_below("", top.list_names())
   while waiting.pop() is some(name) {
     invariant every io.Folder.list_names(_, folder) returned names {
@@ -192,11 +243,14 @@ fn list_files(top: io.Folder, layout: Layout) -> Listing {
     invariant every io.Folder.list_names(_, folder) failed _ { is_noted(obstacles, folder) }
 
     stat = top.stat(name) catch error {
-      // A version is left for its group to report, since the advice there depends on it. A stray's
-      // name is noted here, as it may be a folder's, and those are never ignored.
-      is_version =
-        membership(layout.patterns, name) is not none and not is_ignored(layout.ignored, name)
-      if is_version { files.push(name) } else { obstacles.push(obstacle(name, error)) }
+      // A version is left for its group to report, since the advice there depends on it.
+      if membership(layout.patterns, name) is none {
+        obstacles.push(obstacle(name, error))
+      } else {
+        unconfirmed.push(obstacle(name, error))
+        files.push(name)
+      }
+
       continue
     }
 
@@ -213,7 +267,7 @@ fn list_files(top: io.Folder, layout: Layout) -> Listing {
     waiting.append(paths_below(name, children))
   }
 
-  Listing { files: files.sorted(), obstacles }
+  Listing { files: files.sorted(), unconfirmed, obstacles }
 }
 
 fn paths_below(folder: Str, names: [Text]) -> List<Text> {
@@ -232,8 +286,7 @@ spec fn was_read(name: Text, bytes: [u8]) -> Bool {
 }
 
 fn read_group(layout: Layout, top: io.Folder, name: Str, members: [Member]) -> Group {
-  proved require every member in members { not is_ignored(layout.ignored, member.name) }
-  claim has_no_stray(layout, result)
+  claim has_only(result, members)
   claim result.name == name and identical(result.layout, layout)
   claim every member in members { is_judged_or_noted(result, member) }
 

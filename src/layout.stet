@@ -7,7 +7,7 @@ pub data Shape { fields: List<Field> = [], size: Size = 0 }
 
 pub data Layout {
   patterns: List<Pattern>,
-  ignored: List<Glob>,  // the names of strays, which outrank `patterns`
+  ignored: List<Glob>,  // the names of strays
   header: Shape,
   record: Shape,
   household: Field,          // the record's field that says whose it is

@@ -937,28 +937,24 @@ test "so is a twin, but a stray's backup is ignored with the stray" with scenari
   })
 }
 
-test "a stray's backup is surveyed, but isn't restored under the stray's name" with scenarios {
+test "a lone backup that doesn't fit is restored, even under a name that does" with scenarios {
   with_tool(() => {
     write_layout_ignoring("*-test.dat")
     write_files([
       ("a-test.dat.bak", wire_file(1, "HH-901")),
       ("a-test.dat", wire_file(2, "HH-901HH-802")),
-      ("b.dat", wire_file(1, "HH-104")),
+      ("b-test.dat.bak", wire_file(1, "HH-104")),
     ])
-    expect restore_writing("layout crew", [("b.dat", wire_file(1, "HH-104"))]) == printed(1, """
-      a-test:
-        a-test.dat.bak  2027-01-05T08:01:00Z  whole, 1 record
-        Keep a-test.dat.bak.
-        Not restored: it has no current file, and the first `current` pattern gives it no valid name.
+    expect restore_writing("layout crew", [("b-test.dat", wire_file(1, "HH-104"))])
+      == printed(1, """
+        b-test.dat: restored from b-test.dat.bak, 1 record
 
-      b.dat: restored from b.dat, 1 record
+        No household's details are known to be lost.
 
-      No household's details are known to be lost.
-
-      Ignored 1 file.
-      Surveyed 2 groups of files: 1 sound, 1 to look at.
-      Restored 1 group to out.
-      """)
+        Ignored 2 files.
+        Surveyed 1 group of files: 0 sound, 1 to look at.
+        Restored 1 group to out.
+        """)
   })
 }
 
@@ -1011,7 +1007,7 @@ test "whichever call fails, a folder with a stray's name isn't dropped in silenc
   })
 }
 
-// Each stray would otherwise be a version in the group `a`, with the same households as its files.
+// Each stray would otherwise be a version in a group `b`, with the same households as `a`.
 test "an ignored stray changes nothing but the count, whatever it holds" (
   current: samples.DrawnFile,
   backup: samples.DrawnFile,
@@ -1026,7 +1022,7 @@ test "an ignored stray changes nothing but the count, whatever it holds" (
     ])
     alone = run_command("checked crew --roster visited --restore alone")
 
-    write_file("crew/a.stray", stray.bytes(samples.checked))
+    write_file("crew/b.stray", stray.bytes(samples.checked))
     report = alone.stdout.replace("Surveyed", "Ignored 1 file.\nSurveyed").replace("alone", "out")
     expect run_command("layout crew --roster visited --restore out")
       == CommandResult { ..alone, stdout: report }

@@ -33,12 +33,12 @@ spec fn spelled_out(glob: Glob) -> Int {
 }
 
 // Only the file's own name counts, and not its folders'.
-pub fn is_ignored(ignored: [Glob], path: Str) -> Bool {
+pub fn fits_any(globs: [Glob], path: Str) -> Bool {
   spec file_name = path[(path.find_last('/') else -1) + 1..].char_list()
-  claim result == any glob in ignored { fits(glob, file_name) }
+  claim result == any glob in globs { fits(glob, file_name) }
 
   name = path[(path.find_last('/') else -1) + 1..].char_list()
-  ignored.any(glob => glob.matches(name))
+  globs.any(glob => glob.matches(name))
 }
 
 // If several patterns match, the one that spells out more of the name wins, then the longer, and
@@ -74,10 +74,8 @@ pub fn membership(patterns: [Pattern], path: Str) -> Membership? {
 }
 
 // Returns the path that the first `current` pattern gives the group, or none if no file could have
-// it, or a survey wouldn't take it for that group's current file.
-pub fn current_name(patterns: [Pattern], ignored: [Glob], group: Str) -> Text? {
-  claim if result is some(given) { not is_ignored(ignored, given) }
-
+// it, or the patterns wouldn't take it for that group's current file.
+pub fn current_name(patterns: [Pattern], group: Str) -> Text? {
   pattern = try patterns.first_where(pattern => pattern.role == :current)
   glob = pattern.glob
   if glob.before.has('?') or glob.after.has('?') { return none }
@@ -88,7 +86,6 @@ pub fn current_name(patterns: [Pattern], ignored: [Glob], group: Str) -> Text? {
   file_name = try system.FileName.of(system.raw_name_bytes(name))
   if file_name.bytes.size > max_name_bytes { return none }
   path = "{group[..name_start]}{name}"
-  if is_ignored(ignored, path) { return none }
   if membership(patterns, path) == Membership { group, role: :current } { path } else { none }
 }
 

@@ -57,22 +57,22 @@ test "a pattern is a name with one star" {
   expect Glob.parse(each("day.dat", "*.*", "old/*.dat")) is none
 }
 
-test "a file is ignored if its own name fits, in any folder" {
+test "a pattern is matched against a file's own name, in any folder" {
   ignored = ["._*", "practice*", "*.jp?"].map(glob_of)
   folder = each("", "north/", "practice-hill/._east/")
   for name in ["._a.dat", "practice.dat", "mast.jpg", "mast.jpé"] {
-    expect is_ignored(ignored, "{folder}{name}")
-    expect not is_ignored([], "{folder}{name}")
+    expect fits_any(ignored, "{folder}{name}")
+    expect not fits_any([], "{folder}{name}")
   }
 
   for name in ["a.dat", "a._b", "Practice.dat", "practice", "mast.JPG", "mast.jpeg"] {
-    expect not is_ignored(ignored, "{folder}{name}")
+    expect not fits_any(ignored, "{folder}{name}")
   }
 }
 
 fn name_given(current: Str, group: Str) -> Text? {
   listed: List<(Role, Str)> = [(:backup, "old-*.dat"), (:current, current), (:current, "*.x.dat")]
-  current_name(patterns_of(listed), [glob_of("*-test.dat")], group)
+  current_name(patterns_of(listed), group)
 }
 
 test "a group is named by the first `current` pattern" {
@@ -86,9 +86,4 @@ test "it gets no name that's unknown, impossible or another file's" {
   expect name_given("*", each(".", "..", "north/..")) is none
   expect name_given("*.dat", each("a".repeat(252), "é".repeat(126))) is none
   expect name_given("*.dat", each("old-a", "a.x")) is none
-}
-
-test "nor does it get one that a survey would ignore" {
-  expect name_given("*.dat", each("a-test", "north/a-test")) is none
-  expect name_given("*.dat", "a-test.dat/b") == "a-test.dat/b.dat"
 }

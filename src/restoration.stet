@@ -71,9 +71,7 @@ fn restore_group(layout: Layout, group: Group) -> Restoration {
   if not group.obstacles.is_empty() { return :refused(:not_judged) }
   if group.kept is none and group.extras.newer.is_empty() { return :refused(:no_records) }
   current = group.versions.first_where(version => version.role == :current)
-  name = current?.name
-    else current_name(layout.patterns, layout.ignored, group.name)
-    else return :refused(:no_name)
+  name = current?.name else current_name(layout.patterns, group.name) else return :refused(:no_name)
   if is_leftover(name) { return :refused(:leftover) }
 
   merged = merge(group)

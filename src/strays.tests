@@ -1,0 +1,24 @@
+import ./samples { layout_of }
+
+// Returns those of the files that the patterns leave out.
+fn strays(patterns: Str, files: Str) -> Text {
+  layout = layout_of("current *.rec\nignore {patterns}\n{samples.plain_text}")
+  names = files.words().map(name => "{name}")
+  found = find_strays(layout, names)
+  names.filter(name => found.has(name)).join(" ")
+}
+
+test "a group is ignored just if all its current files fit" {
+  expect strays("*.dat", "a.dat a.bak a.tmp") == "a.dat a.bak a.tmp"
+  expect strays("*.bak *.tmp", "a.dat a.bak a.tmp") == ""
+  expect strays("*.dat *.bak", "a.dat a.rec a.bak") == ""
+}
+
+test "with no current file, all its files have to" {
+  expect strays("*.bak", "a.bak a.tmp b.bak") == "b.bak"
+  expect strays("*.bak *.tmp", "a.bak a.tmp east/a.dat") == "a.bak a.tmp"
+}
+
+test "a file of no group goes by its own name" {
+  expect strays("a*", "a.dat a.jpg b.jpg") == "a.dat a.jpg"
+}
