@@ -57,3 +57,14 @@ test "so is one that only reached a damaged file, but not a record that a finish
   expect extras(checked, [("a.tmp", checked_file("B")), ("a.bak", checked_file("A B")), current])
     == ("", "")
 }
+
+test "a copy that's left over is listed like any other record" {
+  expect extras(checked, [("a.dat", checked_file("A")), ("a.tmp", checked_file("A A A"))])
+    == ("a.tmp:A a.tmp:A", "")
+
+  // An older one is superseded only if a finished save had that copy.
+  backup = ("a.bak", checked_file("A A"))
+  current = ("a.dat", checked_file("A"))
+  expect extras(checked, [backup, current]) == ("", "")
+  expect extras(checked, [("a.tmp", checked_file("A A A")), backup, current]) == ("", "a.tmp:A")
+}

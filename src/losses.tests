@@ -43,6 +43,12 @@ test "the record of a first visit doesn't make up for that of a second" {
   expect lost([("a.tmp", second_visit), ("a.dat", checked_file("A"))]) == ("A", 0)
 }
 
+test "but a second copy of it does, if it's older and agrees, or is newer" {
+  expect lost([("a.bak", checked_file("A A")), ("a.dat", torn("A A"))]) == ("", 0)
+  expect lost([("a.tmp", torn("A A=2")), ("a.dat", checked_file("A A"))]) == ("", 0)
+  expect lost([("a.bak", checked_file("A A")), ("a.dat", torn("A A=2"))]) == ("A", 0)
+}
+
 test "one older record doesn't make up for two torn ones" {
   both_torn = ("a.dat", zeroed(zeroed(checked_file("A B A=2"), 8, 16), 32))
   expect lost([("a.bak", checked_file("A B")), both_torn]) == ("A A", 0)
@@ -91,6 +97,13 @@ test "another visit in the same file doesn't confirm a record that zeros made ju
   visits = plain_record("A", 1, "M") + plain_file("A B")
   suspects = group_of(plain, [("a.dat", zeroed(visits, 14))]).suspects
   expect suspects.map(suspect => Int(suspect.record.offset)) == [8]
+}
+
+test "nor does that other visit's copy in another version" {
+  first = plain_record("A", 1, "M")
+  damaged = ("a.dat", zeroed(first + plain_file("A B"), 14))
+  expect group_of(plain, [("a.bak", first), damaged]).suspects.size == 1
+  expect group_of(plain, [("a.bak", first + first), damaged]).suspects.is_empty()
 }
 
 test "a record's first zeros aren't suspect after a valid one, or under a checksum" {

@@ -612,6 +612,57 @@ test "a group with no whole version is restored from what can be read" with scen
   })
 }
 
+test "a visit that repeats an earlier one is restored" with scenarios {
+  with_tool(() => {
+    write_files([
+      ("a.dat.bak", wire_file(2, "HH-104HH-109")),
+      ("a.dat", wire_file(4, "HH-104HH-109HH-104HH-20")),
+    ])
+    expect restore_writing("wire crew", [("a.dat", wire_file(3, "HH-104HH-109HH-104"))])
+      == printed(1, """
+        a.dat: restored from a.dat.bak, 3 records
+          Added:
+            a.dat at byte 17:  home=HH-1  sockets=04
+
+        Collect again from 1 household:
+          HH-2  damaged in a.dat at byte 23
+
+        Surveyed 1 group of files: 0 sound, 1 to look at.
+        Restored 1 group to out.
+        """)
+  })
+}
+
+test "so is each copy past the damage, but not one that the kept version has" with scenarios {
+  with_tool(() => {
+    write_files([
+      ("a.dat", wire_file(4, "HH-104\0\0\0\0\0\0HH-203HH-203")),
+      ("b.dat.bak", wire_file(2, "HH-501HH-501")),
+      ("b.dat", wire_file(3, "HH-501HH-501HH-60")),
+    ])
+    restored = [
+      ("a.dat", wire_file(3, "HH-104HH-203HH-203")),
+      ("b.dat", wire_file(2, "HH-501HH-501")),
+    ]
+    expect restore_writing("wire crew", restored) == printed(1, """
+      a.dat: restored from a.dat, 3 records
+        Added:
+          a.dat at byte 17:  home=HH-2  sockets=03
+          a.dat at byte 23:  home=HH-2  sockets=03
+      b.dat: restored from b.dat.bak, 2 records
+
+      Collect again from 1 household:
+        HH-6  damaged in b.dat at byte 17
+
+      Lost with no trace of the household:
+        a  at least 1 record
+
+      Surveyed 2 groups of files: 0 sound, 2 to look at.
+      Restored 2 groups to out.
+      """)
+  })
+}
+
 test "a group that can't be restored is shown as surveyed, and the others still are"
     with scenarios {
   with_tool(() => {

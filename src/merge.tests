@@ -31,6 +31,13 @@ test "a visit that's intact past the damage counts, and one that's torn doesn't"
     == ("A=1 B=1 B=2", "A=2")
 }
 
+test "a change to a repeated visit is held back, as the first copy doesn't answer for the second" {
+  backup = ("a.bak", checked_file("A A"))
+  expect merged([backup, ("a.dat", torn("A A=2"))]) == ("A=1 A=1", "A=2")
+  expect merged([backup, ("a.dat", torn("A A A=2"))]) == ("A=1 A=1 A=2", "")
+  expect merged([("a.bak", checked_file("A A=2")), ("a.dat", torn("A A"))]) == ("A=1 A=2", "A=1")
+}
+
 test "older records are added only if the version to keep isn't whole" {
   expect merged([("a.bak", checked_file("Y")), ("a.dat", checked_file("A B"))])
     == ("A=1 B=1", "Y=1")
