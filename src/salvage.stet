@@ -23,6 +23,10 @@ pub data Salvage {
   is_counted: Bool = false,    // whether its header has a count that covers all that's in it
 }
 
+pub spec fn copies_in(records: [Record], bytes: [u8]) -> Int {
+  records.count(record => record.bytes == bytes)
+}
+
 // Whether the record is really in the file, and fits the layout.
 pub spec fn is_in_file(layout: Layout, file: [u8], record: Record) -> Bool {
   record.offset >= layout.header.size

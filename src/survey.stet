@@ -1,13 +1,13 @@
 // What a survey found, before it's put into words.
 import ./extras { Extras, Survivor, all_survivors, find_extras, is_listed, is_older }
-import ./extras { lists_newer_records, lists_older_records, survivors_of }
+import ./extras { kept_records, lists_newer_records, lists_older_records, survivors_of }
 import ./layout { Layout, start_of_record }
 import ./losses {
   Loss, find_losses, find_suspects, is_suspect, lists_all_losses, lists_only_losses,
 }
 import ./nameless { count_nameless }
 import ./revisits { list_revisits, needs_revisit }
-import ./salvage { Record, is_readable_at }
+import ./salvage { Record, copies_in, is_readable_at }
 import ./versions { Version, are_fairly_doubted, are_newest_first, as_read, compare }
 import ./versions { counts_as_whole, prefers_most_good_records, prefers_newest_whole, recommend }
 
@@ -125,6 +125,15 @@ pub proof fn no_newer_record_is_left_out(group: Group, at: Size, offset: Size) {
     or (group.kept is some(kept) and any index in 0..group.versions[kept].examination.good_records {
       appears_at(group.versions[kept].file, bytes, start_of_record(group.layout, index))
     })
+}
+
+// Nor is one that repeats another. The crew ends up with as many copies as that file has.
+pub proof fn no_repeated_visit_is_left_out(group: Group, at: Size, bytes: List<u8>) {
+  require at < group.versions.size, not is_older(at, group.kept)
+
+  spec newer = group.extras.newer.map(survivor => survivor.record)
+  claim copies_in(group.versions[at].salvage.records, bytes)
+    <= copies_in(kept_records(group.versions, group.kept) + newer, bytes)
 }
 
 // No household drops out of sight: if any version has a record of it, the crew ends up with one.

@@ -167,6 +167,24 @@ test "a restore's report says what became of each record, and is otherwise the s
   expect shown.starts_with("{file.name}: restored{source}, {records} record")
 }
 
+test "OUT and what's held back have each newer record as often as any one file does" (
+  files: List<samples.DrawnFile>,
+) {
+  layout = each(checked, plain)
+  group = samples.drawn_group(layout, files)
+  :restored(file) = restore_groups(survey_of(layout, group))[0] else return
+  restored = file.bytes[layout.header.size..].chunks(layout.record.size).map(record => copy record)
+  shown = restored + file.held_back.map(survivor => survivor.record.bytes)
+  readable = group.versions.map(version => version.salvage.records.map(record => record.bytes))
+  for at, records in readable {
+    for record in records {
+      copies = shown.count(other => other == record)
+      if at <= (group.kept else at) { expect copies >= records.count(other => other == record) }
+      expect readable.any(version => copies <= version.count(other => other == record))
+    }
+  }
+}
+
 const spare: Layout = layout_of("{samples.checked_text}\nspare zeros")
 
 test "whatever the clock said, a whole file is kept, and finished twins hide and lose nothing" (
