@@ -9,7 +9,8 @@ None.
 3. Zeros are called damage only where my layout forbids them.
 4. I'm never told to keep a damaged version while a whole one survives, nor an older whole version
    while a newer one is whole.
-5. No newer record that can still be read is left out: it's in the version to keep, or it's listed.
+5. No newer record that can still be read is left out, even if it repeats another: it's in the
+   version to keep, or it's listed.
 6. If a household's details are known to be lost, it's on the list to collect again.
 7. A file that couldn't be read is never passed off as whole.
 8. While a current file is whole, I'm never told to keep a twin, whatever the clock said.
@@ -46,6 +47,10 @@ None.
 - Records past the damage are sought at the layout's own offsets. If a checksum covers the
   household, they're sought at every offset, which finds those appended after a torn one. A match
   that straddles two valid records in a row is taken for chance.
+- Wherever records are compared, a copy matches only the same copy in another file, as README.md has
+  it. So a first copy doesn't supersede or confirm a second, and a second can make up for a torn
+  record in a file that has the first. Only copies that can be read are counted, and the restored
+  file's are counted as it stands.
 - A household that only older versions have is listed, as it may not have been dropped on purpose.
   So is a record that's only in twins or in files that aren't whole, as later saves may never have
   had it. If the kept version isn't whole, so is every older record that it lacks.

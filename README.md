@@ -39,6 +39,9 @@ A twin is taken as whole only if it has all the records that its header counts, 
 and no current file beside it is whole. Any other undamaged twin is shown as "a twin that may be
 unfinished". A record that only a twin has is always in the version to keep, or is listed.
 
+Within one file, each copy of a record is a visit of its own. Between files, copies match first with
+first and second with second. One that's left over is treated like any other record.
+
 A record that's wiped out completely doesn't say whose it was. To name those households too, add
 `--roster FILE`, a list of the ones that were visited, with one on each line.
 
@@ -56,8 +59,8 @@ that the first `current` pattern gives. Other files aren't copied.
 1. It starts with the good records of the version to keep, if any.
 2. The survey's newer records are then taken in the order listed, and after them its older ones.
 3. Each is added at the end, unless the file already has a record of that household which this
-   record's own file doesn't have intact. So a second visit is added, but a change, which may be
-   stale, is held back for you to judge.
+   record's own file doesn't have intact, or has fewer copies of. So a second visit is added, but a
+   change, which may be stale, is held back for you to judge.
 4. If the version to keep is whole, every older record is held back.
 5. The header is the kept version's, or else the newest valid one, with its count and checksums made
    right. If there's none, one is made, if it needs only markers, a count and checksums.
@@ -146,6 +149,8 @@ Damage can only be seen where the layout forbids it, so give the tightest one th
   though the part that was lost may have held a change.
 - Nor is it if a later save has a different record of it, unless an older file shows that this
   record was only carried over.
+- If a record's first copy is damaged, its second is taken for the first. So if the version to keep
+  has just the first, the second isn't listed.
 - Without a checksum, records that were appended after a torn one aren't found, and their bytes may
   be read as a wrong name.
 - With a checksum, two torn appends in a row name only the first household, and may count as one
@@ -184,7 +189,9 @@ rules in NOTES.md are.
    to keep, or is listed, and never both. "Can be read" means that it's valid, at an offset that
    NOTES.md says is searched. Any other record of an older version is listed too, with one
    exception: a whole file that isn't a twin had it, the recommended version is whole, and a kept or
-   newer record is of the same household. Every record that's listed is really in its file.
+   newer record is of the same household. Each copy of a record counts, so those that are kept or
+   listed as newer are as many as any of those versions has. Every record that's listed is really in
+   its file.
 6. A household is on the list to collect again just if a damaged record names it and nothing makes
    up for that, or it's on the roster and no surveyed file has a readable record of it. NOTES.md
    says how a name is read, and what makes up for a record. A named household is always listed if
@@ -218,11 +225,8 @@ rules in NOTES.md are.
 It's also proved that what's printed is the report of that survey or restore. The exit code is 3 if
 printing fails, and 2 or 3 if OUT can't be saved.
 
-The rules above have two gaps:
-- In 5, 9 and 13, records with the same bytes count as one. So a visit that repeats an earlier one
-  exactly can be left out of the lists and of OUT, with no warning.
-- In 6, the name that's read from a damaged record may not be the true one. More records may be gone
-  than are counted, even when the report says that none is known to be lost.
+Rule 6 has a gap: the name that's read from a damaged record may not be the true one. More records
+may be gone than are counted, even when the report says that none is known to be lost.
 
 The proofs start at the layout and the roster as they were parsed, and stop before the report is put
 into words. So these are only tested:

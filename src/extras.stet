@@ -1,5 +1,6 @@
 // Finds the readable records that would be left behind if only the recommended version were kept.
-import ./salvage { Record }
+import ./salvage { Record, Visit, are_copies_of, are_numbered, copies_in, count_copies, is_among }
+import ./salvage { visits_follow_copies }
 import ./versions { Version, counts_as_whole }
 
 // A record, and the position of the version that it was read from.
@@ -7,12 +8,12 @@ pub data Survivor { version: Size, record: Record }
 
 pub data Extras { newer: List<Survivor>, older: List<Survivor> }
 
-pub spec fn is_listed(survivors: [Survivor], bytes: [u8]) -> Bool {
-  any survivor in survivors { survivor.record.bytes == bytes }
+pub spec fn is_listed(survivors: [Survivor], visit: Visit) -> Bool {
+  any survivor in survivors { survivor.record.visit() == visit }
 }
 
-pub spec fn is_among(records: [Record], bytes: [u8]) -> Bool {
-  any record in records { record.bytes == bytes }
+pub spec fn records_in(survivors: [Survivor]) -> [Record] {
+  survivors.map(survivor => survivor.record)
 }
 
 spec fn has_household(survivors: [Survivor], household: Str) -> Bool {
@@ -42,23 +43,23 @@ pub spec fn lists_newer_records(versions: [Version], kept: Size?, newer: [Surviv
   (every at, version in versions {
     every record in version.salvage.records {
       is_older(at, kept)
-        or is_among(kept_records(versions, kept), record.bytes)
-        or is_listed(newer, record.bytes)
+        or is_among(kept_records(versions, kept), record.visit())
+        or is_listed(newer, record.visit())
     }
   })
     and every survivor in newer {
       is_from(versions, survivor)
         and not is_older(survivor.version, kept)
-        and not is_among(kept_records(versions, kept), survivor.record.bytes)
+        and not is_among(kept_records(versions, kept), survivor.record.visit())
     }
 }
 
 // Whether a save that finished has this record, so that later ones were made from it.
-spec fn was_saved(versions: [Version], bytes: [u8]) -> Bool {
+spec fn was_saved(versions: [Version], visit: Visit) -> Bool {
   any version in versions {
     version.role != :temporary
       and counts_as_whole(version)
-      and is_among(version.salvage.records, bytes)
+      and is_among(version.salvage.records, visit)
   }
 }
 
@@ -66,12 +67,12 @@ spec fn was_saved(versions: [Version], bytes: [u8]) -> Bool {
 // saved, the kept version is whole and one of those is of the same household.
 spec fn is_superseded(versions: [Version], kept: Size?, newer: [Survivor], record: Record) -> Bool {
   good = kept_records(versions, kept)
-  is_among(good, record.bytes)
-    or is_listed(newer, record.bytes)
+  is_among(good, record.visit())
+    or is_listed(newer, record.visit())
     or (kept is some(position)
       and position < versions.size
       and counts_as_whole(versions[position])
-      and was_saved(versions, record.bytes)
+      and was_saved(versions, record.visit())
       and (has_household(newer, record.household)
         or any other in good { other.household == record.household }))
 }
@@ -80,7 +81,7 @@ spec fn is_superseded(versions: [Version], kept: Size?, newer: [Survivor], recor
 pub spec fn lists_older_records(versions: [Version], kept: Size?, extras: Extras) -> Bool {
   (every version in versions {
     every record in version.salvage.records {
-      is_superseded(versions, kept, extras.newer, record) or is_listed(extras.older, record.bytes)
+      is_superseded(versions, kept, extras.newer, record) or is_listed(extras.older, record.visit())
     }
   })
     and every survivor in extras.older {
@@ -101,12 +102,23 @@ pub spec fn name_households_alike(versions: [Version]) -> Bool {
   }
 }
 
-// `versions` are newest first, and `kept` is the position of the one to keep. A record that's in
+// Whether no visit is listed twice, or without the earlier copies of its record. Beside a whole
+// version, those of an older record may have been superseded.
+pub spec fn keeps_copies_in_order(versions: [Version], kept: Size?, extras: Extras) -> Bool {
+  known = kept_records(versions, kept) + records_in(extras.newer)
+  are_numbered(known)
+    and if kept is some(position) and position < versions.size {
+      counts_as_whole(versions[position]) or are_numbered(known + records_in(extras.older))
+    }
+}
+
+// `versions` are newest first, and `kept` is the position of the one to keep. A visit that's in
 // several versions is listed once, from the newest.
 pub fn find_extras(versions: [Version], kept: Size?) -> Extras {
   proved require name_households_alike(versions)
   claim lists_newer_records(versions, kept, result.newer)
   claim lists_older_records(versions, kept, result)
+  claim keeps_copies_in_order(versions, kept, result)
 
   position = kept else return Extras { newer: records_beyond([], versions), older: [] }
   good = versions[position].good_records()
@@ -117,11 +129,12 @@ pub fn find_extras(versions: [Version], kept: Size?) -> Extras {
   var older = records_beyond(known, versions)
   spec unknown = older
   prove every survivor in newer { known.has(survivor.record) }
-  prove every bytes: List<u8> {
-    is_among(known, bytes) == (is_among(good, bytes) or is_listed(newer, bytes))
+  prove every visit: Visit {
+    is_among(known, visit) == (is_among(good, visit) or is_listed(newer, visit))
   }
 
   prove every survivor in unknown { is_older(survivor.version, kept) }
+  if older.is_empty() { return Extras { newer, older } }
 
   // A whole version supersedes what older ones say of its households, but a damaged one may not.
   // Nor does it supersede a change that only reached an interrupted save, which it never saw.
@@ -134,12 +147,12 @@ pub fn find_extras(versions: [Version], kept: Size?) -> Extras {
 
     saved = saved_records(versions)
     older.retain(survivor => {
-      not (households.has(survivor.record.household) and saved.has(survivor.record.bytes))
+      not (households.has(survivor.record.household) and saved.has(survivor.record.visit()))
     })
 
     prove every survivor in unknown {
-      (households.has(survivor.record.household) and was_saved(versions, survivor.record.bytes))
-        or is_listed(older, survivor.record.bytes)
+      (households.has(survivor.record.household) and was_saved(versions, survivor.record.visit()))
+        or is_listed(older, survivor.record.visit())
     }
 
     prove every version in versions {
@@ -154,13 +167,13 @@ pub fn find_extras(versions: [Version], kept: Size?) -> Extras {
   Extras { newer, older }
 }
 
-fn saved_records(versions: [Version]) -> Set<List<u8>> {
-  claim every bytes: List<u8> { result.has(bytes) == was_saved(versions, bytes) }
+fn saved_records(versions: [Version]) -> Set<Visit> {
+  claim every visit: Visit { result.has(visit) == was_saved(versions, visit) }
 
-  var saved = Set<List<u8>>()
+  var saved = Set<Visit>()
   for version in versions {
     if version.role == :temporary or not version.is_whole() { continue }
-    for record in version.salvage.records { saved.add(record.bytes) }
+    for record in version.salvage.records { saved.add(record.visit()) }
   }
 
   saved
@@ -182,51 +195,51 @@ pub fn all_survivors(versions: [Version], kept: Size?, extras: Extras) -> List<S
   good + extras.newer + extras.older
 }
 
-// Whether `seen` has every known record, and otherwise only new ones, which are in `found`.
-spec fn is_tally(
-  seen: Set<List<u8>>,
-  known: [Record],
-  found: [Survivor],
-  versions: [Version],
-) -> Bool {
-  (every bytes in seen { is_among(known, bytes) or is_listed(found, bytes) })
-    and (every record in known { seen.has(record.bytes) })
-    and every survivor in found {
-      is_from(versions, survivor) and not is_among(known, survivor.record.bytes)
-    }
-}
-
 // Returns the versions' readable records that aren't among the known ones.
 fn records_beyond(known: [Record], versions: [Version]) -> List<Survivor> {
+  proved require are_numbered(known)
+  claim are_numbered(known + records_in(result))
   claim every version in versions {
     every record in version.salvage.records {
-      is_among(known, record.bytes) or is_listed(result, record.bytes)
+      is_among(known, record.visit()) or is_listed(result, record.visit())
     }
   }
 
   claim every survivor in result {
-    is_from(versions, survivor) and not is_among(known, survivor.record.bytes)
+    is_from(versions, survivor) and not is_among(known, survivor.record.visit())
   }
 
-  var seen = Set<List<u8>>(), found = List<Survivor>()
-  for at, record in known {
-    invariant every bytes: List<u8> { seen.has(bytes) == is_among(known[..at], bytes) }
-
-    seen.add(record.bytes)
-  }
-
+  var copies = count_copies(known), found = List<Survivor>()
   for position, version in versions {
     for at, record in version.salvage.records {
-      invariant is_tally(seen, known, found, versions)
-      invariant every done in versions[..position] {
-        every earlier in done.salvage.records { seen.has(earlier.bytes) }
+      invariant are_numbered(known + records_in(found))
+      invariant are_copies_of(copies, known + records_in(found))
+      invariant every survivor in found {
+        is_from(versions, survivor)
+          and survivor.record.earlier_copies >= copies_in(known, survivor.record.bytes)
       }
 
-      invariant every earlier in version.salvage.records[..at] { seen.has(earlier.bytes) }
+      invariant every done in versions[..position] {
+        every earlier in done.salvage.records {
+          earlier.earlier_copies < (copies.get(earlier.bytes) else 0)
+        }
+      }
 
-      if seen.add(record.bytes) { found.push(Survivor { version: position, record }) }
+      invariant every earlier in version.salvage.records[..at] {
+        earlier.earlier_copies < (copies.get(earlier.bytes) else 0)
+      }
+
+      invariant every bytes: List<u8> {
+        copies_in(version.salvage.records[..at], bytes) <= (copies.get(bytes) else 0)
+      }
+
+      if record.earlier_copies < (copies.get(record.bytes) else 0) { continue }
+      copies.increment(record.bytes)
+      found.push(Survivor { version: position, record })
     }
   }
 
+  proof visits_follow_copies(known)
+  proof visits_follow_copies(known + records_in(found))
   found
 }

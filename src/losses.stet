@@ -1,6 +1,6 @@
 // Works out which records in a group are lost for good, and whose they were.
-import ./extras { Survivor, is_among }
-import ./salvage { Record, Remnant }
+import ./extras { Survivor }
+import ./salvage { Record, Remnant, Visit, is_among }
 import ./versions { Version, counts_as_whole }
 
 // A damaged record that nothing makes up for. `version` is the position of the file that it's in.
@@ -18,13 +18,13 @@ spec fn agrees(remnant: Remnant, record: Record) -> Bool {
 // Whether the survivor could be one of this version's damaged records of the household.
 spec fn can_stand_in(survivor: Survivor, version: Version, household: Str) -> Bool {
   survivor.record.household == household
-    and every record in version.salvage.records { record.bytes != survivor.record.bytes }
+    and every record in version.salvage.records { record.visit() != survivor.record.visit() }
 }
 
 // Whether the record was written after the version at `at`, and not just carried over.
-spec fn is_newer(versions: [Version], at: Int, bytes: [u8]) -> Bool {
+spec fn is_newer(versions: [Version], at: Int, visit: Visit) -> Bool {
   every position, version in versions {
-    position < at or not is_among(version.salvage.records, bytes)
+    position < at or not is_among(version.salvage.records, visit)
   }
 }
 
@@ -34,7 +34,7 @@ pub spec fn is_lost(remnant: Remnant, versions: [Version], at: Int, survivors: [
   version = versions.get(at) else return false
   stand_ins = survivors.filter(survivor => can_stand_in(survivor, version, remnant.household))
   torn = version.salvage.remnants.map(other => other.household).count_of(remnant.household)
-  (every survivor in stand_ins { not is_newer(versions, at, survivor.record.bytes) })
+  (every survivor in stand_ins { not is_newer(versions, at, survivor.record.visit()) })
     and stand_ins.count(survivor => agrees(remnant, survivor.record)) < torn
 }
 
@@ -75,7 +75,7 @@ pub fn find_losses(versions: [Version], survivors: [Survivor]) -> List<Loss> {
     every remnant in version.salvage.remnants {
       is_listed(result, remnant.household) or any survivor in survivors {
         survivor.record.household == remnant.household
-          and (is_newer(versions, position, survivor.record.bytes)
+          and (is_newer(versions, position, survivor.record.visit())
             or agrees(remnant, survivor.record))
       }
     }
@@ -116,7 +116,7 @@ pub fn find_losses(versions: [Version], survivors: [Survivor]) -> List<Loss> {
     every remnant in version.salvage.remnants {
       is_lost(remnant, versions, position, survivors) or any survivor in survivors {
         survivor.record.household == remnant.household
-          and (is_newer(versions, position, survivor.record.bytes)
+          and (is_newer(versions, position, survivor.record.visit())
             or agrees(remnant, survivor.record))
       }
     }
@@ -142,12 +142,12 @@ proof fn stand_ins_are_relevant(
   }
 }
 
-// For the bytes of each record, the position of the oldest version that has it.
-type Origins = Map<List<u8>, Size>
+// For each visit, the position of the oldest version that has it.
+type Origins = Map<Visit, Size>
 
 spec fn are_origins(origins: Origins, versions: [Version]) -> Bool {
-  every bytes, origin in origins {
-    every at in 0..versions.size { is_newer(versions, at, bytes) == (origin < at) }
+  every visit, origin in origins {
+    every at in 0..versions.size { is_newer(versions, at, visit) == (origin < at) }
   }
 }
 
@@ -157,21 +157,21 @@ fn find_origins(versions: [Version]) -> Origins {
   var origins = Origins()
   for position, version in versions {
     for at, record in version.salvage.records {
-      invariant every bytes, origin in origins {
-        origin <= position and is_among(versions[origin].salvage.records, bytes)
+      invariant every visit, origin in origins {
+        origin <= position and is_among(versions[origin].salvage.records, visit)
       }
 
       invariant every done in 0..position {
         every other in versions[done].salvage.records {
-          origins.get(other.bytes) is some(origin) and origin >= done
+          origins.get(other.visit()) is some(origin) and origin >= done
         }
       }
 
       invariant every other in version.salvage.records[..at] {
-        origins.get(other.bytes) == position
+        origins.get(other.visit()) == position
       }
 
-      origins[record.bytes] = position
+      origins[record.visit()] = position
     }
   }
 
@@ -227,7 +227,7 @@ fn stand_ins_for(version: Version, survivors: [Survivor]) -> Map<Text, List<Surv
       == survivors.filter(survivor => can_stand_in(survivor, version, household))
   }
 
-  intact = Set.of(version.salvage.records.map(record => record.bytes))
+  intact = Set.of(version.salvage.records.map(record => record.visit()))
   var by_household = Map<Text, List<Survivor>>()
   for at, survivor in survivors {
     invariant every household: Text {
@@ -235,7 +235,7 @@ fn stand_ins_for(version: Version, survivors: [Survivor]) -> Map<Text, List<Surv
         == survivors[..at].filter(done => can_stand_in(done, version, household))
     }
 
-    if intact.has(survivor.record.bytes) { continue }
+    if intact.has(survivor.record.visit()) { continue }
     by_household.get_or_insert(survivor.record.household, []).push(survivor)
   }
 
@@ -252,13 +252,13 @@ fn find_renewed(
   proved require are_origins(origins, versions) and position < versions.size
   claim every household: Text {
     result.has(household) == any survivor in (stand_ins.get(household) else []) {
-      is_newer(versions, position, survivor.record.bytes)
+      is_newer(versions, position, survivor.record.visit())
     }
   }
 
   var renewed = Set<Text>()
   for household, survivors in stand_ins {
-    if survivors.any(survivor => origins[survivor.record.bytes] < position) {
+    if survivors.any(survivor => origins[survivor.record.visit()] < position) {
       renewed.add(household)
     }
   }
@@ -279,16 +279,15 @@ pub fn count_each(households: [Text]) -> Map<Text, Int> {
   counts
 }
 
-spec fn vouches_for(version: Version, bytes: [u8]) -> Bool {
+spec fn vouches_for(version: Version, visit: Visit) -> Bool {
   any record in version.salvage.records {
-    record.bytes == bytes and (counts_as_whole(version) or not record.may_be_torn)
+    record.visit() == visit and (counts_as_whole(version) or not record.may_be_torn)
   }
 }
 
-// A record with the same bytes in the same file is of another visit, and confirms nothing.
 spec fn is_confirmed(versions: [Version], survivor: Survivor) -> Bool {
   any at, version in versions {
-    at != survivor.version and vouches_for(version, survivor.record.bytes)
+    at != survivor.version and vouches_for(version, survivor.record.visit())
   }
 }
 
@@ -315,23 +314,25 @@ pub fn find_suspects(versions: [Version], survivors: [Survivor]) -> List<Survivo
   suspects.filter(suspect => not is_sure_elsewhere(sure, suspect))
 }
 
-fn is_sure_elsewhere(sure: [Set<List<u8>>], suspect: Survivor) -> Bool {
-  claim result
-    == any at, records in sure { at != suspect.version and records.has(suspect.record.bytes) }
+fn is_sure_elsewhere(sure: [Set<Visit>], suspect: Survivor) -> Bool {
+  claim result == any at, records in sure {
+    at != suspect.version and records.has(suspect.record.visit())
+  }
 
+  visit = suspect.record.visit()
   for at, records in sure {
-    if at != suspect.version and records.has(suspect.record.bytes) { return true }
+    if at != suspect.version and records.has(visit) { return true }
   }
 
   false
 }
 
-fn sure_records(version: Version) -> Set<List<u8>> {
-  claim every bytes: List<u8> { result.has(bytes) == vouches_for(version, bytes) }
+fn sure_records(version: Version) -> Set<Visit> {
+  claim every visit: Visit { result.has(visit) == vouches_for(version, visit) }
 
-  var sure = Set<List<u8>>()
+  var sure = Set<Visit>()
   for record in version.salvage.records {
-    if version.is_whole() or not record.may_be_torn { sure.add(record.bytes) }
+    if version.is_whole() or not record.may_be_torn { sure.add(record.visit()) }
   }
 
   sure

@@ -1,6 +1,7 @@
 // Decides which of the records that a survey lists go into a group's restored file.
-import ./extras { Survivor, is_among, is_from, kept_records }
-import ./salvage { Record }
+import ./extras { Survivor, is_from, kept_records, records_in }
+import ./salvage { Copies, Record, are_copies_of, are_numbered, copies_in, count_copies }
+import ./salvage { is_among, visits_follow_copies }
 import ./survey { Group }
 import ./versions { Version, counts_as_whole }
 
@@ -13,11 +14,13 @@ pub data Merge {
 // The bytes of each household's records.
 type Visits = Map<Text, Set<List<u8>>>
 
-// Whether one of the records is of the survivor's household, and isn't in the survivor's own file.
+// Whether one of the records is of the survivor's household, and the survivor's own file has fewer
+// copies of it, or none.
 spec fn is_change(versions: [Version], records: [Record], survivor: Survivor) -> Bool {
   survivor.version < versions.size and any record in records {
     record.household == survivor.record.household
-      and not is_among(versions[survivor.version].salvage.records, record.bytes)
+      and copies_in(versions[survivor.version].salvage.records, record.bytes)
+        < copies_in(records, record.bytes)
   }
 }
 
@@ -98,10 +101,13 @@ spec fn has_placed(merged: Merge, survivor: Survivor) -> Bool {
 
 fn add_survivors(good: [Record], versions: [Version], survivors: [Survivor]) -> Merge {
   proved require every survivor in survivors { is_from(versions, survivor) }
+  proved require are_numbered(good + records_in(survivors))
   claim is_fair(versions, good, result)
   claim every survivor: Survivor { has_placed(result, survivor) == survivors.has(survivor) }
 
-  var merged = Merge { records: good }, visits = Visits()
+  var merged = Merge { records: good }
+  if survivors.is_empty() { return merged }
+  var visits = Visits(), copies = count_copies(good)
   for at, record in good {
     invariant are_visits_of(visits, good[..at])
 
@@ -115,16 +121,28 @@ fn add_survivors(good: [Record], versions: [Version], survivors: [Survivor]) -> 
     survivors.has(survivor) == any run in runs { run.has(survivor) }
   }
 
+  spec offered = good + records_in(survivors)
+  spec var placed = 0
   for number, run in runs {
     invariant is_fair(versions, good, merged) and are_visits_of(visits, merged.records)
+    invariant are_copies_of(copies, merged.records)
+    invariant placed == runs[..number].flat_map(done => done).size and placed <= survivors.size
+    invariant has_no_more_copies(merged.records, offered[..good.size + placed])
 
     prove every survivor in run {
       survivor.version == run[0].version and is_from(versions, survivor)
     }
 
-    changed = changed_households(visits, versions[run[0].version], run)
+    prove survivors
+      == runs[..number].flat_map(done => done) + run + runs[number + 1..].flat_map(rest => rest)
+    prove placed + run.size <= survivors.size
+      and every at, survivor in run { survivors[placed + at] == survivor }
+
+    changed = changed_households(visits, copies, versions[run[0].version], run)
     for at, survivor in run {
       invariant is_fair(versions, good, merged) and are_visits_of(visits, merged.records)
+      invariant are_copies_of(copies, merged.records)
+      invariant has_no_more_copies(merged.records, offered[..good.size + placed + at])
       invariant every other in run {
         changed.has(other.record.household) == is_change(versions, merged.records, other)
       }
@@ -134,17 +152,49 @@ fn add_survivors(good: [Record], versions: [Version], survivors: [Survivor]) -> 
           == (run[..at].has(other) or any done in runs[..number] { done.has(other) })
       }
 
+      prove offered[good.size + placed + at] == survivor.record
+      prove offered[..good.size + placed + at + 1]
+        == offered[..good.size + placed + at] + [survivor.record]
       if changed.has(survivor.record.household) {
         merged.held_back.push(survivor)
       } else {
+        proof own_copy_is_no_change(versions, merged.records, survivor)
         merged.added.push(survivor)
         merged.records.push(survivor.record)
         note_visit(edit visits, survivor.record)
+        copies.increment(survivor.record.bytes)
       }
     }
+
+    spec placed += run.size
   }
 
   merged
+}
+
+spec fn has_no_more_copies(records: [Record], than: [Record]) -> Bool {
+  every bytes: List<u8> { copies_in(records, bytes) <= copies_in(than, bytes) }
+}
+
+// Adding a record that has no more than its earlier copies before it holds back no other record of
+// its file, and frees none of any file.
+proof fn own_copy_is_no_change(versions: [Version], records: [Record], added: Survivor) {
+  require is_from(versions, added)
+  require copies_in(records, added.record.bytes) <= added.record.earlier_copies
+  claim every other: Survivor {
+    if other.version == added.version {
+      is_change(versions, records + [added.record], other) == is_change(versions, records, other)
+    }
+  }
+
+  claim every other: Survivor {
+    if is_change(versions, records, other) { is_change(versions, records + [added.record], other) }
+  }
+
+  visits_follow_copies(versions[added.version].salvage.records)
+  prove is_among(versions[added.version].salvage.records, added.record.visit())
+  prove added.record.earlier_copies
+    < copies_in(versions[added.version].salvage.records, added.record.bytes)
 }
 
 fn note_visit(edit visits: Visits, record: Record) {
@@ -159,16 +209,25 @@ fn note_visit(edit visits: Visits, record: Record) {
 
 // Returns those of the survivors' households that have a visit which their version lacks. Its
 // record of such a household may be a stale form of that visit, and not a second one.
-fn changed_households(visits: Visits, version: Version, survivors: [Survivor]) -> Set<Text> {
+fn changed_households(
+  visits: Visits,
+  copies: Copies,
+  version: Version,
+  survivors: [Survivor],
+) -> Set<Text> {
   claim every survivor in survivors {
     result.has(survivor.record.household) == any bytes: List<u8> {
       has_visit(visits, survivor.record.household, bytes)
-        and not is_among(version.salvage.records, bytes)
+        and copies_in(version.salvage.records, bytes) < (copies.get(bytes) else 0)
     }
   }
 
-  intact = Set.of(version.salvage.records.map(record => record.bytes))
+  intact = count_copies(version.salvage.records)
   var households = Set.of(survivors.map(survivor => survivor.record.household))
-  households.retain(household => visits.get(household) is some(known) and not intact.has_all(known))
+  households.retain(household => {
+    visits.get(household) is some(known)
+      and known.any(bytes => (intact.get(bytes) else 0) < copies[bytes])
+  })
+
   households
 }

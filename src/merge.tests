@@ -38,6 +38,11 @@ test "a change to a repeated visit is held back, as the first copy doesn't answe
   expect merged([("a.bak", checked_file("A A=2")), ("a.dat", torn("A A"))]) == ("A=1 A=2", "A=1")
 }
 
+test "the restored file's only copy is its first, whichever it was in its own file" {
+  twins = [("a.tmp", torn("A A=2 A=3")), ("b.tmp", torn("A A=2 A=2")), ("c.tmp", torn("A=2"))]
+  expect merged([("a.dat", checked_file("A"))] + twins) == ("A=1 A=2 A=3", "A=2")
+}
+
 test "older records are added only if the version to keep isn't whole" {
   expect merged([("a.bak", checked_file("Y")), ("a.dat", checked_file("A B"))])
     == ("A=1 B=1", "Y=1")
@@ -49,14 +54,16 @@ test "with no version to keep, the file starts empty" {
   expect merged([("a.dat", zeroed(checked_file("A B A=2"), 0, 4))]) == ("A=1 B=1 A=2", "")
 }
 
-// The ticket's rules 1 to 4, one record at a time.
+// Steps 1 to 4 of "Restoring" in README.md, one record at a time.
 fn slow_merge(group: Group) -> Merge {
   kept = group.kept.map(at => group.versions[at])
   var model = Merge { records: if kept is some(version) { version.good_records() } else { [] } }
   for survivor in group.extras.newer + group.extras.older {
     own = group.versions[survivor.version].salvage.records.map(record => record.bytes)
     is_change = model.records.any(record => {
-      record.household == survivor.record.household and not own.has(record.bytes)
+      record.household == survivor.record.household
+        and own.count(bytes => bytes == record.bytes)
+          < model.records.count(other => other.bytes == record.bytes)
     })
 
     if is_change or (kept?.is_whole() == true and group.extras.older.has(survivor)) {

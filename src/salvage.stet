@@ -9,8 +9,18 @@ pub data Record {
   offset: Size,
   household: Text,
   bytes: List<u8>,
-  may_be_torn: Bool,  // part of it may really be the zeros beside it, or the next append's start
+  earlier_copies: Size,  // how many records before it in its file have the same bytes
+  may_be_torn: Bool,     // part of it may really be the zeros beside it, or the next append's start
 }
+
+// What two records share if they're of one visit. Within a file each copy is a visit of its own,
+// and between files the first copy matches the first, and the second the second.
+pub data Visit { bytes: List<u8>, earlier_copies: Size }
+
+pub fn Record.visit(self) -> Visit { Visit { bytes: @bytes, earlier_copies: @earlier_copies } }
+
+// How many records there are with each run of bytes.
+pub type Copies = Map<List<u8>, Int>
 
 // A damaged record that still says whose it was. `bytes` are those that seem to have survived, and
 // they begin `start` bytes into the record.
@@ -25,6 +35,44 @@ pub data Salvage {
 
 pub spec fn copies_in(records: [Record], bytes: [u8]) -> Int {
   records.count(record => record.bytes == bytes)
+}
+
+pub spec fn is_among(records: [Record], visit: Visit) -> Bool {
+  any record in records { record.visit() == visit }
+}
+
+// Whether each record's `earlier_copies` is right for this list.
+pub spec fn are_numbered(records: [Record]) -> Bool {
+  every at, record in records {
+    record.earlier_copies == copies_in(records[..at], record.bytes)
+  }
+}
+
+// Such a list has a visit just if it has enough copies.
+pub proof fn visits_follow_copies(records: [Record]) {
+  require are_numbered(records)
+  claim every visit: Visit {
+    is_among(records, visit) == (visit.earlier_copies < copies_in(records, visit.bytes))
+  }
+
+  if records.size > 0 { visits_follow_copies(records[..records.size - 1]) }
+}
+
+pub spec fn are_copies_of(copies: Copies, records: [Record]) -> Bool {
+  every bytes: List<u8> { (copies.get(bytes) else 0) == copies_in(records, bytes) }
+}
+
+pub fn count_copies(records: [Record]) -> Copies {
+  claim are_copies_of(result, records)
+
+  var copies = Copies()
+  for at, record in records {
+    invariant are_copies_of(copies, records[..at])
+
+    copies.increment(record.bytes)
+  }
+
+  copies
 }
 
 // Whether the record is really in the file, and fits the layout.
@@ -201,7 +249,7 @@ pub fn salvage(layout: Layout, bytes: [u8]) -> Salvage {
   // No record is made up, and none that can be read is skipped, wherever the damage is.
   claim every record in result.records { is_in_file(layout, bytes, record) }
   claim covers_file(layout, bytes, result.records)
-  claim are_in_runs(layout, bytes, result.records)
+  claim are_in_runs(layout, bytes, result.records) and are_numbered(result.records)
 
   // Nor is any household that a damaged record names made up or skipped.
   claim has_only_real_remnants(layout, bytes, result)
@@ -275,13 +323,13 @@ fn start_of_spare_zeros(layout: Layout, file: [u8]) -> i128 {
 fn find_records(layout: Layout, file: [u8]) -> List<Record> {
   claim every record in result { is_in_file(layout, file, record) }
   claim covers_file(layout, file, result)
-  claim are_in_runs(layout, file, result)
+  claim are_in_runs(layout, file, result) and are_numbered(result)
 
   // An append after a torn record shifts all that follows. Only a checksum can tell such a record
   // from a chance match, so without one, records are sought only where the layout puts them.
   stride = if layout.has_checksum() { 1 } else { layout.record.size }
   spare_start = start_of_spare_zeros(layout, file)
-  var records = List<Record>(), offset = layout.header.size
+  var records = List<Record>(), copies = Copies(), offset = layout.header.size
   var is_valid = layout.has_record_at(file, offset), zeros_end = 0
   while offset < spare_start and offset + layout.record.size <= file.size {
     invariant offset >= layout.header.size and is_valid == is_valid_at(layout.record, file, offset)
@@ -291,6 +339,7 @@ fn find_records(layout: Layout, file: [u8]) -> List<Record> {
       is_in_file(layout, file, record) and record.offset < offset
     }
 
+    invariant are_numbered(records) and are_copies_of(copies, records)
     invariant every passed in 0..offset {
       if is_readable_at(layout, file, passed) {
         any record in records { record.offset == passed }
@@ -305,7 +354,11 @@ fn find_records(layout: Layout, file: [u8]) -> List<Record> {
     }
 
     is_followed = is_valid and layout.has_record_at(file, offset + layout.record.size)
-    if is_valid { records.push(Record.at(layout, file, offset, is_followed)) }
+    if is_valid {
+      edit seen = copies.get_or_insert(file[offset..offset + layout.record.size], 0)
+      records.push(Record.at(layout, file, offset, seen, is_followed))
+      seen += 1
+    }
 
     // The last record of a run may be a torn one that the next append happened to complete, so the
     // search goes on from inside it.
@@ -334,7 +387,13 @@ fn end_of_zeros(file: [u8], start: Size) -> Size {
 }
 
 // `is_followed` is true if another valid record starts just where this one ends.
-fn Record.at(layout: Layout, file: [u8], offset: Size, is_followed: Bool) -> Record {
+fn Record.at(
+  layout: Layout,
+  file: [u8],
+  offset: Size,
+  earlier_copies: Size,
+  is_followed: Bool,
+) -> Record {
   end = offset + layout.record.size
   bytes = file[offset..end]
   household = layout.household.value(bytes) else panic("a valid record names its household")
@@ -345,7 +404,7 @@ fn Record.at(layout: Layout, file: [u8], offset: Size, is_followed: Bool) -> Rec
     and file[offset] == 0
     and file.get(offset - 1) == 0
     and follows_damage(layout, file, offset)
-  Record { offset, household, bytes, may_be_torn: may_lack_start or may_lack_end }
+  Record { offset, household, bytes, earlier_copies, may_be_torn: may_lack_start or may_lack_end }
 }
 
 // Returns whether the header or the record that ends at `offset` is invalid.

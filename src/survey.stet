@@ -1,13 +1,14 @@
 // What a survey found, before it's put into words.
 import ./extras { Extras, Survivor, all_survivors, find_extras, is_listed, is_older }
-import ./extras { kept_records, lists_newer_records, lists_older_records, survivors_of }
+import ./extras { keeps_copies_in_order, kept_records, lists_newer_records, lists_older_records }
+import ./extras { records_in, survivors_of }
 import ./layout { Layout, start_of_record }
 import ./losses {
   Loss, find_losses, find_suspects, is_suspect, lists_all_losses, lists_only_losses,
 }
 import ./nameless { count_nameless }
 import ./revisits { list_revisits, needs_revisit }
-import ./salvage { Record, copies_in, is_readable_at }
+import ./salvage { Record, Visit, copies_in, is_among, is_readable_at, visits_follow_copies }
 import ./versions { Version, are_fairly_doubted, are_newest_first, as_read, compare }
 import ./versions { counts_as_whole, prefers_most_good_records, prefers_newest_whole, recommend }
 
@@ -31,6 +32,7 @@ pub type Group {
   claim prefers_newest_whole(@versions, @kept) and prefers_most_good_records(@versions, @kept)
   claim lists_newer_records(@versions, @kept, @extras.newer)
   claim lists_older_records(@versions, @kept, @extras)
+  claim keeps_copies_in_order(@versions, @kept, @extras)
   claim lists_all_losses(@versions, survivors_of(@versions, @kept, @extras), @losses)
   claim lists_only_losses(@versions, survivors_of(@versions, @kept, @extras), @losses)
   claim @nameless_losses == count_nameless(@versions)
@@ -121,19 +123,34 @@ pub proof fn no_newer_record_is_left_out(group: Group, at: Size, offset: Size) {
   spec size = group.layout.record.size
   spec bytes = group.versions[at].file[offset..offset + size]
 
-  claim is_listed(group.extras.newer, bytes)
+  claim (any survivor in group.extras.newer { survivor.record.bytes == bytes })
     or (group.kept is some(kept) and any index in 0..group.versions[kept].examination.good_records {
       appears_at(group.versions[kept].file, bytes, start_of_record(group.layout, index))
     })
+
+  prove any record in group.versions[at].salvage.records { record.bytes == bytes }
+  if group.kept is some(kept) {
+    prove every index, record in kept_records(group.versions, group.kept) {
+      appears_at(group.versions[kept].file, record.bytes, start_of_record(group.layout, index))
+    }
+  }
 }
 
 // Nor is one that repeats another. The crew ends up with as many copies as that file has.
 pub proof fn no_repeated_visit_is_left_out(group: Group, at: Size, bytes: List<u8>) {
   require at < group.versions.size, not is_older(at, group.kept)
 
-  spec newer = group.extras.newer.map(survivor => survivor.record)
-  claim copies_in(group.versions[at].salvage.records, bytes)
-    <= copies_in(kept_records(group.versions, group.kept) + newer, bytes)
+  spec records = group.versions[at].salvage.records
+  spec known = kept_records(group.versions, group.kept) + records_in(group.extras.newer)
+  claim copies_in(records, bytes) <= copies_in(known, bytes)
+
+  visits_follow_copies(records)
+  visits_follow_copies(known)
+  if copies_in(records, bytes) > 0 {
+    last = Visit { bytes, earlier_copies: copies_in(records, bytes) - 1 }
+    prove is_among(records, last)
+    prove is_among(known, last)
+  }
 }
 
 // No household drops out of sight: if any version has a record of it, the crew ends up with one.
@@ -153,10 +170,10 @@ pub proof fn no_unsaved_work_is_hidden(group: Group, at: Size, record: Record) {
   require every version in group.versions {
     version.role == :temporary
       or version.examination.damage is not none
-      or every other in version.salvage.records { other.bytes != record.bytes }
+      or every other in version.salvage.records { other.visit() != record.visit() }
   }
 
-  claim is_listed(survivors_of(group.versions, group.kept, group.extras), record.bytes)
+  claim is_listed(survivors_of(group.versions, group.kept, group.extras), record.visit())
 }
 
 // Returns whether the crew can leave this group as it is. A twin is a sign of an interrupted save

@@ -51,9 +51,18 @@ test "the survey agrees with what happened to the files" (backup: Save, current:
 
   if are_whole.find(true) is some(whole) {
     expect group.kept == whole
-    newer = Set.of(saves[..whole].flat_map(save => save.intact_records()))
-    expect Set.of(group.extras.newer.map(survivor => survivor.record.bytes))
-      == newer.difference(Set.of(saves[whole].records()))
+
+    // Each copy in a newer file uses up one that's kept or already listed, or else is listed
+    // itself.
+    var listed = List<List<u8>>()
+    for save in saves[..whole] {
+      var unmatched = saves[whole].records() + listed
+      for record in save.intact_records() {
+        if unmatched.find(record) is some(at) { unmatched.remove(at) } else { listed.push(record) }
+      }
+    }
+
+    expect group.extras.newer.map(survivor => survivor.record.bytes) == listed
   }
 
   intact = saves.flat_map(save => save.intact_records())

@@ -5,7 +5,7 @@ import ./fields { only_zeros }
 import ./layout { Layout, is_valid_at, start_of_record }
 import ./names { Role }
 import ./salvage { Record, Salvage, covers_file, good_portion_comes_first, is_in_file, salvage }
-import ./salvage { zeros_leave_no_remnants }
+import ./salvage { are_numbered, zeros_leave_no_remnants }
 
 // Why a file that fits the layout still isn't taken as whole. If the layout has a count, which
 // shows where a file should end, only a twin can be in doubt.
@@ -29,7 +29,7 @@ pub type Version {
 
   // It has every record that can be read from the file, and no other.
   claim every record in @salvage.records { is_in_file(@layout, @file, record) }
-  claim covers_file(@layout, @file, @salvage.records)
+  claim covers_file(@layout, @file, @salvage.records) and are_numbered(@salvage.records)
 
   // The first records that were salvaged are those of the good portion.
   claim @examination.good_records <= @salvage.records.size

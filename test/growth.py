@@ -78,6 +78,14 @@ def a_restore_of_very_many_visits_to_one_household():
         assert report.splitlines()[1] == f"  {title}" and report.count("home=HH-1 ") == 50_000
 
 
+def a_restore_of_very_many_copies_of_one_record():
+    copies = [record(1)] * 100_000
+    backup = ("a.dat.bak", installs(copies[:50_000]))
+    files = [backup, ("a.dat", installs(copies + [record(2)])[:-20])]
+    report = survey("copies", INSTALLS, files, restore=True)
+    assert report.startswith("a.dat: restored from a.dat.bak, 100,000 records")
+
+
 def a_restore_from_very_many_twins():
     saved = installs([record(home) for home in range(50_000)])
     leftovers = twins([installs([record(home)]) for home in range(50_000, 90_000)])
@@ -121,4 +129,5 @@ a_year_of_leftover_twins()
 very_many_small_twins_of_every_kind()
 long_records_that_turn_to_zeros()
 a_restore_of_very_many_visits_to_one_household()
+a_restore_of_very_many_copies_of_one_record()
 a_restore_from_very_many_twins()
