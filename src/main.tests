@@ -1,4 +1,5 @@
 // These tests run the real main on a simulated machine.
+import crc
 import tasks
 import server/scenarios {
   CommandResult, main_host, power_loss, read_file_bytes, run_command, write_file,
@@ -656,6 +657,48 @@ test "so is each copy past the damage, but not one that the kept version has" wi
 
       Lost with no trace of the household:
         a  at least 1 record
+
+      Surveyed 2 groups of files: 0 sound, 2 to look at.
+      Restored 2 groups to out.
+      """)
+  })
+}
+
+// "wire", with notes and a checksum in each record.
+const summed_text = "{wire_text}\n  notes text 12\n  check crc32le"
+
+// `starts` has a word for each record, such as "HH-104".
+fn summed(starts: Str) -> List<u8> {
+  starts.words().list().flat_map(start => {
+    body = "{start}needs a mast"
+    concat([body, crc.crc32(0, body).le_bytes()])
+  })
+}
+
+test "a record that was appended to an empty file or a torn header is restored" with scenarios {
+  with_tool(() => {
+    write_file("layout", summed_text.replace("records u8 count", ""))
+    write_files([
+      ("a.dat.bak", concat(["WIRE", summed("HH-111")])),
+      ("a.dat", summed("HH-211 HH-310")),
+      ("b.dat.bak", concat(["WIRE", summed("HH-402")])),
+      ("b.dat", concat(["WI", summed("HH-503 HH-603")])),
+    ])
+    restored = [
+      ("a.dat", concat(["WIRE", summed("HH-111 HH-211 HH-310")])),
+      ("b.dat", concat(["WIRE", summed("HH-402 HH-503 HH-603")])),
+    ]
+    expect restore_writing("layout crew", restored) == printed(1, """
+      a.dat: restored from a.dat.bak, 3 records
+        Added:
+          a.dat at byte 0:   home=HH-2  sockets=11  notes=needs a mast
+          a.dat at byte 22:  home=HH-3  sockets=10  notes=needs a mast
+      b.dat: restored from b.dat.bak, 3 records
+        Added:
+          b.dat at byte 2:   home=HH-5  sockets=03  notes=needs a mast
+          b.dat at byte 24:  home=HH-6  sockets=03  notes=needs a mast
+
+      No household's details are known to be lost.
 
       Surveyed 2 groups of files: 0 sound, 2 to look at.
       Restored 2 groups to out.

@@ -22,6 +22,19 @@ test "a checksum finds the records that were appended after a torn one" {
   expect salvage(checked, bytes).records.map(record => record.offset) == [4, 22, 34]
 }
 
+test "and those that start where the header should be, even in a file that's shorter than one" {
+  titled =
+    layout_of(samples.checked_text.replace("header", "header\nseal marker TITLE\ntitle bytes 30"))
+  start = copy "TIT".bytes[..each(0..=3)]
+  expect summary(titled, start + checked_record("A")) == "A |  | 1"
+  expect summary(titled, start + checked_file("A B C D")[4..]) == "A B C D |  | 4"
+  expect summary(titled, start + checked_file("A B")[4..22]) == "A | B | 2"
+
+  // With no checksum, such a record can't be told from chance.
+  unchecked = layout_of("{samples.plain_text}\nheader\nmagic marker WIRE")
+  expect salvage(unchecked, plain_file("A")).records.is_empty()
+}
+
 test "a record is found even if its first bytes complete the torn one before it" {
   padded = layout_of("{samples.checked_text}\nreserved bytes 4")
   torn = checked_record("A") + zeros(each(0..4))
