@@ -251,6 +251,16 @@ pub fn salvage(layout: Layout, bytes: [u8]) -> Salvage {
   claim covers_file(layout, bytes, result.records)
   claim are_in_runs(layout, bytes, result.records) and are_numbered(result.records)
 
+  // A record that a checksum vouches for is found wherever it starts, if there's no valid header.
+  claim if layout.has_checksum() and not is_valid_at(layout.header, bytes, 0) {
+    every offset in 0..bytes.size {
+      if is_valid_at(layout.record, bytes, offset)
+          and not straddles_two_records(layout, bytes, offset) {
+        any record in result.records { record.offset == offset }
+      }
+    }
+  }
+
   // Nor is any household that a damaged record names made up or skipped.
   claim has_only_real_remnants(layout, bytes, result)
   claim every index in 0..=result.records.size {

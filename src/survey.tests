@@ -1,4 +1,5 @@
 // These tests save known records, scar the files, and compare the survey with what was really done.
+import codec
 import ./report
 import ./restoration { restore_groups }
 import ./revisits { list_revisits }
@@ -328,6 +329,28 @@ test "every append that was finished is kept or listed" (appends: List<(Home, So
 
   survivors = group_of(appended, [("a.dat", file)]).survivors()
   expect Set.of(survivors.map(survivor => survivor.record.bytes)).has_all(Set.of(finished))
+}
+
+test "whatever is left of the header, each append after it is listed, and names no one else" (
+  header_scar: Scar,
+  visits: List<(Home, Sockets)>,
+) {
+  // The header is shorter than a record, or as long as several.
+  magic = "#".repeat(each(4, 40))
+  layout = layout_of(
+    samples.checked_text.replace("PC", "0x{codec.hex(magic)}").replace("records  u16le count", "")
+  )
+  var file: List<u8> = match header_scar {
+    :unharmed => copy magic.bytes
+    :cut(at) => copy magic.bytes[..Int(at) % magic.size]
+    :zeros_from(at) => zeroed(magic, Int(at) % magic.size)
+  }
+
+  records = visits.first_items(6).map(((home, sockets)) => checked_record(home.name, sockets))
+  for record in records { file.extend(record) }
+  group = group_of(layout, [("a.dat", file)])
+  expect group.survivors().map(survivor => survivor.record.bytes) == records
+  expect group.losses.is_empty() and group.nameless_losses == 0
 }
 
 test "a finished twin has lost nothing, even if more than it counts can be read from it" {
