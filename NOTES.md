@@ -1,7 +1,9 @@
 # Notes
 
 ## Open questions about the spec
-None.
+1. Should records also be sought inside a header that looks valid? A torn header can be completed by
+   the next append: `WIRE` and then a record passes for `WIRE` and a count. That record isn't found,
+   as the ticket asked for this only where the header isn't valid. The file is still called damaged.
 
 ## Rules that must always hold
 1. My own files never change, and without `--restore` the program only reads.
@@ -45,8 +47,9 @@ None.
 - If no version is whole, a tie for most good records goes to the newer. With no good record in any
   version, none is recommended.
 - Records past the damage are sought at the layout's own offsets. If a checksum covers the
-  household, they're sought at every offset, which finds those appended after a torn one. A match
-  that straddles two valid records in a row is taken for chance.
+  household, they're sought at every offset past the header, which finds those appended after a torn
+  one, and from byte 0 if the header isn't valid. A match that straddles two valid records in a row
+  is taken for chance.
 - Wherever records are compared, a copy matches only the same copy in another file, as README.md has
   it. So a first copy doesn't supersede or confirm a second, and a second can make up for a torn
   record in a file that has the first. Only copies that can be read are counted, and the restored

@@ -153,6 +153,8 @@ Damage can only be seen where the layout forbids it, so give the tightest one th
   has just the first, the second isn't listed.
 - Without a checksum, records that were appended after a torn one aren't found, and their bytes may
   be read as a wrong name.
+- A record that was appended after a torn header isn't found if its first bytes make that header
+  valid, as they may where the header ends in a count. A checksum or a marker there prevents it.
 - With a checksum, two torn appends in a row name only the first household, and may count as one
   record.
 - If two torn appends add up to a record's length, and the checksum isn't last, the file can pass as

@@ -75,9 +75,18 @@ pub fn count_copies(records: [Record]) -> Copies {
   copies
 }
 
+// The first offset that a record may have.
+spec fn first_offset(layout: Layout, file: [u8]) -> Int {
+  if layout.has_checksum() and not is_valid_at(layout.header, file, 0) {
+    0
+  } else {
+    layout.header.size
+  }
+}
+
 // Whether the record is really in the file, and fits the layout.
 pub spec fn is_in_file(layout: Layout, file: [u8], record: Record) -> Bool {
-  record.offset >= layout.header.size
+  record.offset >= first_offset(layout, file)
     and is_valid_at(layout.record, file, record.offset)
     and record.bytes == file[record.offset..record.offset + layout.record.size]
     and layout.household.value(record.bytes) == record.household
@@ -93,7 +102,7 @@ spec fn is_spare(layout: Layout, file: [u8], offset: Int) -> Bool {
 }
 
 spec fn is_record_at(layout: Layout, file: [u8], offset: Int) -> Bool {
-  offset >= layout.header.size
+  offset >= first_offset(layout, file)
     and is_valid_at(layout.record, file, offset)
     and not is_spare(layout, file, offset)
 }
@@ -124,19 +133,22 @@ pub spec fn covers_file(layout: Layout, file: [u8], records: [Record]) -> Bool {
   }
 }
 
-// Whether the records are in order, and one that directly follows the header or another is next.
+// Whether the records are in order, and one at the first offset, or just after another, is next.
 spec fn are_in_runs(layout: Layout, file: [u8], records: [Record]) -> Bool {
   (every index in 1..records.size { records[index - 1].offset < records[index].offset })
     and every index in 0..=records.size {
-      if is_record_at(layout, file, end_before(layout, records, index)) {
-        index < records.size and records[index].offset == end_before(layout, records, index)
-      }
+      next = next_in_run(layout, file, records, index)
+      if is_record_at(layout, file, next) { index < records.size and records[index].offset == next }
     }
 }
 
-// If a file starts with `count` valid records, they're the first that are salvaged.
+spec fn next_in_run(layout: Layout, file: [u8], records: [Record], index: Int) -> Int {
+  if index == 0 { first_offset(layout, file) } else { end_before(layout, records, index) }
+}
+
+// If a file starts with its header and `count` valid records, they're the first that are salvaged.
 pub proof fn good_portion_comes_first(layout: Layout, file: [u8], records: [Record], count: Size) {
-  require are_in_runs(layout, file, records)
+  require are_in_runs(layout, file, records), count == 0 or is_valid_at(layout.header, file, 0)
   require every index in 0..count { is_record_at(layout, file, start_of_record(layout, index)) }
   claim count <= records.size
   claim every index in 0..count { records[index].offset == start_of_record(layout, index) }
@@ -272,13 +284,8 @@ pub fn salvage(layout: Layout, bytes: [u8]) -> Salvage {
   spec damaged = range_list(0, result.records.size + 1)
     .sum(index => slots_in(layout, gap_at(layout, bytes, result.records, index)))
   claim result.expected_records
-    == if bytes.size < layout.header.size {
-      0
-    } else {
-      max(result.records.size + damaged, header_count(layout, bytes) else 0)
-    }
+    == max(result.records.size + damaged, header_count(layout, bytes) else 0)
 
-  if bytes.size < layout.header.size { return Salvage {} }
   records = find_records(layout, bytes)
   var remnants = List<Remnant>(), slots = i128(records.size)
   for index in 0..records.size + 1 {
@@ -315,15 +322,22 @@ fn header_count(layout: Layout, file: [u8]) -> i128? {
     result is none
   }
 
-  header = file[..layout.header.size]
-  if layout.header.accepts(header) { layout.promised_records(header) } else { none }
+  if has_valid_header(layout, file) {
+    layout.promised_records(file[..layout.header.size])
+  } else {
+    none
+  }
+}
+
+fn has_valid_header(layout: Layout, file: [u8]) -> Bool {
+  claim result == is_valid_at(layout.header, file, 0)
+
+  layout.header.size <= file.size and layout.header.accepts(file[..layout.header.size])
 }
 
 // Returns where the zeros start that only fill out the file, after all the records that it counts.
 fn start_of_spare_zeros(layout: Layout, file: [u8]) -> i128 {
-  claim every offset in layout.header.size..file.size {
-    is_spare(layout, file, offset) == (offset >= result)
-  }
+  claim every offset in 0..file.size { is_spare(layout, file, offset) == (offset >= result) }
 
   if not layout.allows_spare_zeros { return file.size }
   count = header_count(layout, file) else return file.size
@@ -339,10 +353,15 @@ fn find_records(layout: Layout, file: [u8]) -> List<Record> {
   // from a chance match, so without one, records are sought only where the layout puts them.
   stride = if layout.has_checksum() { 1 } else { layout.record.size }
   spare_start = start_of_spare_zeros(layout, file)
-  var records = List<Record>(), copies = Copies(), offset = layout.header.size
+
+  // An append to an empty file, or after a torn header, starts where the header should be.
+  may_lack_header = layout.has_checksum() and not has_valid_header(layout, file)
+  var offset = if may_lack_header { 0 } else { layout.header.size }
+  var records = List<Record>(), copies = Copies()
   var is_valid = layout.has_record_at(file, offset), zeros_end = 0
   while offset < spare_start and offset + layout.record.size <= file.size {
-    invariant offset >= layout.header.size and is_valid == is_valid_at(layout.record, file, offset)
+    invariant offset >= first_offset(layout, file)
+    invariant is_valid == is_valid_at(layout.record, file, offset)
     invariant zeros_end <= file.size and every at in offset..zeros_end { file[at] == 0 }
     invariant layout.has_checksum() or (offset - layout.header.size) % layout.record.size == 0
     invariant every record in records {
@@ -357,9 +376,9 @@ fn find_records(layout: Layout, file: [u8]) -> List<Record> {
     }
 
     invariant every index in 0..=records.size {
-      if is_record_at(layout, file, end_before(layout, records, index)) {
-        (if index < records.size { records[index].offset } else { offset })
-          == end_before(layout, records, index)
+      next = next_in_run(layout, file, records, index)
+      if is_record_at(layout, file, next) {
+        (if index < records.size { records[index].offset } else { offset }) == next
       }
     }
 
