@@ -706,6 +706,29 @@ test "a record that was appended to an empty file or a torn header is restored" 
   })
 }
 
+test "of two torn appends in a row, the first is named and the second is counted" with scenarios {
+  with_tool(() => {
+    write_file("layout", summed_text)
+    torn = summed("HH-211")[..8] + summed("HH-310")[..19]
+    write_files([("a.dat", concat([wire_file(4, ""), summed("HH-111"), torn, summed("HH-402")]))])
+    expect restore_writing("layout crew", [("a.dat", wire_file(2, "") + summed("HH-111 HH-402"))])
+      == printed(1, """
+        a.dat: restored from a.dat, 2 records
+          Added:
+            a.dat at byte 54:  home=HH-4  sockets=02  notes=needs a mast
+
+        Collect again from 1 household:
+          HH-2  damaged in a.dat at byte 27
+
+        Lost with no trace of the household:
+          a  at least 1 record
+
+        Surveyed 1 group of files: 0 sound, 1 to look at.
+        Restored 1 group to out.
+        """)
+  })
+}
+
 test "a group that can't be restored is shown as surveyed, and the others still are"
     with scenarios {
   with_tool(() => {

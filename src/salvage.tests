@@ -45,6 +45,13 @@ test "a record is found even if its first bytes complete the torn one before it"
   expect summary(checked, checked_file("A G")[..15] + checked_record("G")) == "A G |  | 2"
 }
 
+test "later damaged records are named if they fill their stretch, or no valid one follows" {
+  scarred = zeroed(zeroed(checked_file("A B C D"), 24, 28), 36, 40)
+  expect summary(checked, scarred) == "A D | B C | 4"
+  expect summary(checked, scarred[..35]) == "A | B C | 4"
+  expect summary(checked, scarred[..35] + checked_record("D")) == "A D | B | 4"
+}
+
 test "the header's count says how many records were cut off" {
   expect summary(checked, checked_file("A B C D")[..21]) == "A | B | 4"
   expect summary(checked, header(4)[..3]) == " |  | 0"
