@@ -1,5 +1,6 @@
 // These tests save known records, scar the files, and compare the survey with what was really done.
 import codec
+import crc
 import ./report
 import ./restoration { restore_groups }
 import ./revisits { list_revisits }
@@ -329,6 +330,37 @@ test "every append that was finished is kept or listed" (appends: List<(Home, So
 
   survivors = group_of(appended, [("a.dat", file)]).survivors()
   expect Set.of(survivors.map(survivor => survivor.record.bytes)).has_all(Set.of(finished))
+}
+
+// Any four bytes of these notes would pass for a household.
+const noted: Layout =
+  layout_of("current *.dat\nrecord\nhome text 4 household\nnotes text 12\ncheck crc32le")
+
+fn noted_record(home: Str) -> List<u8> {
+  body = "{home}needs a mast"
+  concat([body, crc.crc32(0, body).le_bytes()])
+}
+
+// How much of a torn append was written: at least its household, and less than its checksum.
+type Written = Size where 4 <= it <= 17
+
+test "torn appends that shift the next record name the first household, and the rest are counted" (
+  first: Written,
+  more: List<Written>,
+  is_at_start: Bool,
+) {
+  var torn = List<u8>()
+  for number, written in [first] + more.first_items(4) {
+    torn.extend(noted_record("HH-{number}")[..written])
+  }
+
+  // Such a stretch can't be told from records that were damaged where they lay.
+  if torn.size % 20 == 0 { return }
+
+  before = if is_at_start { [] } else { noted_record("HH-8") }
+  group = group_of(noted, [("a.dat", concat([before, torn, noted_record("HH-9")]))])
+  expect group.losses.map(loss => loss.household) == ["HH-0"]
+  expect group.nameless_losses == torn.size / 20
 }
 
 test "whatever is left of the header, each append after it is listed, and names no one else" (
