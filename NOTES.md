@@ -60,7 +60,9 @@
 - A damaged record names its household only if that whole field and the ones before it look intact,
   and no part of that field is in a 512-byte sector of zeros. No checksum vouches for that name.
   Damaged records are taken to lie end to end after the last valid one, and zeros at the front of
-  any but the first are skipped.
+  any but the first are skipped. If a checksum covers the household, and a stretch of damage before
+  a valid record isn't a whole number of records long, only its first can name one, and the rest are
+  counted as wiped. A stretch at the start of a file begins where the header should end.
 - A record of the same household makes up for a torn one if the damaged file doesn't also hold it
   intact, and only newer versions have it or they agree as far as the torn one goes. If the file has
   several torn records of a household, and there's no newer one, each takes that many that agree

@@ -155,8 +155,13 @@ Damage can only be seen where the layout forbids it, so give the tightest one th
   be read as a wrong name.
 - A record that was appended after a torn header isn't found if its first bytes make that header
   valid, as they may where the header ends in a count. A checksum or a marker there prevents it.
-- With a checksum, two torn appends in a row name only the first household, and may count as one
-  record.
+- With a checksum, torn appends in a row before a valid record name only the first household. The
+  rest are counted as wiped records are, and several short ones may count as one, or as none.
+- No checksum vouches for a damaged record's name, so it can still be wrong if:
+  - an append was torn before the end of its household, and another torn one follows;
+  - torn appends in a row end the file, or add up to a whole number of records;
+  - the header is missing or torn, and the first append after it is torn too, or isn't found;
+  - zeros or noise replaced part of the name, and the layout allows what's there.
 - If two torn appends add up to a record's length, and the checksum isn't last, the file can pass as
   whole.
 - With `spare zeros`, no header and no older version, a file of nothing but zeros is whole and has

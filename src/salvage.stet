@@ -186,6 +186,13 @@ spec fn left_at(layout: Layout, file: [u8], gap: Gap, offset: Int) -> ([u8], Int
   (left, if offset == gap.start { 0 } else { left.find_where(byte => byte != 0) else left.size })
 }
 
+// Whether the gap comes before a valid record, and isn't a whole number of records long.
+spec fn is_uneven(layout: Layout, file: [u8], gap: Gap) -> Bool {
+  layout.has_checksum()
+    and is_valid_at(layout.record, file, gap.end)
+    and (gap.end - gap.start) % layout.record.size != 0
+}
+
 // Whether a damaged record starts here, whose household and the fields before that look intact.
 spec fn is_named_at(layout: Layout, file: [u8], gap: Gap, offset: Int) -> Bool {
   opaque
@@ -197,6 +204,7 @@ spec fn is_named_at(layout: Layout, file: [u8], gap: Gap, offset: Int) -> Bool {
   (left, start) = left_at(layout, file, gap, offset)
   gap.start <= offset < gap.end
     and (offset - gap.start) % layout.record.size == 0
+    and (offset == gap.start or not is_uneven(layout, file, gap))
     and start <= layout.household.start
     and layout.household.end <= left.size
     and layout.household.value(left) is not none
@@ -497,6 +505,13 @@ fn Remnant.at(
   claim if result is some(remnant) {
     remnant.offset == offset and is_in_gap(layout, file, gap, remnant)
   }
+
+  // If the next valid record is out of step, one in this gap is short. Nothing says which, so only
+  // the first is known to start where it's sought.
+  is_out_of_step = (gap_end - gap_start) % layout.record.size != 0
+    and layout.has_checksum()
+    and layout.has_record_at(file, gap_end)
+  if is_out_of_step and offset != gap_start { return none }
 
   surviving = without_final_zeros(file[offset..min(offset + layout.record.size, gap_end)])
 
