@@ -729,6 +729,52 @@ test "of two torn appends in a row, the first is named and the second is counted
   })
 }
 
+test "a file isn't whole if it stops before a backup whose header is gone" with scenarios {
+  with_tool(() => {
+    write_file("layout", wire_text.replace("records u8 count", ""))
+    write_files([
+      ("a.dat.bak", concat([samples.zeros(4), "HH-104HH-203HH-305"])),
+      ("a.dat", copy "WIREHH-104HH-203".bytes),
+    ])
+    expect restore_writing("layout crew", [("a.dat", copy "WIREHH-104HH-203HH-305".bytes)])
+      == printed(1, """
+        a.dat: restored from a.dat, 3 records
+          Added:
+            a.dat.bak at byte 16:  home=HH-3  sockets=05
+
+        Lost with no trace of the household:
+          a  anything that a.dat should have had past byte 16
+
+        Surveyed 1 group of files: 0 sound, 1 to look at.
+        Restored 1 group to out.
+        """)
+  })
+}
+
+test "nor is it if the backup's further records lie past a hole" with scenarios {
+  with_tool(() => {
+    write_file("layout", wire_text.replace("records u8 count", ""))
+    write_files([
+      ("a.dat.bak", concat(["WIREHH-104HH-203", samples.zeros(6), "HH-401HH-502"])),
+      ("a.dat", copy "WIREHH-104HH-203".bytes),
+    ])
+    expect restore_writing("layout crew", [("a.dat", copy "WIREHH-104HH-203HH-401HH-502".bytes)])
+      == printed(1, """
+        a.dat: restored from a.dat, 4 records
+          Added:
+            a.dat.bak at byte 22:  home=HH-4  sockets=01
+            a.dat.bak at byte 28:  home=HH-5  sockets=02
+
+        Lost with no trace of the household:
+          a  at least 1 record
+          a  anything that a.dat should have had past byte 16
+
+        Surveyed 1 group of files: 0 sound, 1 to look at.
+        Restored 1 group to out.
+        """)
+  })
+}
+
 test "a group that can't be restored is shown as surveyed, and the others still are"
     with scenarios {
   with_tool(() => {
