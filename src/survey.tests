@@ -196,6 +196,27 @@ test "OUT and what's held back have each newer record as often as any one file d
   }
 }
 
+test "with no count, a cut file gets back all that's left in its backup, wherever that's wiped" (
+  are_wiped: List<Bool>,
+  is_header_wiped: Bool,
+  cut: u8,
+) {
+  layout = layout_of("{samples.plain_text}\nheader\nmagic marker PC")
+  var backup = concat([if is_header_wiped { "\0\0" } else { "PC" }]), left = List<List<u8>>()
+  for number, is_wiped in are_wiped.first_items(8) {
+    record = samples.plain_record("{number}")
+    backup.extend(if is_wiped { samples.zeros(8) } else { record })
+    if not is_wiped { left.push(record) }
+  }
+
+  stop = Int(cut) % (left.size + 1)
+  current = concat(["PC", left[..stop].flat_map(record => record)])
+  group = group_of(layout, [("a.bak", backup), ("a.dat", current)])
+  expect group.versions[0].is_whole() == (stop == left.size)
+  expect restore_groups(survey_of(layout, group))[0] is :restored(file)
+    and file.bytes[2..] == left.flat_map(record => record)
+}
+
 const spare: Layout = layout_of("{samples.checked_text}\nspare zeros")
 
 test "whatever the clock said, a whole file is kept, and finished twins hide and lose nothing" (
