@@ -40,7 +40,7 @@
 - An undamaged twin "may be unfinished", and isn't whole, if the layout has no count, if it has no
   records, or if a current file is whole, whichever is newer.
 - With no count, any other undamaged file is whole, unless an older version that isn't a twin has
-  the same households in order, and then more.
+  the same households in order, and then more. All its readable records count, even past its damage.
 - An empty file is cut short, even if the layout has no header.
 - A file with more than its header counts is damaged. The valid records past the count are listed,
   but spare zeros there aren't records, even if zeros fit every field.

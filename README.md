@@ -137,7 +137,7 @@ Damage can only be seen where the layout forbids it, so give the tightest one th
 - Records that vary in length, as in CSV, aren't supported.
 - A record that's wiped out completely can be counted, but only a roster can name its household.
 - Without a count, a file that's cut between two records passes as whole, unless it's a twin or an
-  older version carries on from where it stops.
+  older version's readable records carry on from where it stops.
 - Without a checksum, a record may pass as whole if its end turned to zeros that it's allowed.
 - Versions are ordered by their times, so a clock that's set back can swap "newer" and "older".
 - Where no current file is whole, a clock that's set back can still get a stale twin kept.

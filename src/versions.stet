@@ -161,10 +161,10 @@ pub spec fn are_newest_first(versions: [Version]) -> Bool {
     }
 }
 
-// Whether the older version's good portion has this one's households, in order, and then more.
+// Whether the older version's readable records have this one's households in order, and then more.
 spec fn stops_before(version: Version, older: Version) -> Bool {
   older.role != :temporary
-    and version.examination.good_records < older.examination.good_records
+    and version.examination.good_records < older.salvage.records.size
     and every index in 0..version.examination.good_records {
       version.salvage.records[index].household == older.salvage.records[index].household
     }
@@ -269,11 +269,12 @@ fn doubt_about(
   :stops_before(longer.name)
 }
 
-// Returns whether `longer` has the same households as `shorter`, in order, and then some more.
+// Returns whether `longer` has the same households as `shorter`, in order, and then some more. Its
+// records past any damage count too, since they show just as well that the crew had got further.
 fn carries_on(longer: Version, shorter: Version) -> Bool {
   claim if longer.role != :temporary { result == stops_before(shorter, longer) }
 
-  more = longer.good_records()
+  more = longer.salvage.records
   fewer = shorter.good_records()
   if more.size <= fewer.size { return false }
   for at, record in fewer {
