@@ -193,6 +193,12 @@ pub fn Group.is_sound(self) -> Bool {
       and (every version in @versions { counts_as_whole(version) and version.role != :temporary })
       and @obstacles.size + @extras.newer.size + @extras.older.size == 0)
 
+  // Only a damaged file has a loss, or a record to check.
+  prove if @losses.first() is some(loss) { @versions[loss.version].examination.damage is not none }
+  prove if @suspects.size > 0 {
+    @suspects.has(@suspects[0]) and is_suspect(@versions, @suspects[0])
+  }
+
   kept = @kept else return false
   @obstacles.is_empty()
     and @versions.all(version => version.is_whole() and version.role != :temporary)
