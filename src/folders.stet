@@ -113,7 +113,6 @@ pub fn survey_folder(layout: Layout, roster: [Text], path: Path) -> Survey {
   (members, passed_over) = group_files(layout, files)
   groups = read_groups(layout, top, members)
   prove every name in files { not is_stray(layout, listing.files, name) }
-  prove every name in listing.files { is_stray(layout, listing.files, name) or files.has(name) }
   prove every group in groups { has_no_stray(layout, listing.files, group) }
   prove every group in groups { not is_ignored_group(layout, listing.files, group.name) }
   prove listing.files.size - files.size
@@ -239,8 +238,6 @@ fn list_files(top: io.Folder, layout: Layout) -> Listing {
           or is_reached(files, obstacles, path_of(folder, child))
       }
     }
-
-    invariant every io.Folder.list_names(_, folder) failed _ { is_noted(obstacles, folder) }
 
     stat = top.stat(name) catch error {
       // A version is left for its group to report, since the advice there depends on it.

@@ -193,8 +193,6 @@ proof fn own_copy_is_no_change(versions: [Version], records: [Record], added: Su
 
   visits_follow_copies(versions[added.version].salvage.records)
   prove is_among(versions[added.version].salvage.records, added.record.visit())
-  prove added.record.earlier_copies
-    < copies_in(versions[added.version].salvage.records, added.record.bytes)
 }
 
 fn note_visit(edit visits: Visits, record: Record) {

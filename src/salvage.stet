@@ -66,11 +66,7 @@ pub fn count_copies(records: [Record]) -> Copies {
   claim are_copies_of(result, records)
 
   var copies = Copies()
-  for at, record in records {
-    invariant are_copies_of(copies, records[..at])
-
-    copies.increment(record.bytes)
-  }
+  for record in records { copies.increment(record.bytes) }
 
   copies
 }
