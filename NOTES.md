@@ -31,7 +31,8 @@
 - Files are related only within one folder, and case matters. If several patterns fit a name, the
   one that spells out most of it wins, and a `?` spells out nothing. In a tie it's the longer, and
   then the first. A folder with no file that fits is an error.
-- An ignored group's records don't answer for the roster.
+- An ignored group is as if it weren't there: its records don't answer for the roster, and aren't
+  mentioned beside a household to collect again.
 - A name that can't be looked up may be a folder, so it's noted as unreadable, and isn't counted,
   even if it would be ignored. In judging whether a group is ignored, it's taken for a file, and so
   is a link or a pipe.

@@ -196,9 +196,9 @@ rules in NOTES.md are.
    to keep, or is listed, and never both. "Can be read" means that it's valid, at an offset that
    NOTES.md says is searched. Any other record of an older version is listed too, with one
    exception: a whole file that isn't a twin had it, the recommended version is whole, and a kept or
-   newer record is of the same household. Each copy of a record counts, so those that are kept or
-   listed as newer are as many as any of those versions has. Every record that's listed is really in
-   its file.
+   newer record is of the same household. Each copy of a record counts: the kept and the newer
+   records have at least as many as the recommended version or any newer one does. Every record
+   that's listed is really in its file.
 6. A household is on the list to collect again just if a damaged record names it and nothing makes
    up for that, or it's on the roster and no surveyed file has a readable record of it. NOTES.md
    says how a name is read, and what makes up for a record. A named household is always listed if
@@ -221,8 +221,9 @@ rules in NOTES.md are.
     header is valid and has the right count is checked on every call.
 13. Each record that the survey lists for a restored group is added or held back. None is added that
     steps 3 and 4 of "Restoring" hold back. One is held back only by step 4, or if the restored file
-    has a record of its household that its own file lacks. No group with an unjudged file is
-    restored, and none is refused as unjudged, or as having no record, unless that's so.
+    has a record of its household that its own file lacks, or has fewer copies of. No group with an
+    unjudged file is restored, and none is refused as unjudged, or as having no record, unless
+    that's so.
 14. A file is ignored just if "The layout" says so. An ignored file is counted, isn't passed over,
     and is in no surveyed group, so no lost household and no restored record comes from it. A name
     that may be a folder's is noted, and is never just counted.
@@ -261,7 +262,8 @@ The tests scar generated files and compare the survey with what was done to them
 with the survey, and fail each call to a simulated disk in turn. They kill a restore and cut its
 power at each write, and run two at once. The scripts in test/ use a real disk.
 
-The survey is held in memory, which takes about seven times the size of the files. 760,000 records
-in 37 MB took about a second, and two with `--restore`. Two things are slower. Each scar in a record
-of 64 KB can take seconds, as every offset in it is tried, and 20,000 torn records of one household
-in one file took two. NOTES.md has the finer rules.
+The survey is held in memory. That takes about seven times the size of the files with the example's
+records of 47 bytes, and 45 times with records of 6. 760,000 records in 37 MB took about a second,
+and two with `--restore`. Two things are slower. Each scar in a record of 64 KB can take seconds, as
+every offset in it is tried, and so can spare zeros after such records. And 20,000 torn records of
+one household in one file took two seconds. NOTES.md has the finer rules.
