@@ -1,5 +1,6 @@
 // These tests run the real main on a simulated machine.
 import crc
+import sim
 import tasks
 import server/scenarios {
   CommandResult, main_host, power_loss, read_file_bytes, run_command, write_file,
@@ -868,33 +869,74 @@ test "whatever fails, OUT is absent or complete, and is on the disk if I'm told 
   with_tool(() => {
     write_two_groups()
     crew = files_at("crew/")
-    run = simulate(() => run_command("wire crew --restore out"))
-    if run.stderr.contains("couldn't restore") { expect run.exit_code == 3 and not has_out() }
-
-    power_loss()
-    expect files_at("crew/") == crew
-    if says_restored(run) { expect has_out() }
-
-    // A read that fails leaves its group out, and the report says so.
-    if run.stdout.contains("This survey is incomplete.") {
-      for (name, bytes) in two_groups_restored() {
-        is_reported = run.stdout.contains("{name}: restored")
-        expect read_file_bytes("out/{name}") == if is_reported { some(bytes) } else { none }
-      }
-
-      return
-    }
-
-    if has_out() {
-      expect is_out_complete()
-      return
-    }
-
-    // The next run has less to write, so anything that it took over would show.
-    expect run_command("wire crew/east --restore out").exit_code == 1
-    expect files_at("out/").keys() == ["a.dat"]
-    expect read_file_bytes("out/a.dat") == two_groups_restored()[1].1
+    check_after_faults(simulate(() => run_command("wire crew --restore out")), crew)
   })
+}
+
+test "OUT keeps the other groups if a read fails and the report is lost too" with scenarios {
+  with_tool(() => {
+    write_two_groups()
+    crew = files_at("crew/")
+    faults = "error(Disk.stat_file, 2, failed(other)), error(output, 1)"
+    run = simulate(replay: faults, () => run_command("wire crew --restore out"))
+    expect run.exit_code == 3 and files_at("out/").keys() == ["east/a.dat"]
+    check_after_faults(run, crew)
+  })
+}
+
+test "OUT stays complete, with a warning, if it can't be synced or taken back" with scenarios {
+  with_tool(() => {
+    write_two_groups()
+    crew = files_at("crew/")
+    faults = "error(Disk.sync_yielding, 7, failed(other)), error(Fs.stat_path, 5, failed(other)), "
+      + "late_power_loss(after_failed_sync, 1)"
+    run = simulate(replay: faults, () => run_command("wire crew --restore out"))
+    expect run.stderr.contains("don't rely on anything left there") and is_out_complete()
+    check_after_faults(run, crew)
+  })
+}
+
+// `crew` has the crew's files as they were before the run.
+fn check_after_faults(run: CommandResult, crew: Map<Text, List<u8>>) {
+  // A failed restore leaves OUT only after two errors: one in saving it, and one in taking it back.
+  is_stuck = run.stderr.contains("don't rely on anything left there")
+  other_errors = Sim.disk_error_count() - if is_stuck { 2 } else { 0 }
+  expect other_errors >= 0
+  if run.stderr.contains("couldn't restore") {
+    expect run.exit_code == 3 and (is_stuck or not has_out())
+  }
+
+  power_loss()
+  expect files_at("crew/") == crew
+  if says_restored(run) { expect has_out() }
+
+  // A read that fails leaves its group out, and the report says so.
+  if run.stdout.contains("This survey is incomplete.") {
+    for (name, bytes) in two_groups_restored() {
+      is_reported = run.stdout.contains("{name}: restored")
+      expect read_file_bytes("out/{name}") == if is_reported { some(bytes) } else { none }
+    }
+
+    return
+  }
+
+  // If the report is lost as well, only the simulator knows that a group may be left out.
+  if has_out() and not says_restored(run) and other_errors > 0 {
+    left = two_groups_restored().filter(((name, _)) => read_file_bytes("out/{name}") is not none)
+    expect files_at("out/") == Map.of(left, ((name, bytes)) => ("{name}", bytes))
+    expect 2 - left.size <= other_errors
+    return
+  }
+
+  if has_out() {
+    expect is_out_complete()
+    return
+  }
+
+  // The next run has less to write, so anything that it took over would show.
+  expect run_command("wire crew/east --restore out").exit_code == 1
+  expect files_at("out/").keys() == ["a.dat"]
+  expect read_file_bytes("out/a.dat") == two_groups_restored()[1].1
 }
 
 test "if a change to the disk fails, the restore says so and leaves no OUT" with scenarios {
