@@ -1,30 +1,24 @@
 # Notes
 
-## Open questions about the spec
-1. Should records also be sought inside a header that looks valid? A torn header can be completed by
-   the next append: `WIRE` and then a record passes for `WIRE` and a count. That record isn't found,
-   as the ticket asked for this only where the header isn't valid. The file is still called damaged.
-
 ## Rules that must always hold
 1. My own files never change, and without `--restore` the program only reads.
 2. The good portion of a file always ends at a complete record, and all of it fits the layout.
 3. Zeros are called damage only where my layout forbids them.
 4. I'm never told to keep a damaged version while a whole one survives, nor an older whole version
    while a newer one is whole.
-5. No newer record that can still be read is left out, even if it repeats another: it's in the
-   version to keep, or it's listed.
+5. A readable record is never left out if it's newer, or if only a twin has it, even if it repeats
+   another: it's in the version to keep, or it's listed.
 6. If a household's details are known to be lost, it's on the list to collect again.
 7. A file that couldn't be read is never passed off as whole.
-8. While a current file is whole, I'm never told to keep a twin, whatever the clock said.
-9. A readable record that only a twin has is in the version to keep, or it's listed.
-10. I'm never told to keep a twin with no records.
-11. Whenever the power fails, OUT is either absent or complete, and it's safely on disk before I'm
-    told so.
-12. Every restored file is whole by my layout, and has only its group's records, unaltered.
-13. Each record that the survey keeps or lists in a restored group is in its file, or is shown as
+8. I'm never told to keep a twin with no records, nor any twin while a current file is whole,
+   whatever the clock said.
+9. Whenever the power fails, OUT is either absent or complete, and it's safely on disk before I'm
+   told so.
+10. Every restored file is whole by my layout, and has only its group's records, unaltered.
+11. Each record that the survey keeps or lists in a restored group is in its file, or is shown as
     held back.
-14. A stray that's ignored never sends the crew back to a household, and never gets into OUT.
-15. An `ignore` line never changes what I'm told about a group that's surveyed. So these rules hold
+12. A stray that's ignored never sends the crew back to a household, and never gets into OUT.
+13. An `ignore` line never changes what I'm told about a group that's surveyed. So these rules hold
     of every file of such a group, even one that fits the line.
 
 ## Other rules
@@ -49,8 +43,8 @@
   version, none is recommended.
 - Records past the damage are sought at the layout's own offsets. If a checksum covers the
   household, they're sought at every offset past the header, which finds those appended after a torn
-  one, and from byte 0 if the header isn't valid. A match that straddles two valid records in a row
-  is taken for chance.
+  one, and from byte 0 if the header isn't valid. They aren't sought inside a header that looks
+  valid. A match that straddles two valid records in a row is taken for chance.
 - Wherever records are compared, a copy matches only the same copy in another file, as README.md has
   it. So a first copy doesn't supersede or confirm a second, and a second can make up for a torn
   record in a file that has the first. Only copies that can be read are counted, and the restored

@@ -155,6 +155,7 @@ Damage can only be seen where the layout forbids it, so give the tightest one th
   be read as a wrong name.
 - A record that was appended after a torn header isn't found if its first bytes make that header
   valid, as they may where the header ends in a count. A checksum or a marker there prevents it.
+  Such a header's false count can make the number "lost with no trace" absurdly large.
 - With a checksum, torn appends in a row before a valid record name only the first household. The
   rest are counted as wiped records are, and several short ones may count as one, or as none.
 - No checksum vouches for a damaged record's name, so it can still be wrong if:
@@ -198,7 +199,8 @@ rules in NOTES.md are.
    exception: a whole file that isn't a twin had it, the recommended version is whole, and a kept or
    newer record is of the same household. Each copy of a record counts: the kept and the newer
    records have at least as many as the recommended version or any newer one does. Every record
-   that's listed is really in its file.
+   that's listed is really in its file. A record that only twins or damaged files have is in the
+   good portion to keep, or is listed.
 6. A household is on the list to collect again just if a damaged record names it and nothing makes
    up for that, or it's on the roster and no surveyed file has a readable record of it. NOTES.md
    says how a name is read, and what makes up for a record. A named household is always listed if
@@ -211,23 +213,22 @@ rules in NOTES.md are.
    household to list.
 8. While a current file is whole, no twin is recommended, whatever the times. If it's the group's
    only current file, it's the one to keep. A file that couldn't be judged doesn't count as whole.
-9. A record that only twins or damaged files have is in the good portion to keep, or is listed.
-10. No twin without a good record is recommended.
-11. A restore's report is printed only after the library has said that OUT is safely on the disk.
-    What a power cut leaves is only tested.
-12. A restored file is a valid header, the kept version's good records, the added ones, and then at
+   No twin without a good record is recommended.
+9. A restore's report is printed only after the library has said that OUT is safely on the disk.
+   What a power cut leaves is only tested.
+10. A restored file is a valid header, the kept version's good records, the added ones, and then at
     most spare zeros. Each record is unaltered from one of the group's files, and the zeros can't be
     read as a record that the file doesn't already have. A survey finds no damage in it. That the
     header is valid and has the right count is checked on every call.
-13. Each record that the survey lists for a restored group is added or held back. None is added that
+11. Each record that the survey lists for a restored group is added or held back. None is added that
     steps 3 and 4 of "Restoring" hold back. One is held back only by step 4, or if the restored file
     has a record of its household that its own file lacks, or has fewer copies of. No group with an
     unjudged file is restored, and none is refused as unjudged, or as having no record, unless
     that's so.
-14. A file is ignored just if "The layout" says so. An ignored file is counted, isn't passed over,
+12. A file is ignored just if "The layout" says so. An ignored file is counted, isn't passed over,
     and is in no surveyed group, so no lost household and no restored record comes from it. A name
     that may be a folder's is noted, and is never just counted.
-15. Every file of a surveyed group is judged, or is noted as not judged, even if it fits an `ignore`
+13. Every file of a surveyed group is judged, or is noted as not judged, even if it fits an `ignore`
     pattern. So all of the above holds of it.
 
 It's also proved that what's printed is the report of that survey or restore. The exit code is 3 if

@@ -95,7 +95,7 @@ pub fn survey_folder(layout: Layout, roster: [Text], path: Path) -> Survey {
     }
   }
 
-  // Rule 14. A stray is only counted. Losses and restored records all come from a group's versions.
+  // Rule 12. A stray is only counted. Losses and restored records all come from a group's versions.
   claim if succeeds {
     any list_files(_, _) returned listing {
       (every group in result.groups { has_no_stray(layout, listing.files, group) })

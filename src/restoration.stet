@@ -20,7 +20,7 @@ pub data RestoredFile {
 pub type Refusal = not_judged | no_records | bad_header(BadHeader) | no_name | leftover
 pub type Restoration = restored(RestoredFile) | refused(Refusal)
 
-// Rules 12 and 13.
+// Rules 10 and 11.
 spec fn is_restored_from(group: Group, file: RestoredFile) -> Bool {
   records = kept_records(group.versions, group.kept) + file.added.map(survivor => survivor.record)
   is_whole_file_of(group.layout, file.bytes, records)
