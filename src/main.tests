@@ -1297,3 +1297,172 @@ test "nor does it change what's said of a surveyed group when a call fails" with
     }
   })
 }
+
+test "a restored file is padded with spare zeros to the kept version's length" with scenarios {
+  with_tool(() => {
+    write_file("layout", wire_text.replace("header", "spare zeros\nheader"))
+    write_files([
+      ("a.dat.bak", wire_file(1, "HH-104") + samples.zeros(18)),
+      ("a.dat", wire_file(3, "HH-104HH-203HH-3") + samples.zeros(8)),
+    ])
+    restored = [("a.dat", wire_file(2, "HH-104HH-203") + samples.zeros(12))]
+    expect restore_writing("layout crew", restored) == printed(1, """
+      a.dat: restored from a.dat.bak, 2 records
+        Added:
+          a.dat at byte 11:  home=HH-2  sockets=03
+
+      Collect again from 1 household:
+        HH-3  damaged in a.dat at byte 17
+
+      Surveyed 1 group of files: 0 sound, 1 to look at.
+      Restored 1 group to out.
+      """)
+  })
+}
+
+test "a record that the damage may reach into is restored, and is to be checked" with scenarios {
+  with_tool(() => {
+    write_file("layout", wire_text.replace("sockets text 2", "notes text 4 zero-padded optional"))
+    write_files([("a.dat", wire_file(3, "HH-1roofHH-2ma") + samples.zeros(10))])
+    restored = [("a.dat", wire_file(2, "HH-1roofHH-2ma\0\0"))]
+    expect restore_writing("layout crew", restored) == printed(1, """
+      a.dat: restored from a.dat, 2 records
+        Check these, as the damage may reach into them:
+          a.dat at byte 13:  home=HH-2  notes=ma
+
+      Lost with no trace of the household:
+        a  at least 1 record
+
+      Surveyed 1 group of files: 0 sound, 1 to look at.
+      Restored 1 group to out.
+      """)
+  })
+}
+
+test "if households are numbered, the roster is read as numbers, or is refused" with scenarios {
+  with_tool(() => {
+    write_file("layout", wire_text.replace("text 4", "u16le 1..999").replace("text 2", "u8 0..40"))
+    write_files([("a.dat", wire_file(2, "") + [7, 0, 4, 12, 0, 0])])
+    write_file("roster", "007\r\n\r\n12\r\n 30 \r\n")
+    expect run_command("layout crew --roster roster") == printed(1, """
+      a.dat: whole, 2 records
+
+      Collect again from 1 household:
+        30  on the roster, but no record of it could be read
+
+      Surveyed 1 group of files: 1 sound, 0 to look at.
+      """)
+
+    write_files([("a.dat", wire_file(1, "") + [7, 0, 4])])
+    write_file("roster", "7\nHH-12\n")
+    expect run_command("layout crew --roster roster")
+      == refused("roster:2: expected a household's number")
+  })
+}
+
+test "a second copy makes up for a torn one, and a change to it is held back" with scenarios {
+  with_tool(() => {
+    write_files([
+      ("a.dat.bak", wire_file(2, "HH-104HH-104")),
+      ("a.dat", wire_file(2, "HH-104HH-10")),
+      ("b.dat.bak", wire_file(2, "HH-203HH-203")),
+      ("b.dat", wire_file(3, "HH-203HH-209HH-30")),
+    ])
+    restored = [("a.dat", wire_file(2, "HH-104HH-104")), ("b.dat", wire_file(2, "HH-203HH-203"))]
+    expect restore_writing("wire crew", restored) == printed(1, """
+      a.dat: restored from a.dat.bak, 2 records
+      b.dat: restored from b.dat.bak, 2 records
+        Held back:
+          b.dat at byte 11:  home=HH-2  sockets=09
+
+      Collect again from 1 household:
+        HH-3  damaged in b.dat at byte 17
+
+      Surveyed 2 groups of files: 0 sound, 2 to look at.
+      Restored 2 groups to out.
+      """)
+  })
+}
+
+test "with no current file, a pattern gives the name, and the kept version the header"
+    with scenarios {
+  with_tool(() => {
+    write_file(
+      "layout",
+      """
+        current day-*.dat
+        temporary new-*.dat
+        backup old-*.dat
+        header
+          magic marker WIRE
+          records u8 count
+          team text 3
+        record
+          home text 4 household
+          sockets text 2
+        """,
+    )
+    write_files([
+      ("east/old-5.dat", wire_file(1, "T-1HH-104")),
+      ("east/new-5.dat", wire_file(3, "T-2HH-104HH-203")),
+    ])
+    restored = [("east/day-5.dat", wire_file(2, "T-1HH-104HH-203"))]
+    expect restore_writing("layout crew", restored) == printed(1, """
+      east/day-5.dat: restored from east/old-5.dat, 2 records
+        Added:
+          east/new-5.dat at byte 14:  home=HH-2  sockets=03
+
+      Lost with no trace of the household:
+        east/5  at least 1 record
+
+      Surveyed 1 group of files: 0 sound, 1 to look at.
+      Restored 1 group to out.
+      """)
+  })
+}
+
+test "a lone backup is ignored by its own name, and not by the one that it would get"
+    with scenarios {
+  with_tool(() => {
+    write_file("layout", wire_text.replace("header", "backup *.dat~\nignore *-test.dat *~\nheader"))
+    write_files([
+      ("a-test.dat.bak", wire_file(1, "HH-104")),
+      ("b.dat~", wire_file(2, "HH-203HH-30")),
+    ])
+    restored = [("a-test.dat", wire_file(1, "HH-104"))]
+    expect restore_writing("layout crew", restored) == printed(1, """
+      a-test.dat: restored from a-test.dat.bak, 1 record
+
+      No household's details are known to be lost.
+
+      Ignored 1 file.
+      Surveyed 1 group of files: 0 sound, 1 to look at.
+      Restored 1 group to out.
+      """)
+  })
+}
+
+test "an empty file is a loss only if it's newer, and five of those passed over are named"
+    with scenarios {
+  with_tool(() => {
+    write_files([
+      ("a.dat.bak", []),
+      ("a.dat", wire_file(1, "HH-104")),
+      ("b.dat.bak", wire_file(1, "HH-203")),
+      ("b.dat", []),
+    ])
+    for number in 1..=6 { write_file("crew/{number}.jpg", "x") }
+    restored = [("a.dat", wire_file(1, "HH-104")), ("b.dat", wire_file(1, "HH-203"))]
+    expect restore_writing("wire crew", restored) == printed(1, """
+      a.dat: restored from a.dat, 1 record
+      b.dat: restored from b.dat.bak, 1 record
+
+      Lost with no trace of the household:
+        b  anything that b.dat should have had past byte 0
+
+      Passed over 6 files that no pattern fits: 1.jpg, 2.jpg, 3.jpg, 4.jpg, 5.jpg, ...
+      Surveyed 2 groups of files: 0 sound, 2 to look at.
+      Restored 2 groups to out.
+      """)
+  })
+}
