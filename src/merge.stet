@@ -1,5 +1,5 @@
 // Decides which of the records that a survey lists go into a group's restored file.
-import ./extras { Survivor, is_from, kept_records, records_in }
+import ./extras { Survivor, is_from, kept_records, name_households_alike, records_in }
 import ./salvage { Copies, Record, are_copies_of, are_numbered, copies_in, count_copies }
 import ./salvage { is_among, visits_follow_copies }
 import ./survey { Group }
@@ -10,9 +10,6 @@ pub data Merge {
   added: List<Survivor> = [],
   held_back: List<Survivor> = [],
 }
-
-// The bytes of each household's records.
-type Visits = Map<Text, Set<List<u8>>>
 
 // Whether one of the records is of the survivor's household, and the survivor's own file has fewer
 // copies of it, or none.
@@ -75,17 +72,6 @@ pub fn merge(group: Group) -> Merge {
   merged
 }
 
-spec fn has_visit(visits: Visits, household: Text, bytes: List<u8>) -> Bool {
-  visits.get(household) is some(known) and known.has(bytes)
-}
-
-spec fn are_visits_of(visits: Visits, records: [Record]) -> Bool {
-  every household: Text, bytes: List<u8> {
-    has_visit(visits, household, bytes)
-      == any record in records { record.household == household and record.bytes == bytes }
-  }
-}
-
 // Whether each survivor so far was added unless it's a change, and held back only if it is.
 spec fn is_fair(versions: [Version], good: [Record], merged: Merge) -> Bool {
   merged.records == good + merged.added.map(survivor => survivor.record)
@@ -99,19 +85,26 @@ spec fn has_placed(merged: Merge, survivor: Survivor) -> Bool {
   merged.added.has(survivor) or merged.held_back.has(survivor)
 }
 
+spec fn are_from(versions: [Version], records: [Record]) -> Bool {
+  every record in records {
+    any version in versions { version.salvage.records.has(record) }
+  }
+}
+
 fn add_survivors(good: [Record], versions: [Version], survivors: [Survivor]) -> Merge {
   proved require every survivor in survivors { is_from(versions, survivor) }
   proved require are_numbered(good + records_in(survivors))
+  proved require name_households_alike(versions) and are_from(versions, good)
   claim is_fair(versions, good, result)
   claim every survivor: Survivor { has_placed(result, survivor) == survivors.has(survivor) }
 
   var merged = Merge { records: good }
   if survivors.is_empty() { return merged }
-  var visits = Visits(), copies = count_copies(good)
+  var tally = Tally()
   for at, record in good {
-    invariant are_visits_of(visits, good[..at])
+    invariant is_tally_of(tally, good[..at])
 
-    note_visit(edit visits, record)
+    add_to_tally(edit tally, record)
   }
 
   // A file's records never hold each other back, so each household is looked at once for each file.
@@ -124,8 +117,8 @@ fn add_survivors(good: [Record], versions: [Version], survivors: [Survivor]) -> 
   spec offered = good + records_in(survivors)
   spec var placed = 0
   for number, run in runs {
-    invariant is_fair(versions, good, merged) and are_visits_of(visits, merged.records)
-    invariant are_copies_of(copies, merged.records)
+    invariant is_fair(versions, good, merged) and is_tally_of(tally, merged.records)
+    invariant are_from(versions, merged.records)
     invariant placed == runs[..number].flat_map(done => done).size and placed <= survivors.size
     invariant has_no_more_copies(merged.records, offered[..good.size + placed])
 
@@ -138,10 +131,11 @@ fn add_survivors(good: [Record], versions: [Version], survivors: [Survivor]) -> 
     prove placed + run.size <= survivors.size
       and every at, survivor in run { survivors[placed + at] == survivor }
 
-    changed = changed_households(visits, copies, versions[run[0].version], run)
+    proof tally_has_all_copies(versions, tally, merged.records)
+    changed = changed_households(tally, versions[run[0].version], run)
     for at, survivor in run {
-      invariant is_fair(versions, good, merged) and are_visits_of(visits, merged.records)
-      invariant are_copies_of(copies, merged.records)
+      invariant is_fair(versions, good, merged) and is_tally_of(tally, merged.records)
+      invariant are_from(versions, merged.records)
       invariant has_no_more_copies(merged.records, offered[..good.size + placed + at])
       invariant every other in run {
         changed.has(other.record.household) == is_change(versions, merged.records, other)
@@ -161,8 +155,7 @@ fn add_survivors(good: [Record], versions: [Version], survivors: [Survivor]) -> 
         proof own_copy_is_no_change(versions, merged.records, survivor)
         merged.added.push(survivor)
         merged.records.push(survivor.record)
-        note_visit(edit visits, survivor.record)
-        copies.increment(survivor.record.bytes)
+        add_to_tally(edit tally, survivor.record)
       }
     }
 
@@ -195,36 +188,52 @@ proof fn own_copy_is_no_change(versions: [Version], records: [Record], added: Su
   prove is_among(versions[added.version].salvage.records, added.record.visit())
 }
 
-fn note_visit(edit visits: Visits, record: Record) {
+// For each household, how many copies of each of its records the restored file has so far.
+type Tally = Map<Text, Copies>
+
+spec fn tallied(tally: Tally, household: Text, bytes: List<u8>) -> Int {
+  copies = tally.get(household) else return 0
+  copies.get(bytes) else 0
+}
+
+spec fn is_tally_of(tally: Tally, records: [Record]) -> Bool {
+  every household: Text, bytes: List<u8> {
+    tallied(tally, household, bytes)
+      == records.count(record => record.household == household and record.bytes == bytes)
+  }
+}
+
+// All the copies of a record are of one household, so they're tallied together.
+proof fn tally_has_all_copies(versions: [Version], tally: Tally, records: [Record]) {
+  require name_households_alike(versions), are_from(versions, records), is_tally_of(tally, records)
+  claim every record in records {
+    tallied(tally, record.household, record.bytes) == copies_in(records, record.bytes)
+  }
+}
+
+fn add_to_tally(edit tally: Tally, record: Record) {
   claim every household: Text, bytes: List<u8> {
-    has_visit(visits, household, bytes)
-      == (has_visit(old visits, household, bytes)
-        or (household == record.household and bytes == record.bytes))
+    added = if household == record.household and bytes == record.bytes { 1 } else { 0 }
+    tallied(tally, household, bytes) == tallied(old tally, household, bytes) + added
   }
 
-  visits.get_or_insert(record.household, Set()).add(record.bytes)
+  tally.get_or_insert(record.household, Copies()).get_or_insert(record.bytes, 0) += 1
 }
 
 // Returns those of the survivors' households that have a visit which their version lacks. Its
 // record of such a household may be a stale form of that visit, and not a second one.
-fn changed_households(
-  visits: Visits,
-  copies: Copies,
-  version: Version,
-  survivors: [Survivor],
-) -> Set<Text> {
+fn changed_households(tally: Tally, version: Version, survivors: [Survivor]) -> Set<Text> {
   claim every survivor in survivors {
     result.has(survivor.record.household) == any bytes: List<u8> {
-      has_visit(visits, survivor.record.household, bytes)
-        and copies_in(version.salvage.records, bytes) < (copies.get(bytes) else 0)
+      copies_in(version.salvage.records, bytes) < tallied(tally, survivor.record.household, bytes)
     }
   }
 
   intact = count_copies(version.salvage.records)
   var households = Set.of(survivors.map(survivor => survivor.record.household))
   households.retain(household => {
-    visits.get(household) is some(known)
-      and known.any(bytes => (intact.get(bytes) else 0) < copies[bytes])
+    tally.get(household) is some(restored)
+      and restored.any((bytes, copies) => (intact.get(bytes) else 0) < copies)
   })
 
   households
