@@ -1,6 +1,6 @@
 // Finds the readable records that would be left behind if only the recommended version were kept.
-import ./salvage { Record, Visit, are_copies_of, are_numbered, copies_in, count_copies, is_among }
-import ./salvage { visits_follow_copies }
+import ./records { Record, Visit, are_copies_of, are_numbered, copies_in, count_copies, is_among }
+import ./records { visits_follow_copies }
 import ./versions { Version, counts_as_whole }
 
 // A record, and the position of the version that it was read from.

@@ -2,7 +2,7 @@
 import ./examination { examine }
 import ./fields { checksum_of, is_all_zeros, number_in, only_zeros }
 import ./layout { Layout, has_header, is_valid_at, start_of_record }
-import ./salvage { Record }
+import ./records { Record }
 import ./survey { Group }
 import ./versions { counts_as_whole }
 

@@ -1,26 +1,9 @@
 // Picks out all that can still be read from one file, on both sides of its damage.
 import ./fields { allows, is_all_zeros, only_zeros, without_final_zeros }
 import ./layout { Layout, is_valid_at, start_of_record }
+import ./records { Copies, Record, are_copies_of, are_numbered }
 
 const sector_size = 512  // the least that a disk writes, or loses, at once
-
-// A complete record that fits the layout.
-pub data Record {
-  offset: Size,
-  household: Text,
-  bytes: List<u8>,
-  earlier_copies: Size,  // how many records before it in its file have the same bytes
-  may_be_torn: Bool,     // part of it may really be the zeros beside it, or the next append's start
-}
-
-// What two records share if they're of one visit. Within a file each copy is a visit of its own,
-// and between files the first copy matches the first, and the second the second.
-pub data Visit { bytes: List<u8>, earlier_copies: Size }
-
-pub fn Record.visit(self) -> Visit { Visit { bytes: @bytes, earlier_copies: @earlier_copies } }
-
-// How many records there are with each run of bytes.
-pub type Copies = Map<List<u8>, Int>
 
 // A damaged record that still says whose it was. `bytes` are those that seem to have survived, and
 // they begin `start` bytes into the record.
@@ -31,44 +14,6 @@ pub data Salvage {
   remnants: List<Remnant> = [],
   expected_records: i128 = 0,  // how many the file was meant to hold, by its length or its header
   is_counted: Bool = false,    // whether its header has a count that covers all that's in it
-}
-
-pub spec fn copies_in(records: [Record], bytes: [u8]) -> Int {
-  records.count(record => record.bytes == bytes)
-}
-
-pub spec fn is_among(records: [Record], visit: Visit) -> Bool {
-  any record in records { record.visit() == visit }
-}
-
-// Whether each record's `earlier_copies` is right for this list.
-pub spec fn are_numbered(records: [Record]) -> Bool {
-  every at, record in records {
-    record.earlier_copies == copies_in(records[..at], record.bytes)
-  }
-}
-
-// Such a list has a visit just if it has enough copies.
-pub proof fn visits_follow_copies(records: [Record]) {
-  require are_numbered(records)
-  claim every visit: Visit {
-    is_among(records, visit) == (visit.earlier_copies < copies_in(records, visit.bytes))
-  }
-
-  if records.size > 0 { visits_follow_copies(records[..records.size - 1]) }
-}
-
-pub spec fn are_copies_of(copies: Copies, records: [Record]) -> Bool {
-  every bytes: List<u8> { (copies.get(bytes) else 0) == copies_in(records, bytes) }
-}
-
-pub fn count_copies(records: [Record]) -> Copies {
-  claim are_copies_of(result, records)
-
-  var copies = Copies()
-  for record in records { copies.increment(record.bytes) }
-
-  copies
 }
 
 // The first offset that a record may have.
@@ -389,7 +334,7 @@ fn find_records(layout: Layout, file: [u8]) -> List<Record> {
     is_followed = is_valid and layout.has_record_at(file, offset + layout.record.size)
     if is_valid {
       edit seen = copies.get_or_insert(file[offset..offset + layout.record.size], 0)
-      records.push(Record.at(layout, file, offset, seen, is_followed))
+      records.push(record_at(layout, file, offset, seen, is_followed))
       seen += 1
     }
 
@@ -420,7 +365,7 @@ fn end_of_zeros(file: [u8], start: Size) -> Size {
 }
 
 // `is_followed` is true if another valid record starts just where this one ends.
-fn Record.at(
+fn record_at(
   layout: Layout,
   file: [u8],
   offset: Size,

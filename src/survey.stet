@@ -7,8 +7,9 @@ import ./losses {
   Loss, find_losses, find_suspects, is_suspect, lists_all_losses, lists_only_losses,
 }
 import ./nameless { count_nameless }
+import ./records { Record, Visit, copies_in, is_among, visits_follow_copies }
 import ./revisits { list_revisits, needs_revisit }
-import ./salvage { Record, Visit, copies_in, is_among, is_readable_at, visits_follow_copies }
+import ./salvage { is_readable_at }
 import ./versions { Version, are_fairly_doubted, are_newest_first, as_read, compare }
 import ./versions { counts_as_whole, prefers_most_good_records, prefers_newest_whole, recommend }
 

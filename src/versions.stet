@@ -4,8 +4,9 @@ import ./examination { Examination, examine }
 import ./fields { only_zeros }
 import ./layout { Layout, is_valid_at, start_of_record }
 import ./names { Role }
-import ./salvage { Record, Salvage, covers_file, good_portion_comes_first, is_in_file, salvage }
-import ./salvage { are_numbered, zeros_leave_no_remnants }
+import ./records { Record, are_numbered }
+import ./salvage { Salvage, covers_file, good_portion_comes_first, is_in_file, salvage }
+import ./salvage { zeros_leave_no_remnants }
 
 // Why a file that fits the layout still isn't taken as whole. If the layout has a count, which
 // shows where a file should end, only a twin can be in doubt.
