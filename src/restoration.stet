@@ -5,7 +5,7 @@ import ./layout { Layout }
 import ./merge { holds_back_fairly, merge }
 import ./names { current_name }
 import ./rebuild { BadHeader, are_valid, is_whole_file_of, rebuild }
-import ./salvage { is_in_file }
+import ./search { is_in_file }
 import ./survey { Group, Survey }
 import ./versions { counts_as_whole }
 

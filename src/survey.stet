@@ -9,7 +9,7 @@ import ./losses {
 import ./nameless { count_nameless }
 import ./records { Record, Visit, copies_in, is_among, visits_follow_copies }
 import ./revisits { list_revisits, needs_revisit }
-import ./salvage { is_readable_at }
+import ./search { is_readable_at }
 import ./versions { Version, are_fairly_doubted, are_newest_first, as_read, compare }
 import ./versions { counts_as_whole, prefers_most_good_records, prefers_newest_whole, recommend }
 

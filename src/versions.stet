@@ -5,8 +5,8 @@ import ./fields { only_zeros }
 import ./layout { Layout, is_valid_at, start_of_record }
 import ./names { Role }
 import ./records { Record, are_numbered }
-import ./salvage { Salvage, covers_file, good_portion_comes_first, is_in_file, salvage }
-import ./salvage { zeros_leave_no_remnants }
+import ./salvage { Salvage, salvage, zeros_leave_no_remnants }
+import ./search { covers_file, good_portion_comes_first, is_in_file }
 
 // Why a file that fits the layout still isn't taken as whole. If the layout has a count, which
 // shows where a file should end, only a twin can be in doubt.
