@@ -1,7 +1,7 @@
 // Works out which records in a group are lost for good, and whose they were.
 import ./extras { Survivor }
 import ./records { Record, Visit, is_among }
-import ./salvage { Remnant }
+import ./remnants { Remnant }
 import ./versions { Version, counts_as_whole }
 
 // A damaged record that nothing makes up for. `version` is the position of the file that it's in.

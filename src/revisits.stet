@@ -1,6 +1,6 @@
 // Gathers every group's losses into the list of households to collect again.
 import ./extras { is_from, survivors_of }
-import ./salvage { Remnant }
+import ./remnants { Remnant }
 import ./survey { Group, Survey, no_household_is_dropped }
 
 pub data Place { file: Text, offset: Size }
