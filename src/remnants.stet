@@ -15,8 +15,9 @@ pub fn Remnant.agrees_with(self, record: Record) -> Bool {
   record.bytes[@start..].starts_with(@bytes)
 }
 
-// The bytes from `start` to just before `end`, which no valid record has.
-pub spec data Gap { start: Int, end: Int }
+// The bytes from `start` to just before `end`, which no valid record has, and so are taken to hold
+// damaged ones. There are none unless `end` is after `start`.
+pub data Gap { start: Int, end: Int }
 
 pub spec fn gap_at(layout: Layout, file: [u8], records: [Record], index: Int) -> Gap {
   written = if layout.allows_spare_zeros { without_final_zeros(file).size } else { file.size }
@@ -24,10 +25,9 @@ pub spec fn gap_at(layout: Layout, file: [u8], records: [Record], index: Int) ->
   Gap { start: end_before(layout, records, index), end }
 }
 
-// A gap is the bytes before a valid record and after the previous one, or after the last. It's
-// taken to hold damaged ones. Returns where it starts and ends, which is no later if there's none.
-pub fn gap_before(layout: Layout, file: [u8], records: [Record], index: Size) -> (Size, Size) {
-  claim gap_at(layout, file, records, index) == Gap { start: result.0, end: result.1 }
+// Returns the gap before the valid record at `index`. One past the last record, it's what follows.
+pub fn gap_before(layout: Layout, file: [u8], records: [Record], index: Size) -> Gap {
+  claim result == gap_at(layout, file, records, index)
 
   start = if index == 0 {
     layout.header.size
@@ -35,8 +35,9 @@ pub fn gap_before(layout: Layout, file: [u8], records: [Record], index: Size) ->
     records[index - 1].offset + layout.record.size
   }
 
-  if index < records.size { return (start, records[index].offset) }
-  (start, if layout.allows_spare_zeros { without_final_zeros(file).size } else { file.size })
+  if index < records.size { return Gap { start, end: records[index].offset } }
+  end = if layout.allows_spare_zeros { without_final_zeros(file).size } else { file.size }
+  Gap { start, end }
 }
 
 // What's left of the damaged record at this offset of a gap, and how many zeros to skip at its
@@ -99,32 +100,22 @@ pub spec fn covers_gap(layout: Layout, file: [u8], gap: Gap, remnants: [Remnant]
   }
 }
 
-pub fn find_remnants(layout: Layout, file: [u8], gap_start: Size, gap_end: Size) -> List<Remnant> {
-  proved require gap_end <= file.size
-  spec gap = Gap { start: gap_start, end: gap_end }
+pub fn find_remnants(layout: Layout, file: [u8], gap: Gap) -> List<Remnant> {
+  proved require 0 <= gap.start and gap.end <= file.size
   claim every remnant in result { is_in_gap(layout, file, gap, remnant) }
   claim covers_gap(layout, file, gap, result)
 
   var remnants = List<Remnant>()
-  for offset in gap_start..gap_end by layout.record.size {
-    if Remnant.at(layout, file, gap_start, gap_end, offset) is some(remnant) {
-      remnants.push(remnant)
-    }
+  for offset in gap.start..gap.end by layout.record.size {
+    if Remnant.at(layout, file, gap, offset) is some(remnant) { remnants.push(remnant) }
   }
 
   remnants
 }
 
-fn Remnant.at(
-  layout: Layout,
-  file: [u8],
-  gap_start: Size,
-  gap_end: Size,
-  offset: Size,
-) -> Remnant? {
-  proved require gap_start <= offset < gap_end <= file.size
-  proved require (offset - gap_start) % layout.record.size == 0
-  spec gap = Gap { start: gap_start, end: gap_end }
+fn Remnant.at(layout: Layout, file: [u8], gap: Gap, offset: Size) -> Remnant? {
+  proved require 0 <= gap.start <= offset < gap.end <= file.size
+  proved require (offset - gap.start) % layout.record.size == 0
   claim (result is not none) == is_named_at(layout, file, gap, offset)
   claim if result is some(remnant) {
     remnant.offset == offset and is_in_gap(layout, file, gap, remnant)
@@ -132,15 +123,15 @@ fn Remnant.at(
 
   // If the next valid record is out of step, one in this gap is short. Nothing says which, so only
   // the first is known to start where it's sought.
-  is_out_of_step = (gap_end - gap_start) % layout.record.size != 0
+  is_out_of_step = (gap.end - gap.start) % layout.record.size != 0
     and layout.has_checksum()
-    and layout.has_record_at(file, gap_end)
-  if is_out_of_step and offset != gap_start { return none }
+    and layout.has_record_at(file, gap.end)
+  if is_out_of_step and offset != gap.start { return none }
 
-  surviving = without_final_zeros(file[offset..min(offset + layout.record.size, gap_end)])
+  surviving = without_final_zeros(file[offset..min(offset + layout.record.size, gap.end)])
 
   // Zeros at the front of a later record may be the end of a stretch that was never written.
-  start = if offset == gap_start {
+  start = if offset == gap.start {
     0
   } else {
     surviving.find_where(byte => byte != 0) else surviving.size

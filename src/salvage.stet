@@ -71,10 +71,10 @@ pub fn salvage(layout: Layout, bytes: [u8]) -> Salvage {
       == records.size
         + range_list(0, index).sum(done => slots_in(layout, gap_at(layout, bytes, records, done)))
 
-    (start, end) = gap_before(layout, bytes, records, index)
-    if start >= end { continue }
-    remnants.append(find_remnants(layout, bytes, start, end))
-    slots += (end - start).ceil_div(layout.record.size)
+    gap = gap_before(layout, bytes, records, index)
+    if gap.start >= gap.end { continue }
+    remnants.append(find_remnants(layout, bytes, gap))
+    slots += (gap.end - gap.start).ceil_div(layout.record.size)
   }
 
   counted = header_count(layout, bytes)
