@@ -20,6 +20,8 @@ fn can_be_count_of(header: Shape, count: Field?) -> Bool {
   header.fields.has(field) and field.kind is :number(number) and number.low >= 0
 }
 
+// Whether the file starts with a valid header. An empty file never does, even if the layout's
+// header has no fields, though `is_valid_at` finds such a header in any file.
 pub spec fn has_header(layout: Layout, bytes: [u8]) -> Bool {
   bytes.size > 0
     and layout.header.size <= bytes.size
@@ -63,6 +65,13 @@ pub fn Layout.promised_records(self, header: [u8]) -> i128? {
   count = try @count
   :number(number) = count.kind else panic("a count is a number")
   number.decode(header[count.start..count.end])
+}
+
+// An empty file has none, even if the layout's header has no fields.
+pub fn Layout.has_valid_header(self, bytes: [u8]) -> Bool {
+  claim result == has_header(self, bytes)
+
+  not bytes.is_empty() and @header.size <= bytes.size and @header.accepts(bytes[..@header.size])
 }
 
 pub fn Layout.has_record_at(self, bytes: [u8], offset: Size) -> Bool {

@@ -1,6 +1,6 @@
 // Finds the valid records in one file, on both sides of its damage.
 import ./fields { only_zeros, without_final_zeros }
-import ./layout { Layout, is_valid_at, start_of_record }
+import ./layout { Layout, has_header, is_valid_at, start_of_record }
 import ./records { Copies, Record, are_copies_of, are_numbered }
 
 // The first offset that a record may have.
@@ -104,7 +104,7 @@ pub fn find_records(layout: Layout, file: [u8]) -> List<Record> {
   spare_start = start_of_spare_zeros(layout, file)
 
   // An append to an empty file, or after a torn header, starts where the header should be.
-  may_lack_header = layout.has_checksum() and not has_valid_header(layout, file)
+  may_lack_header = layout.has_checksum() and not layout.has_valid_header(file)
   var offset = if may_lack_header { 0 } else { layout.header.size }
   var records = List<Record>(), copies = Copies()
   var is_valid = layout.has_record_at(file, offset), zeros_end = 0
@@ -160,23 +160,17 @@ pub fn find_records(layout: Layout, file: [u8]) -> List<Record> {
 
 // Returns how many records the file's header promises, if it's valid and has a count.
 pub fn header_count(layout: Layout, file: [u8]) -> i128? {
-  claim if is_valid_at(layout.header, file, 0) {
+  claim if has_header(layout, file) {
     result == layout.promised_records(file[..layout.header.size])
   } else {
     result is none
   }
 
-  if has_valid_header(layout, file) {
+  if layout.has_valid_header(file) {
     layout.promised_records(file[..layout.header.size])
   } else {
     none
   }
-}
-
-fn has_valid_header(layout: Layout, file: [u8]) -> Bool {
-  claim result == is_valid_at(layout.header, file, 0)
-
-  layout.header.size <= file.size and layout.header.accepts(file[..layout.header.size])
 }
 
 // Returns where the zeros start that only fill out the file, after all the records that it counts.
