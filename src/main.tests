@@ -49,6 +49,24 @@ fn refused(message: Str) -> CommandResult {
   CommandResult { exit_code: 2, stderr: "powercut: {message}\n" }
 }
 
+// Runs the command once for each of its calls to the disk, with that call failing, and last of all
+// with none failing. No run may change a file.
+fn fail_each_disk_call(command: Str) -> List<CommandResult> {
+  files = files_at("")
+  var runs = List<CommandResult>()
+  for calls_before in 0..1000 {
+    main_host().edit_disk(disk => { disk.failing_calls = [calls_before] })
+    runs.push(run_command(command))
+    expect files_at("") == files
+
+    // Every call has had its turn once a run ends with the failure still to come.
+    to_come = main_host().edit_disk(disk => replace(edit disk.failing_calls, []))
+    if not to_come.is_empty() { return runs }
+  }
+
+  panic("the command makes over 1,000 calls to the disk")
+}
+
 test "sound files take a line each" with scenarios {
   with_tool(() => {
     write_files([
@@ -438,29 +456,20 @@ test "whichever call to the disk fails, the report is right or says it's lacking
     ])
     complete = run_command("checked crew")
     expect complete.exit_code == 1
-    files = main_host().edit_disk(disk => copy disk.files)
 
-    var incomplete_runs = 0
-    for calls_before in 0..1000 {
-      main_host().edit_disk(disk => { disk.failing_calls = [calls_before] })
-      run = run_command("checked crew")
-      expect main_host().edit_disk(disk => copy disk.files) == files
+    runs = fail_each_disk_call("checked crew")
+    for run in runs {
       if run.exit_code == 3 {
         expect run.stdout.contains("Couldn't judge ")
         expect run.stdout.ends_with("This survey is incomplete.\n")
-        incomplete_runs += 1
       } else if run.exit_code == 2 {
         expect run.stdout.is_empty() and run.stderr.starts_with("powercut: ")
       } else {
         expect run == complete
       }
-
-      // Every call has had its turn once a run ends with the failure still to come.
-      if main_host().edit_disk(disk => not disk.failing_calls.is_empty()) { break }
     }
 
-    expect main_host().edit_disk(disk => not disk.failing_calls.is_empty())
-    expect incomplete_runs >= files.size
+    expect runs.count(run => run.exit_code == 3) >= files_at("").size
   })
 }
 
@@ -1198,17 +1207,14 @@ test "whichever call fails, a folder with a stray's name isn't dropped in silenc
     complete = run_command("layout crew")
     expect complete.stdout.contains("HH-2  damaged in {folder}/b.dat")
 
-    var noted_runs = 0
-    for calls_before in 0..1000 {
-      main_host().edit_disk(disk => { disk.failing_calls = [calls_before] })
-      run = run_command("layout crew")
+    runs = fail_each_disk_call("layout crew")
+    for run in runs {
       expect run == complete or run.exit_code is 2 | 3
       expect not run.stdout.contains("Ignored")
-      if run.stdout.contains("Couldn't judge {folder}:") { noted_runs += 1 }
-      if main_host().edit_disk(disk => not disk.failing_calls.is_empty()) { break }
     }
 
-    expect noted_runs >= 2  // Looking it up failed, and so did listing it.
+    // Looking it up failed, and so did listing it.
+    expect runs.count(run => run.stdout.contains("Couldn't judge {folder}:")) >= 2
   })
 }
 
@@ -1286,15 +1292,8 @@ test "nor does it change what's said of a surveyed group when a call fails" with
   with_tool(() => {
     write_layout_ignoring("*.bak")
     write_files([("a.dat.bak", wire_file(1, "HH-104")), ("a.dat", wire_file(1, "HH-1"))])
-    for calls_before in 0..1000 {
-      main_host().edit_disk(disk => { disk.failing_calls = [calls_before] })
-      unaware = run_command("wire crew")
-      if main_host().edit_disk(disk => not disk.failing_calls.is_empty()) { break }
-
-      main_host().edit_disk(disk => { disk.failing_calls = [calls_before] })
-      run = run_command("layout crew")
-      expect (run.exit_code, run.stdout) == (unaware.exit_code, unaware.stdout)
-    }
+    expect fail_each_disk_call("layout crew").map(run => (run.exit_code, run.stdout))
+      == fail_each_disk_call("wire crew").map(run => (run.exit_code, run.stdout))
   })
 }
 
