@@ -900,49 +900,54 @@ test "OUT stays complete, with a warning, if it can't be synced or taken back" w
     faults = "error(Disk.sync_yielding, 7, failed(other)), error(Fs.stat_path, 5, failed(other)), "
       + "late_power_loss(after_failed_sync, 1)"
     run = simulate(replay: faults, () => run_command("wire crew --restore out"))
-    expect run.stderr.contains("don't rely on anything left there") and is_out_complete()
+    expect says_out_is_stuck(run) and is_out_complete()
     check_after_faults(run, crew)
   })
 }
 
+fn says_out_is_stuck(run: CommandResult) -> Bool {
+  run.stderr.contains("don't rely on anything left there")
+}
+
 // `crew` has the crew's files as they were before the run.
 fn check_after_faults(run: CommandResult, crew: Map<Text, List<u8>>) {
-  // A failed restore leaves OUT only after two errors: one in saving it, and one in taking it back.
-  is_stuck = run.stderr.contains("don't rely on anything left there")
-  other_errors = Sim.disk_error_count() - if is_stuck { 2 } else { 0 }
-  expect other_errors >= 0
+  disk_errors = Sim.disk_error_count()
   if run.stderr.contains("couldn't restore") {
-    expect run.exit_code == 3 and (is_stuck or not has_out())
+    expect run.exit_code == 3 and (says_out_is_stuck(run) or not has_out())
   }
 
   power_loss()
   expect files_at("crew/") == crew
-  if says_restored(run) { expect has_out() }
+  expect disk_errors_implied(run) <= disk_errors
+  check_report_against_out(run)
+  if has_out() { check_files_in_out() } else { check_next_restore() }
+}
 
-  // A read that fails leaves its group out, and the report says so.
-  if run.stdout.contains("This survey is incomplete.") {
-    for (name, bytes) in two_groups_restored() {
-      is_reported = run.stdout.contains("{name}: restored")
-      expect read_file_bytes("out/{name}") == if is_reported { some(bytes) } else { none }
-    }
+// It takes a failed read to leave a group out of OUT. It takes two errors to leave OUT stuck: one
+// in saving it, and one in taking it back.
+fn disk_errors_implied(run: CommandResult) -> Int {
+  groups_left_out = if has_out() { two_groups_restored().size - files_at("out/").size } else { 0 }
+  groups_left_out + if says_out_is_stuck(run) { 2 } else { 0 }
+}
 
-    return
+// A report that was lost says nothing, and so it passes.
+fn check_report_against_out(run: CommandResult) {
+  is_incomplete = run.stdout.contains("This survey is incomplete.")
+  if says_restored(run) { expect has_out() and (is_incomplete or is_out_complete()) }
+  if not is_incomplete { return }
+  for (name, _) in two_groups_restored() {
+    expect run.stdout.contains("{name}: restored") == files_at("out/").has(name)
   }
+}
 
-  // If the report is lost as well, only the simulator knows that a group may be left out.
-  if has_out() and not says_restored(run) and other_errors > 0 {
-    left = two_groups_restored().filter(((name, _)) => read_file_bytes("out/{name}") is not none)
-    expect files_at("out/") == Map.of(left, ((name, bytes)) => ("{name}", bytes))
-    expect 2 - left.size <= other_errors
-    return
+fn check_files_in_out() {
+  for name, bytes in files_at("out/") {
+    expect two_groups_restored().any(file => file.0 == name and file.1 == bytes)
   }
+}
 
-  if has_out() {
-    expect is_out_complete()
-    return
-  }
-
-  // The next run has less to write, so anything that it took over would show.
+// The next run has less to write, so anything that it took over would show.
+fn check_next_restore() {
   expect run_command("wire crew/east --restore out").exit_code == 1
   expect files_at("out/").keys() == ["a.dat"]
   expect read_file_bytes("out/a.dat") == two_groups_restored()[1].1
