@@ -50,7 +50,7 @@ test "a change that only reached a twin is listed, even after the crew has saved
     == ("", "a.tmp:A")
 }
 
-test "so is one that only reached a damaged file, but not a record that a finished save had" {
+test "a change that only reached a damaged file is listed, but not one that a finished save had" {
   current = ("a.dat", checked_file("A B=2"))
   expect extras(checked, [("a.bak", checked_file("A=9 B")[..20]), current]) == ("", "a.bak:A")
   expect extras(checked, [("a.tmp", checked_file("A=9")), current]) == ("", "a.tmp:A")

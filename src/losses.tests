@@ -43,7 +43,7 @@ test "the record of a first visit doesn't make up for that of a second" {
   expect lost([("a.tmp", second_visit), ("a.dat", checked_file("A"))]) == ("A", 0)
 }
 
-test "but a second copy of it does, if it's older and agrees, or is newer" {
+test "a second copy makes up for a torn second visit, if it's older and agrees, or is newer" {
   expect lost([("a.bak", checked_file("A A")), ("a.dat", torn("A A"))]) == ("", 0)
   expect lost([("a.tmp", torn("A A=2")), ("a.dat", checked_file("A A"))]) == ("", 0)
   expect lost([("a.bak", checked_file("A A")), ("a.dat", torn("A A=2"))]) == ("A", 0)
@@ -86,7 +86,7 @@ test "a record that runs into forbidden zeros is suspect, unless another version
   expect group_of(plain, [backup, damaged]).suspects.is_empty()
 }
 
-test "so is a record whose first bytes may be the last of those zeros" {
+test "a record is suspect if its first bytes may be the end of a stretch of forbidden zeros" {
   numbered = layout_of("current *.dat\nrecord\nhome u16le 1.. household\nsockets u8 1..40")
   bytes = [u16(1305), 1306, 1307, 1308].flat_map(home => concat([home.le_bytes(), [4]]))
   suspects = group_of(numbered, [("a.dat", zeroed(bytes, 3, 7))]).suspects
@@ -99,7 +99,7 @@ test "another visit in the same file doesn't confirm a record that zeros made ju
   expect suspects.map(suspect => Int(suspect.record.offset)) == [8]
 }
 
-test "nor does that other visit's copy in another version" {
+test "another version's first copy of a record doesn't confirm a suspect second copy" {
   first = plain_record("A", 1, "M")
   damaged = ("a.dat", zeroed(first + plain_file("A B"), 14))
   expect group_of(plain, [("a.bak", first), damaged]).suspects.size == 1

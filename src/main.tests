@@ -644,7 +644,7 @@ test "a visit that repeats an earlier one is restored" with scenarios {
   })
 }
 
-test "so is each copy past the damage, but not one that the kept version has" with scenarios {
+test "each copy past the damage is added, but not one that the kept version has" with scenarios {
   with_tool(() => {
     write_files([
       ("a.dat", wire_file(4, "HH-104\0\0\0\0\0\0HH-203HH-203")),
@@ -761,7 +761,7 @@ test "a file isn't whole if it stops before a backup whose header is gone" with 
   })
 }
 
-test "nor is it if the backup's further records lie past a hole" with scenarios {
+test "a file isn't whole if its backup has further records past a hole" with scenarios {
   with_tool(() => {
     write_file("layout", wire_text.replace("records u8 count", ""))
     write_files([
@@ -1130,7 +1130,7 @@ test "a backup that fits an `ignore` pattern is surveyed with its file" with sce
   })
 }
 
-test "so is a twin, but a stray's backup is ignored with the stray" with scenarios {
+test "`ignore` keeps a surveyed file's twin, and takes away a stray's backup" with scenarios {
   with_tool(() => {
     write_editors_layout_ignoring(".* practice*.dat")
     write_files([
@@ -1293,7 +1293,7 @@ test "`ignore` only takes whole groups away, and changes nothing of the others" 
   })
 }
 
-test "nor does it change what's said of a surveyed group when a call fails" with scenarios {
+test "`ignore` doesn't change what's said of a surveyed group when a call fails" with scenarios {
   with_tool(() => {
     write_layout_ignoring("*.bak")
     write_files([("a.dat.bak", wire_file(1, "HH-104")), ("a.dat", wire_file(1, "HH-1"))])

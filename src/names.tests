@@ -49,7 +49,7 @@ test "of two patterns that spell out as much, the longer wins" {
   expect membership(patterns, "day01.dat") == Membership { group: "day", role: :backup }
 }
 
-test "other files get none" {
+test "a file that fits no pattern gets no group" {
   expect member(each("", ".dat", "notes.txt", "day.DAT", ".day.dat.x7")) == "none"
 }
 
@@ -81,7 +81,7 @@ test "a group is named by the first `current` pattern" {
   expect name_given("*.dat", "north/{"a".repeat(251)}") is not none
 }
 
-test "it gets no name that's unknown, impossible or another file's" {
+test "a group gets no name that's unknown, impossible or another file's" {
   expect name_given(each("*.da?", "?*.dat"), "a") is none
   expect name_given("*", each(".", "..", "north/..")) is none
   expect name_given("*.dat", each("a".repeat(252), "é".repeat(126))) is none

@@ -28,7 +28,7 @@ test "the header is the kept version's, with its count and checksums made right"
   expect rebuilt(with_header(crew_fields), files) == crew_file("Ann", 3, "A B C")
 }
 
-test "with no version to keep, it's the newest valid header" {
+test "with no version to keep, a rebuilt file takes the newest valid header" {
   files = [
     ("a.bak", crew_file("Ann", 1, "")),
     ("a.dat", crew_file("Bob", 1, "")),

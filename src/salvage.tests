@@ -22,7 +22,7 @@ test "a checksum finds the records that were appended after a torn one" {
   expect salvage(checked, bytes).records.map(record => record.offset) == [4, 22, 34]
 }
 
-test "and those that start where the header should be, even in a file that's shorter than one" {
+test "a checksum finds records where the header should be, even in a file that's shorter than one" {
   titled =
     layout_of(samples.checked_text.replace("header", "header\nseal marker TITLE\ntitle bytes 30"))
   start = copy "TIT".bytes[..each(0..=3)]
@@ -86,7 +86,7 @@ test "part of a name is never taken for another household" {
   expect summary(numbered, zeros(7) + [1, 9, 9, 9, 9]) == " |  | 2"
 }
 
-test "nor is it if a lost sector starts inside the name, and the record goes on after that" {
+test "a name isn't read if a lost sector starts inside it, though the record goes on after that" {
   photos = layout_of("""
     current *
     header

@@ -14,7 +14,7 @@ test "a group is ignored just if all its current files fit" {
   expect strays("*.dat *.bak", "a.dat a.rec a.bak") == ""
 }
 
-test "with no current file, all its files have to" {
+test "a group with no current file is ignored just if all its files fit" {
   expect strays("*.bak", "a.bak a.tmp b.bak") == "b.bak"
   expect strays("*.bak *.tmp", "a.bak a.tmp east/a.dat") == "a.bak a.tmp"
 }
