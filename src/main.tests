@@ -1,26 +1,16 @@
-// These tests run the real main on a simulated machine.
+// These tests, and those in end_to_end/, run the real main on a simulated machine.
 import crc
 import sim
 import tasks
 import server/scenarios {
   CommandResult, main_host, power_loss, read_file_bytes, run_command, write_file,
 }
-import ./samples { checked_file, checked_text, plain_file, plain_text, zeroed }
-
-// A count but no checksum, and records that can be written as text.
-const wire_text = """
-  current *.dat
-  temporary *.dat.tmp
-  backup *.dat.bak
-  header
-    magic marker WIRE
-    records u8 count
-  record
-    home text 4 household
-    sockets text 2
-  """
-
-fn wire_file(count: u8, records: Str) -> List<u8> { concat(["WIRE", [count], records]) }
+import ./samples {
+  checked_file, checked_text, plain_file, plain_text, wire_file, wire_text, zeroed, zeros,
+}
+import ./end_to_end/machine {
+  fail_each_disk_call, files_at, has_out, printed, refused, restore_writing, write_files,
+}
 
 fn with_tool(scene: fn()) {
   files: List<(Str, [u8])> = [
@@ -29,42 +19,6 @@ fn with_tool(scene: fn()) {
     ("wire", wire_text.bytes),
   ]
   scenarios.run(main, autostart: false, files: files, scene)
-}
-
-// Each file is written a minute after the one before, from 08:01.
-fn write_files(files: [(Str, List<u8>)]) {
-  for index, file in files {
-    main_host().edit_disk(disk => {
-      disk.time = (1_799_136_060 + index * 60) * 1_000_000_000
-      disk.write_file("crew/{file.0}", file.1)
-    })
-  }
-}
-
-fn printed(exit_code: Int, lines: Str) -> CommandResult {
-  CommandResult { exit_code, stdout: "{lines}\n" }
-}
-
-fn refused(message: Str) -> CommandResult {
-  CommandResult { exit_code: 2, stderr: "powercut: {message}\n" }
-}
-
-// Runs the command once for each of its calls to the disk, with that call failing, and last of all
-// with none failing. No run may change a file.
-fn fail_each_disk_call(command: Str) -> List<CommandResult> {
-  files = files_at("")
-  var runs = List<CommandResult>()
-  for calls_before in 0..1000 {
-    main_host().edit_disk(disk => { disk.failing_calls = [calls_before] })
-    runs.push(run_command(command))
-    expect files_at("") == files
-
-    // Every call has had its turn once a run ends with the failure still to come.
-    to_come = main_host().edit_disk(disk => replace(edit disk.failing_calls, []))
-    if not to_come.is_empty() { return runs }
-  }
-
-  panic("the command makes over 1,000 calls to the disk")
 }
 
 test "sound files take a line each" with scenarios {
@@ -491,25 +445,6 @@ test "a survey that can't start says why" with scenarios {
   })
 }
 
-// Returns the files whose paths start with the prefix, by the rest of their paths.
-fn files_at(prefix: Str) -> Map<Text, List<u8>> {
-  var found = Map<Text, List<u8>>()
-  for path, bytes in main_host().edit_disk(disk => copy disk.files) {
-    if path.strip_prefix(prefix) is some(rest) { found[rest] = bytes }
-  }
-
-  found
-}
-
-// Runs a restore to out, and checks that it writes just these files and changes no other.
-fn restore_writing(command: Str, expected: [(Str, List<u8>)]) -> CommandResult {
-  var files = files_at("")
-  for (name, bytes) in expected { files["out/{name}"] = bytes }
-  run = run_command("{command} --restore out")
-  expect files_at("") == files
-  run
-}
-
 fn write_two_groups() {
   write_files([
     ("b.dat", wire_file(1, "HH-902")),
@@ -582,9 +517,9 @@ test "a group with no whole version is restored from what can be read" with scen
   with_tool(() => {
     write_files([
       ("a.dat.bak", wire_file(4, "HH-104HH-203HH-502HH")),
-      ("a.dat", wire_file(5, "HH-104HH-209HH-304") + samples.zeros(12)),
+      ("a.dat", wire_file(5, "HH-104HH-209HH-304") + zeros(12)),
       ("b.dat.tmp", wire_file(2, "HH-604HH-7")),
-      ("c.dat", concat([samples.zeros(11), "HH-804HH-901"])),
+      ("c.dat", concat([zeros(11), "HH-804HH-901"])),
     ])
     restored = [
       ("a.dat", wire_file(4, "HH-104HH-209HH-304HH-502")),
@@ -743,7 +678,7 @@ test "a file isn't whole if it stops before a backup whose header is gone" with 
   with_tool(() => {
     write_file("layout", wire_text.replace("records u8 count", ""))
     write_files([
-      ("a.dat.bak", concat([samples.zeros(4), "HH-104HH-203HH-305"])),
+      ("a.dat.bak", concat([zeros(4), "HH-104HH-203HH-305"])),
       ("a.dat", copy "WIREHH-104HH-203".bytes),
     ])
     expect restore_writing("layout crew", [("a.dat", copy "WIREHH-104HH-203HH-305".bytes)])
@@ -765,7 +700,7 @@ test "a file isn't whole if its backup has further records past a hole" with sce
   with_tool(() => {
     write_file("layout", wire_text.replace("records u8 count", ""))
     write_files([
-      ("a.dat.bak", concat(["WIREHH-104HH-203", samples.zeros(6), "HH-401HH-502"])),
+      ("a.dat.bak", concat(["WIREHH-104HH-203", zeros(6), "HH-401HH-502"])),
       ("a.dat", copy "WIREHH-104HH-203".bytes),
     ])
     expect restore_writing("layout crew", [("a.dat", copy "WIREHH-104HH-203HH-401HH-502".bytes)])
@@ -865,8 +800,6 @@ test "nothing is written if OUT can't be used, or the survey can't start" with s
     }
   })
 }
-
-fn has_out() -> Bool { main_host().edit_disk(disk => disk.is_folder("out")) }
 
 fn is_out_complete() -> Bool {
   files_at("out/") == Map.of(two_groups_restored(), ((name, bytes)) => ("{name}", bytes))
@@ -1114,7 +1047,7 @@ test "a backup that fits an `ignore` pattern is surveyed with its file" with sce
     write_editors_layout_ignoring("*~")
     write_files([
       ("a.dat~", wire_file(3, "HH-104HH-203HH-305")),
-      ("a.dat", wire_file(3, "HH-104HH-2") + samples.zeros(8)),
+      ("a.dat", wire_file(3, "HH-104HH-2") + zeros(8)),
       ("notes.txt~", copy "ladder\n".bytes),
     ])
     expect restore_writing("layout crew", [("a.dat", wire_file(3, "HH-104HH-203HH-305"))])
@@ -1306,10 +1239,10 @@ test "a restored file is padded with spare zeros to the kept version's length" w
   with_tool(() => {
     write_file("layout", wire_text.replace("header", "spare zeros\nheader"))
     write_files([
-      ("a.dat.bak", wire_file(1, "HH-104") + samples.zeros(18)),
-      ("a.dat", wire_file(3, "HH-104HH-203HH-3") + samples.zeros(8)),
+      ("a.dat.bak", wire_file(1, "HH-104") + zeros(18)),
+      ("a.dat", wire_file(3, "HH-104HH-203HH-3") + zeros(8)),
     ])
-    restored = [("a.dat", wire_file(2, "HH-104HH-203") + samples.zeros(12))]
+    restored = [("a.dat", wire_file(2, "HH-104HH-203") + zeros(12))]
     expect restore_writing("layout crew", restored) == printed(1, """
       a.dat: restored from a.dat.bak, 2 records
         Added:
@@ -1327,7 +1260,7 @@ test "a restored file is padded with spare zeros to the kept version's length" w
 test "a record that the damage may reach into is restored, and is to be checked" with scenarios {
   with_tool(() => {
     write_file("layout", wire_text.replace("sockets text 2", "notes text 4 zero-padded optional"))
-    write_files([("a.dat", wire_file(3, "HH-1roofHH-2ma") + samples.zeros(10))])
+    write_files([("a.dat", wire_file(3, "HH-1roofHH-2ma") + zeros(10))])
     restored = [("a.dat", wire_file(2, "HH-1roofHH-2ma\0\0"))]
     expect restore_writing("layout crew", restored) == printed(1, """
       a.dat: restored from a.dat, 2 records

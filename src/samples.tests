@@ -33,6 +33,19 @@ pub const plain_text = """
     meter    text 3 zero-padded optional
   """
 
+// A count but no checksum, and records that can be written as text.
+pub const wire_text = """
+  current *.dat
+  temporary *.dat.tmp
+  backup *.dat.bak
+  header
+    magic marker WIRE
+    records u8 count
+  record
+    home text 4 household
+    sockets text 2
+  """
+
 pub const checked: Layout = layout_of(checked_text)
 pub const plain: Layout = layout_of(plain_text)
 
@@ -66,6 +79,8 @@ pub fn plain_file(homes: Str) -> List<u8> {
 pub fn checked_file(homes: Str) -> List<u8> {
   header(homes.words().count()) + records_of(homes, checked_record)
 }
+
+pub fn wire_file(count: u8, records: Str) -> List<u8> { concat(["WIRE", [count], records]) }
 
 pub fn zeros(size: Size) -> List<u8> { List.filled(size, u8(0)) }
 
