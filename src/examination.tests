@@ -1,5 +1,5 @@
-import ./samples { checked, checked_file, checked_record, header, layout_of, plain, plain_file }
-import ./samples { plain_record, zeroed, zeros }
+import ./samples { checked, checked_file, checked_record, checked_spare, header, layout_of, plain }
+import ./samples { plain_file, plain_record, plain_spare, zeroed, zeros }
 
 fn found(good_size: Size, good_records: Size, take damage: Damage?) -> Examination {
   Examination { good_size, good_records, damage }
@@ -49,16 +49,15 @@ test "zeros after the last record are damage unless the layout has them as spare
   expect examine(plain, plain_file("A") + zeros(8)) == found(8, 1, :zero_tail)
   expect examine(checked, checked_file("A") + zeros(1)) == found(16, 1, :zero_tail)
 
-  spare = layout_of("{samples.plain_text}\nspare zeros")
-  expect examine(spare, plain_file("A") + zeros(each(0, 3, 8, 20))) == found(8, 1, none)
-  expect examine(spare, plain_file("A") + zeros(8) + plain_file("C"))
+  expect examine(plain_spare, plain_file("A") + zeros(each(0, 3, 8, 20))) == found(8, 1, none)
+  expect examine(plain_spare, plain_file("A") + zeros(8) + plain_file("C"))
     == found(8, 1, :zeroed_stretch)
 }
 
 test "spare zeros can't stand in for a record that the header counts" {
-  spare = layout_of("{samples.checked_text}\nspare zeros")
-  expect examine(spare, checked_file("A") + zeros(30)) == found(16, 1, none)
-  expect examine(spare, header(2) + checked_record("A") + zeros(30)) == found(16, 1, :zero_tail)
+  expect examine(checked_spare, checked_file("A") + zeros(30)) == found(16, 1, none)
+  expect examine(checked_spare, header(2) + checked_record("A") + zeros(30))
+    == found(16, 1, :zero_tail)
 }
 
 test "the good portion stops at the header's count" {

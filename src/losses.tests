@@ -1,6 +1,5 @@
-import crc
-import ./samples { checked, checked_file, group_of, layout_of, plain, plain_file }
-import ./samples { checked_record, header, plain_record, zeroed, zeros }
+import ./samples { checked, checked_file, checked_record, group_of, header, layout_of, plain }
+import ./samples { plain_file, plain_record, plain_spare, with_checksum, zeroed, zeros }
 
 // The files are given oldest first. Returns the households that lost a record, and how many more
 // records are gone without a name.
@@ -111,7 +110,7 @@ test "a record's first zeros aren't suspect after a valid one, or under a checks
   expect group_of(numbered, [("a.dat", [0, 1, 0, 0, 2, 4, 9])]).suspects.is_empty()
 
   summed = layout_of("current *.dat\nrecord\nhome u16be household\ncheck crc32le")
-  group = group_of(summed, [("a.dat", concat([zeros(6), [0, 7], crc.crc32(0, [0, 7]).le_bytes()]))])
+  group = group_of(summed, [("a.dat", zeros(6) + with_checksum([0, 7]))])
   expect group.survivors().size == 1 and group.suspects.is_empty()
 }
 
@@ -124,9 +123,7 @@ test "a record is suspect if the next append starts in an end that nothing check
 
 test "a record isn't suspect if its end is sure, or the zeros after it are spare" {
   expect group_of(plain, [("a.dat", zeroed(plain_file("A B"), 8))]).suspects.is_empty()
-
-  spare = layout_of("{samples.plain_text}\nspare zeros")
-  expect group_of(spare, [("a.dat", plain_record("A", 0, "") + zeros(8))]).suspects.is_empty()
+  expect group_of(plain_spare, [("a.dat", plain_record("A", 0, "") + zeros(8))]).suspects.is_empty()
 
   // This record's checksum ends in a zero.
   summed = layout_of("current *.dat\nrecord\nhome u16le household\ncheck crc32le")

@@ -11,17 +11,19 @@ fn merged(files: [(Str, List<u8>)]) -> (Text, Text) {
   (words(found.records), words(found.held_back.map(survivor => survivor.record)))
 }
 
-fn torn(homes: Str) -> List<u8> { checked_file("{homes} Z")[..4 + 12 * homes.words().count()] }
+// Returns a file that has these records intact, and stops before the last one that it counts.
+fn cut_short(homes: Str) -> List<u8> { checked_file("{homes} Z")[..4 + 12 * homes.words().count()] }
 
 test "a new household and a second visit are added, but a change is held back" {
-  expect merged([("a.bak", checked_file("A B")), ("a.dat", torn("A B=2 A=2 C"))])
+  expect merged([("a.bak", checked_file("A B")), ("a.dat", cut_short("A B=2 A=2 C"))])
     == ("A=1 B=1 A=2 C=1", "B=2")
 }
 
 test "a record that was added holds back another file's, unless that file has it too" {
   start = [("a.dat", checked_file("A"))]
-  expect merged(start + [("a.tmp", torn("A B=2")), ("b.tmp", torn("A B=3"))]) == ("A=1 B=3", "B=2")
-  expect merged(start + [("a.tmp", torn("A B=3 B=2")), ("b.tmp", torn("A B=3"))])
+  expect merged(start + [("a.tmp", cut_short("A B=2")), ("b.tmp", cut_short("A B=3"))])
+    == ("A=1 B=3", "B=2")
+  expect merged(start + [("a.tmp", cut_short("A B=3 B=2")), ("b.tmp", cut_short("A B=3"))])
     == ("A=1 B=3 B=2", "")
 }
 
@@ -33,21 +35,29 @@ test "a visit that's intact past the damage counts, and one that's torn doesn't"
 
 test "a change to a repeated visit is held back, as the first copy doesn't answer for the second" {
   backup = ("a.bak", checked_file("A A"))
-  expect merged([backup, ("a.dat", torn("A A=2"))]) == ("A=1 A=1", "A=2")
-  expect merged([backup, ("a.dat", torn("A A A=2"))]) == ("A=1 A=1 A=2", "")
-  expect merged([("a.bak", checked_file("A A=2")), ("a.dat", torn("A A"))]) == ("A=1 A=2", "A=1")
+  expect merged([backup, ("a.dat", cut_short("A A=2"))]) == ("A=1 A=1", "A=2")
+  expect merged([backup, ("a.dat", cut_short("A A A=2"))]) == ("A=1 A=1 A=2", "")
+  expect merged([("a.bak", checked_file("A A=2")), ("a.dat", cut_short("A A"))])
+    == ("A=1 A=2", "A=1")
 }
 
 test "the restored file's only copy is its first, whichever it was in its own file" {
-  twins = [("a.tmp", torn("A A=2 A=3")), ("b.tmp", torn("A A=2 A=2")), ("c.tmp", torn("A=2"))]
+  twins = [
+    ("a.tmp", cut_short("A A=2 A=3")),
+    ("b.tmp", cut_short("A A=2 A=2")),
+    ("c.tmp", cut_short("A=2")),
+  ]
   expect merged([("a.dat", checked_file("A"))] + twins) == ("A=1 A=2 A=3", "A=2")
 }
 
 test "older records are added only if the version to keep isn't whole" {
   expect merged([("a.bak", checked_file("Y")), ("a.dat", checked_file("A B"))])
     == ("A=1 B=1", "Y=1")
-  expect merged([("a.bak", torn("Y A=2")), ("a.dat", torn("A B")), ("a.tmp", torn("C"))])
-    == ("A=1 B=1 C=1 Y=1", "A=2")
+  expect merged([
+    ("a.bak", cut_short("Y A=2")),
+    ("a.dat", cut_short("A B")),
+    ("a.tmp", cut_short("C")),
+  ]) == ("A=1 B=1 C=1 Y=1", "A=2")
 }
 
 test "with no version to keep, the file starts empty" {

@@ -1,11 +1,8 @@
 import crc
 import ./examination { examine }
 import ./merge { merge }
-import ./samples { checked, checked_file, drawn_group, group_of, layout_of, plain, plain_file }
-import ./samples { zeroed, zeros }
-
-const spare: Layout = layout_of("{samples.checked_text}\nspare zeros")
-const plain_spare: Layout = layout_of("{samples.plain_text}\nspare zeros")
+import ./samples { checked, checked_file, checked_spare, drawn_group, group_of, layout_of, plain }
+import ./samples { plain_file, plain_spare, zeroed, zeros }
 
 fn rebuilt(layout: Layout, files: [(Str, List<u8>)]) -> List<u8> {
   group = group_of(layout, files)
@@ -61,10 +58,11 @@ test "the count has to be in its range" {
 
 test "spare zeros fill the file out to the kept version's length" {
   twin = ("a.tmp", checked_file("A B") + zeros(100))
-  expect rebuilt(spare, [("a.dat", checked_file("A") + zeros(20)), twin])
+  expect rebuilt(checked_spare, [("a.dat", checked_file("A") + zeros(20)), twin])
     == checked_file("A B") + zeros(8)
-  expect rebuilt(spare, [("a.dat", checked_file("A") + zeros(5)), twin]) == checked_file("A B")
-  expect rebuilt(spare, [("a.dat", zeroed(twin.1, 0, 4))]) == checked_file("A B")
+  expect rebuilt(checked_spare, [("a.dat", checked_file("A") + zeros(5)), twin])
+    == checked_file("A B")
+  expect rebuilt(checked_spare, [("a.dat", zeroed(twin.1, 0, 4))]) == checked_file("A B")
   expect rebuilt(checked, [("a.dat", checked_file("A") + zeros(20))]) == checked_file("A")
 }
 
@@ -78,7 +76,7 @@ test "padding never makes up a household 0" {
 test "a rebuilt file is whole, and a whole one with nothing added is copied exactly" (
   files: List<samples.DrawnFile>,
 ) {
-  layout = each(checked, plain, spare, plain_spare)
+  layout = each(checked, plain, checked_spare, plain_spare)
   group = drawn_group(layout, files)
   merged = merge(group)
   kept = group.kept.map(position => group.versions[position])

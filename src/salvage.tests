@@ -1,6 +1,5 @@
-import crc
 import ./samples { checked, checked_file, checked_record, header, layout_of, plain, plain_file }
-import ./samples { zeroed, zeros }
+import ./samples { plain_spare, with_checksum, zeroed, zeros }
 
 // Returns the readable households, the ones named in damaged records, and the records expected.
 fn summary(layout: Layout, bytes: [u8]) -> Text {
@@ -60,7 +59,7 @@ test "the header's count says how many records were cut off" {
 test "spare zeros aren't lost records" {
   bytes = plain_file("A") + zeros(24)
   expect summary(plain, bytes) == "A |  | 4"
-  expect summary(layout_of("{samples.plain_text}\nspare zeros"), bytes) == "A |  | 1"
+  expect summary(plain_spare, bytes) == "A |  | 1"
 }
 
 test "spare zeros past the header's count aren't records, even if they'd fit the layout" {
@@ -97,7 +96,7 @@ test "a name isn't read if a lost sector starts inside it, though the record goe
       check  crc32le
     """)
   body = concat(["HH-12", zeros(3), "x".repeat(1012)])
-  bytes = concat([zeros(508), body, crc.crc32(0, body).le_bytes()])
+  bytes = zeros(508) + with_checksum(body)
   expect summary(photos, zeroed(bytes, 512, 1024)) == " |  | 1"
   expect summary(photos, zeroed(bytes, 1024)) == " | HH-12 | 1"
 }
@@ -122,7 +121,7 @@ test "whichever sectors are lost, a damaged record names its own household or no
       check   crc32le
     """)
   body = concat(["x".repeat(lead), name, "x".repeat(700)])
-  var bytes = concat([body, crc.crc32(0, body).le_bytes()])
+  var bytes = with_checksum(body)
   for sector in 0..4 {
     if ((lost >> sector) & 1) == 1 {
       bytes = zeroed(bytes, 512 * sector, min(512 * (sector + 1), bytes.size))

@@ -48,6 +48,10 @@ pub const wire_text = """
 
 pub const checked: Layout = layout_of(checked_text)
 pub const plain: Layout = layout_of(plain_text)
+pub const checked_spare: Layout = layout_of(with_spare_zeros(checked_text))
+pub const plain_spare: Layout = layout_of(with_spare_zeros(plain_text))
+
+pub fn with_spare_zeros(text: Str) -> Text { "{text}\nspare zeros" }
 
 pub fn layout_of(text: Str) -> Layout {
   layout_file.parse(text) catch e { panic("a sample layout is invalid: {e.problem}") }
@@ -57,9 +61,19 @@ pub fn plain_record(home: Str, sockets: u8 = 1, meter: Str = "M12") -> List<u8> 
   concat([home.pad_end(4), [sockets], meter.pad_end(3, '\0')])
 }
 
+pub fn with_checksum(body: [u8]) -> List<u8> { concat([body, crc.crc32(0, body).le_bytes()]) }
+
 pub fn checked_record(home: Str, sockets: u8 = 1) -> List<u8> {
-  body = plain_record(home, sockets)
-  concat([body, crc.crc32(0, body).le_bytes()])
+  with_checksum(plain_record(home, sockets))
+}
+
+// The fields that end each of `noted_records`. Any four bytes of their notes would pass for a
+// household.
+pub const noted_fields = "notes text 12\ncheck crc32le"
+
+// `starts` has a word for each record, which is all that comes before its notes.
+pub fn noted_records(starts: Str) -> List<u8> {
+  starts.words().list().flat_map(start => with_checksum("{start}needs a mast"))
 }
 
 pub fn header(records: Int) -> List<u8> { concat(["PC", u16(records).le_bytes()]) }

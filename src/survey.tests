@@ -1,10 +1,10 @@
 // These tests save known records, scar the files, and compare the survey with what was really done.
 import codec
-import crc
 import ./report
 import ./restoration { restore_groups }
 import ./revisits { list_revisits }
-import ./samples { checked, checked_record, group_of, header, layout_of, plain, zeroed }
+import ./samples { checked, checked_record, checked_spare, group_of, header, layout_of }
+import ./samples { noted_fields, noted_records, plain, zeroed }
 
 type Home = a | b | c | d
 type Sockets = u8 where 1 <= it <= 2
@@ -217,13 +217,11 @@ test "with no count, a cut file gets back all that's left in its backup, whereve
     and file.bytes[2..] == left.flat_map(record => record)
 }
 
-const spare: Layout = layout_of("{samples.checked_text}\nspare zeros")
-
 test "whatever the clock said, a whole file is kept, and finished twins hide and lose nothing" (
   current: Save,
   twins: List<(Save, i8)>,
 ) {
-  layout = each(checked, spare)
+  layout = each(checked, checked_spare)
   var found: List<Version> = [samples.version(layout, "a.dat", 0, current.intended())]
   for number, (twin, time) in twins.first_items(3) {
     found.push(samples.version(layout, "{number}.tmp", time, twin.intended()))
@@ -253,7 +251,7 @@ test "whatever scars a file has, no record is gone without a word" (
   if not is_counted and bytes.size >= 4 { bytes = zeroed(bytes, 2, 4) }
   start = Int(hole.0) % (bytes.size + 1)
   bytes = zeroed(bytes, start, min(start + Int(hole.1) % 30, bytes.size))
-  layout = each(checked, spare)
+  layout = each(checked, checked_spare)
   group = group_of(layout, [(if is_twin { "a.tmp" } else { "a.dat" }, bytes)])
   is_open_ended = report.render(survey_of(layout, group)).contains("should have had past byte")
   found = group.versions[0].salvage
@@ -282,7 +280,7 @@ test "a twin that stops before it has a record isn't kept, and a count of 0 hide
   var files = List<(Str, List<u8>)>()
   if current is some(saved) { files.push(("a.dat", saved.on_disk())) }
   files.push(("a.tmp", copy started[..Int(stop) % 16]))
-  layout = each(checked, spare)
+  layout = each(checked, checked_spare)
   text = report.render(survey_of(layout, group_of(layout, files)))
   expect not text.contains("Keep a.tmp") and not text.contains("bytes of a.tmp")
   if not is_counted {
@@ -353,14 +351,7 @@ test "every append that was finished is kept or listed" (appends: List<(Home, So
   expect Set.of(survivors.map(survivor => survivor.record.bytes)).has_all(Set.of(finished))
 }
 
-// Any four bytes of these notes would pass for a household.
-const noted: Layout =
-  layout_of("current *.dat\nrecord\nhome text 4 household\nnotes text 12\ncheck crc32le")
-
-fn noted_record(home: Str) -> List<u8> {
-  body = "{home}needs a mast"
-  concat([body, crc.crc32(0, body).le_bytes()])
-}
+const noted: Layout = layout_of("current *.dat\nrecord\nhome text 4 household\n{noted_fields}")
 
 // How much of a torn append was written: at least its household, and less than its checksum.
 type Written = Size where 4 <= it <= 17
@@ -372,14 +363,14 @@ test "torn appends that shift the next record name the first household, and the 
 ) {
   var torn = List<u8>()
   for number, written in [first] + more.first_items(4) {
-    torn.extend(noted_record("HH-{number}")[..written])
+    torn.extend(noted_records("HH-{number}")[..written])
   }
 
   // Such a stretch can't be told from records that were damaged where they lay.
   if torn.size % 20 == 0 { return }
 
-  before = if is_at_start { [] } else { noted_record("HH-8") }
-  group = group_of(noted, [("a.dat", concat([before, torn, noted_record("HH-9")]))])
+  before = if is_at_start { [] } else { noted_records("HH-8") }
+  group = group_of(noted, [("a.dat", concat([before, torn, noted_records("HH-9")]))])
   expect group.losses.map(loss => loss.household) == ["HH-0"]
   expect group.nameless_losses == torn.size / 20
 }

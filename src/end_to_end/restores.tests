@@ -1,20 +1,11 @@
 // What a restore writes to OUT and reports, on a disk that works.
-import crc
 import server/scenarios { main_host, run_command, write_file }
 import ../main { with_tool }
-import ../samples { checked_file, wire_file, wire_text, zeros }
+import ../samples { checked_file, noted_fields, noted_records, plain, wire_file, wire_text }
+import ../samples { with_spare_zeros, zeros }
 import ./machine { printed, refused, restore_writing, write_files }
 
-// "wire", with notes and a checksum in each record.
-const summed_text = "{wire_text}\n  notes text 12\n  check crc32le"
-
-// `starts` has a word for each record, such as "HH-104".
-fn summed(starts: Str) -> List<u8> {
-  starts.words().list().flat_map(start => {
-    body = "{start}needs a mast"
-    concat([body, crc.crc32(0, body).le_bytes()])
-  })
-}
+const uncounted_text: Text = wire_text.replace("records u8 count", "")
 
 pub fn write_two_groups() {
   write_files([
@@ -187,7 +178,7 @@ test "with no current file, a pattern gives the name, and the kept version the h
 
 test "a restored file is padded with spare zeros to the kept version's length" with scenarios {
   with_tool(() => {
-    write_file("layout", wire_text.replace("header", "spare zeros\nheader"))
+    write_file("layout", with_spare_zeros(wire_text))
     write_files([
       ("a.dat.bak", wire_file(1, "HH-104") + zeros(18)),
       ("a.dat", wire_file(3, "HH-104HH-203HH-3") + zeros(8)),
@@ -309,16 +300,16 @@ test "a second copy makes up for a torn one, and a change to it is held back" wi
 
 test "a record that was appended to an empty file or a torn header is restored" with scenarios {
   with_tool(() => {
-    write_file("layout", summed_text.replace("records u8 count", ""))
+    write_file("layout", "{uncounted_text}\n{noted_fields}")
     write_files([
-      ("a.dat.bak", concat(["WIRE", summed("HH-111")])),
-      ("a.dat", summed("HH-211 HH-310")),
-      ("b.dat.bak", concat(["WIRE", summed("HH-402")])),
-      ("b.dat", concat(["WI", summed("HH-503 HH-603")])),
+      ("a.dat.bak", concat(["WIRE", noted_records("HH-111")])),
+      ("a.dat", noted_records("HH-211 HH-310")),
+      ("b.dat.bak", concat(["WIRE", noted_records("HH-402")])),
+      ("b.dat", concat(["WI", noted_records("HH-503 HH-603")])),
     ])
     restored = [
-      ("a.dat", concat(["WIRE", summed("HH-111 HH-211 HH-310")])),
-      ("b.dat", concat(["WIRE", summed("HH-402 HH-503 HH-603")])),
+      ("a.dat", concat(["WIRE", noted_records("HH-111 HH-211 HH-310")])),
+      ("b.dat", concat(["WIRE", noted_records("HH-402 HH-503 HH-603")])),
     ]
     expect restore_writing("layout crew", restored) == printed(1, """
       a.dat: restored from a.dat.bak, 3 records
@@ -340,30 +331,31 @@ test "a record that was appended to an empty file or a torn header is restored" 
 
 test "of two torn appends in a row, the first is named and the second is counted" with scenarios {
   with_tool(() => {
-    write_file("layout", summed_text)
-    torn = summed("HH-211")[..8] + summed("HH-310")[..19]
-    write_files([("a.dat", concat([wire_file(4, ""), summed("HH-111"), torn, summed("HH-402")]))])
-    expect restore_writing("layout crew", [("a.dat", wire_file(2, "") + summed("HH-111 HH-402"))])
-      == printed(1, """
-        a.dat: restored from a.dat, 2 records
-          Added:
-            a.dat at byte 54:  home=HH-4  sockets=02  notes=needs a mast
+    write_file("layout", "{wire_text}\n{noted_fields}")
+    torn = noted_records("HH-211")[..8] + noted_records("HH-310")[..19]
+    appends = noted_records("HH-111") + torn + noted_records("HH-402")
+    write_files([("a.dat", wire_file(4, "") + appends)])
+    restored = [("a.dat", wire_file(2, "") + noted_records("HH-111 HH-402"))]
+    expect restore_writing("layout crew", restored) == printed(1, """
+      a.dat: restored from a.dat, 2 records
+        Added:
+          a.dat at byte 54:  home=HH-4  sockets=02  notes=needs a mast
 
-        Collect again from 1 household:
-          HH-2  damaged in a.dat at byte 27
+      Collect again from 1 household:
+        HH-2  damaged in a.dat at byte 27
 
-        Lost with no trace of the household:
-          a  at least 1 record
+      Lost with no trace of the household:
+        a  at least 1 record
 
-        Surveyed 1 group of files: 0 sound, 1 to look at.
-        Restored 1 group to out.
-        """)
+      Surveyed 1 group of files: 0 sound, 1 to look at.
+      Restored 1 group to out.
+      """)
   })
 }
 
 test "a file isn't whole if it stops before a backup whose header is gone" with scenarios {
   with_tool(() => {
-    write_file("layout", wire_text.replace("records u8 count", ""))
+    write_file("layout", uncounted_text)
     write_files([
       ("a.dat.bak", concat([zeros(4), "HH-104HH-203HH-305"])),
       ("a.dat", copy "WIREHH-104HH-203".bytes),
@@ -385,7 +377,7 @@ test "a file isn't whole if it stops before a backup whose header is gone" with 
 
 test "a file isn't whole if its backup has further records past a hole" with scenarios {
   with_tool(() => {
-    write_file("layout", wire_text.replace("records u8 count", ""))
+    write_file("layout", uncounted_text)
     write_files([
       ("a.dat.bak", concat(["WIREHH-104HH-203", zeros(6), "HH-401HH-502"])),
       ("a.dat", copy "WIREHH-104HH-203".bytes),

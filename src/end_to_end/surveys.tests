@@ -1,7 +1,8 @@
 // What a survey reports of each group, and of the households whose records are lost.
 import server/scenarios { run_command, write_file }
 import ../main { with_tool }
-import ../samples { checked_file, checked_text, plain_file, wire_file, wire_text, zeroed, zeros }
+import ../samples { checked_file, checked_text, plain_file, wire_file, wire_text, with_spare_zeros }
+import ../samples { zeroed }
 import ./machine { printed, refused, write_files }
 
 test "sound files take a line each" with scenarios {
@@ -161,7 +162,7 @@ test "an emptied file may have held more than its backup, but a stale twin is pa
 
 test "spare zeros don't hide that a file has turned to zeros, count and all" with scenarios {
   with_tool(() => {
-    write_file("spare", "{checked_text}\nspare zeros")
+    write_file("spare", with_spare_zeros(checked_text))
     write_files([("a.bak", checked_file("A")), ("a.dat", zeroed(checked_file("A B"), 0))])
     expect run_command("spare crew").stdout.contains("""
       Lost with no trace of the household:

@@ -1,7 +1,7 @@
 // When a temporary twin is the version to keep, and what's said of one that isn't.
 import server/scenarios { run_command, write_file }
 import ../main { with_tool }
-import ../samples { plain_file, plain_text, wire_file, zeros }
+import ../samples { plain_file, plain_text, wire_file }
 import ./machine { printed, write_files }
 
 test "what a finished twin adds to a whole file is listed, and nothing is lost" with scenarios {
