@@ -1,4 +1,5 @@
-import ./samples { checked, checked_file, drawn_group, group_of, zeroed }
+import ./drawn { DrawnFile, drawn_group }
+import ./samples { checked, checked_file, group_of, zeroed }
 
 // Writes records as `checked_file` takes them.
 fn words(records: [Record]) -> Text {
@@ -87,7 +88,7 @@ fn slow_merge(group: Group) -> Merge {
   model
 }
 
-test "the merge agrees with a slow model" (files: List<samples.DrawnFile>) {
+test "the merge agrees with a slow model" (files: List<DrawnFile>) {
   group = drawn_group(each(checked, samples.plain), files)
   expect merge(group) == slow_merge(group)
 }

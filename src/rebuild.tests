@@ -1,7 +1,8 @@
 import crc
+import ./drawn { DrawnFile, drawn_group }
 import ./examination { examine }
 import ./merge { merge }
-import ./samples { checked, checked_file, checked_spare, drawn_group, group_of, layout_of, plain }
+import ./samples { checked, checked_file, checked_spare, group_of, layout_of, plain }
 import ./samples { plain_file, plain_spare, zeroed, zeros }
 
 fn rebuilt(layout: Layout, files: [(Str, List<u8>)]) -> List<u8> {
@@ -74,7 +75,7 @@ test "padding never makes up a household 0" {
 }
 
 test "a rebuilt file is whole, and a whole one with nothing added is copied exactly" (
-  files: List<samples.DrawnFile>,
+  files: List<DrawnFile>,
 ) {
   layout = each(checked, plain, checked_spare, plain_spare)
   group = drawn_group(layout, files)
@@ -88,6 +89,6 @@ test "a rebuilt file is whole, and a whole one with nothing added is copied exac
   expect bytes[layout.header.size..found.good_size]
     == merged.records.flat_map(record => record.bytes)
   if kept is some(version) and version.is_whole() and merged.added.is_empty() {
-    expect bytes == files[version.modified.moment().seconds()].bytes(layout)
+    expect bytes == files[version.modified.moment().seconds()].save.on_disk(layout)
   }
 }

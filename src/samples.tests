@@ -115,39 +115,3 @@ pub fn group_of(layout: Layout, files: [(Str, List<u8>)]) -> Group {
   for age, file in files { found.push(version(layout, file.0, age, file.1)) }
   Group.judge(layout, "a", found, [])
 }
-
-// A few households and values, so that drawn files often share records.
-pub type Home = a | b | c
-pub type Scar = unharmed | cut(u8) | zeros(start: u8, size: u8)
-pub data DrawnFile { role: names.Role, visits: List<(Home, Bool)>, scar: Scar }
-
-// The layout's records are those of `checked` if it has a header, and otherwise those of `plain`.
-pub fn DrawnFile.bytes(self, layout: Layout) -> List<u8> {
-  homes = @visits.first_items(5).map(((home, is_big)) => "{home}={if is_big { 2 } else { 1 }}")
-  saved = if layout.header.size > 0 {
-    checked_file(homes.join(" "))
-  } else {
-    plain_file(homes.join(" "))
-  }
-
-  bytes = saved + zeros(if layout.allows_spare_zeros { 30 } else { 0 })
-  match @scar {
-    :unharmed => bytes
-    :cut(at) => copy bytes[..Int(at) % (bytes.size + 1)]
-    :zeros(at, size) => {
-      start = Int(at) % (bytes.size + 1)
-      zeroed(bytes, start, min(start + Int(size) % 30, bytes.size))
-    }
-  }
-}
-
-// The files are given oldest first.
-pub fn drawn_group(layout: Layout, files: [DrawnFile]) -> Group {
-  var found = List<Version>()
-  for age, file in files.first_items(4) {
-    time = FileTime.from_seconds(age)
-    found.push(Version.of(layout, "{file.role}-{age}", file.role, time, file.bytes(layout)))
-  }
-
-  Group.judge(layout, "a", found, [])
-}

@@ -1,37 +1,16 @@
 // These tests save known records, scar the files, and compare the survey with what was really done.
 import codec
+import ./drawn { DrawnFile, Home, Save, Scar, Sockets, TailSave, drawn_group }
 import ./report
 import ./restoration { restore_groups }
 import ./revisits { list_revisits }
 import ./samples { checked, checked_record, checked_spare, group_of, header, layout_of }
 import ./samples { noted_fields, noted_records, plain, zeroed }
 
-type Home = a | b | c | d
-type Sockets = u8 where 1 <= it <= 2
-type Scar = unharmed | cut(u8) | zeros_from(u8)
-data Save { visits: List<(Home, Sockets)>, scar: Scar }
-
-fn Save.records(self) -> List<List<u8>> {
-  @visits.first_items(6).map(((home, sockets)) => checked_record(home.name, sockets))
-}
-
-fn Save.intended(self) -> List<u8> {
-  header(@records().size) + @records().flat_map(record => record)
-}
-
-fn Save.on_disk(self) -> List<u8> {
-  bytes = @intended()
-  match @scar {
-    :unharmed => bytes
-    :cut(at) => copy bytes[..Int(at) % bytes.size]
-    :zeros_from(at) => zeroed(bytes, 4 + Int(at) % (bytes.size - 3))
-  }
-}
-
-fn Save.is_whole(self) -> Bool { @on_disk() == @intended() }
+fn Save.is_whole(self) -> Bool { @on_disk(checked) == @intended() }
 
 // Returns how many bytes reached the disk before the first that didn't.
-fn Save.written(self) -> Int { @on_disk().common_prefix(@intended()).size }
+fn Save.written(self) -> Int { @on_disk(checked).common_prefix(@intended()).size }
 
 fn Save.intact_records(self) -> List<List<u8>> { copy @records()[..max(@written() - 4, 0) / 12] }
 
@@ -39,8 +18,16 @@ fn survey_of(layout: Layout, take group: Group) -> Survey {
   Survey { layout, roster: [], groups: [group] }
 }
 
-test "the survey agrees with what happened to the files" (backup: Save, current: Save, twin: Save) {
-  files = [("a.bak", backup.on_disk()), ("a.dat", current.on_disk()), ("a.tmp", twin.on_disk())]
+test "the survey agrees with what happened to the files" (
+  backup: TailSave,
+  current: TailSave,
+  twin: TailSave,
+) {
+  files = [
+    ("a.bak", backup.on_disk(checked)),
+    ("a.dat", current.on_disk(checked)),
+    ("a.tmp", twin.on_disk(checked)),
+  ]
   group = group_of(checked, files)
   saves = [twin, current, backup]
   is_twin_whole = twin.is_whole() and not twin.records().is_empty() and not current.is_whole()
@@ -103,22 +90,12 @@ fn rows(group: Group, survivors: [Survivor]) -> List<List<Text>> {
   })
 }
 
-// The same visits and scar, in a file with no header and no checksums.
-fn Save.plain_on_disk(self) -> List<u8> {
-  bytes = @records().flat_map(record => copy record[..8])
-  match @scar {
-    :unharmed => bytes
-    :cut(at) => copy bytes[..Int(at) % (bytes.size + 1)]
-    :zeros_from(at) => zeroed(bytes, Int(at) % (bytes.size + 1))
-  }
-}
-
 // The proofs stop at the Survey, so this checks that the words say the same.
 test "the report says all that the survey found" (backup: Save, current: Save, twin: Save?) {
   var saves: List<(Str, Save)> = [("a.bak", backup), ("a.dat", current)]
   if twin is some(save) { saves.push(("a.tmp", save)) }
-  check_report(checked, saves.map(((name, save)) => (name, save.on_disk())))
-  check_report(plain, saves.map(((name, save)) => (name, save.plain_on_disk())))
+  check_report(checked, saves.map(((name, save)) => (name, save.on_disk(checked))))
+  check_report(plain, saves.map(((name, save)) => (name, save.on_disk(plain))))
 }
 
 fn check_report(layout: Layout, files: [(Str, List<u8>)]) {
@@ -153,10 +130,10 @@ fn check_report(layout: Layout, files: [(Str, List<u8>)]) {
 }
 
 test "a restore's report says what became of each record, and is otherwise the survey's" (
-  files: List<samples.DrawnFile>,
+  files: List<DrawnFile>,
 ) {
   layout = each(checked, plain)
-  group = samples.drawn_group(layout, files)
+  group = drawn_group(layout, files)
   survey = Survey { layout, roster: ["a", "z"], groups: [group] }
   restorations = restore_groups(survey)
   (shown, rest) = report.render_restored(survey, restorations, "out").cut_text("\n\n")
@@ -179,10 +156,10 @@ test "a restore's report says what became of each record, and is otherwise the s
 }
 
 test "OUT and what's held back have each newer record as often as any one file does" (
-  files: List<samples.DrawnFile>,
+  files: List<DrawnFile>,
 ) {
   layout = each(checked, plain)
-  group = samples.drawn_group(layout, files)
+  group = drawn_group(layout, files)
   :restored(file) = restore_groups(survey_of(layout, group))[0] else return
   restored = file.bytes[layout.header.size..].chunks(layout.record.size).map(record => copy record)
   shown = restored + file.held_back.map(survivor => survivor.record.bytes)
@@ -247,10 +224,9 @@ test "whatever scars a file has, no record is gone without a word" (
   is_counted: Bool,
   is_twin: Bool,
 ) {
-  var bytes = save.on_disk()
+  var bytes = save.on_disk(checked)
   if not is_counted and bytes.size >= 4 { bytes = zeroed(bytes, 2, 4) }
-  start = Int(hole.0) % (bytes.size + 1)
-  bytes = zeroed(bytes, start, min(start + Int(hole.1) % 30, bytes.size))
+  bytes = Scar.hole(hole.0, hole.1).applied_to(bytes)
   layout = each(checked, checked_spare)
   group = group_of(layout, [(if is_twin { "a.tmp" } else { "a.dat" }, bytes)])
   is_open_ended = report.render(survey_of(layout, group)).contains("should have had past byte")
@@ -278,7 +254,7 @@ test "a twin that stops before it has a record isn't kept, and a count of 0 hide
   // The save stops before its first record is complete, and its count may not be in yet.
   started = if is_counted { save.intended() } else { zeroed(save.intended(), 2, 4) }
   var files = List<(Str, List<u8>)>()
-  if current is some(saved) { files.push(("a.dat", saved.on_disk())) }
+  if current is some(saved) { files.push(("a.dat", saved.on_disk(checked))) }
   files.push(("a.tmp", copy started[..Int(stop) % 16]))
   layout = each(checked, checked_spare)
   text = report.render(survey_of(layout, group_of(layout, files)))
@@ -337,14 +313,9 @@ test "every append that was finished is kept or listed" (appends: List<(Home, So
   var file = List<u8>(), finished = List<List<u8>>()
   for (home, sockets, scar) in appends.first_items(8) {
     record = checked_record(home.name, sockets) + [1, 2, 3, 4]
-    match scar {
-      :unharmed => {
-        file.extend(record)
-        finished.push(record)
-      }
-      :cut(at) => file.extend(record[..Int(at) % 16])
-      :zeros_from(at) => file.extend(zeroed(record, Int(at) % 16))
-    }
+    written = scar.applied_to(record)
+    file.extend(written)
+    if written == record { finished.push(record) }
   }
 
   survivors = group_of(appended, [("a.dat", file)]).survivors()
@@ -384,12 +355,7 @@ test "whatever is left of the header, each append after it is listed, and names 
   layout = layout_of(
     samples.checked_text.replace("PC", "0x{codec.hex(magic)}").replace("records  u16le count", "")
   )
-  var file: List<u8> = match header_scar {
-    :unharmed => copy magic.bytes
-    :cut(at) => copy magic.bytes[..Int(at) % magic.size]
-    :zeros_from(at) => zeroed(magic, Int(at) % magic.size)
-  }
-
+  var file = header_scar.applied_to(magic)
   records = visits.first_items(6).map(((home, sockets)) => checked_record(home.name, sockets))
   for record in records { file.extend(record) }
   group = group_of(layout, [("a.dat", file)])
@@ -426,7 +392,7 @@ const loose: Layout = layout_of("""
   """)
 
 test "any bytes get a report" (current: List<u8>, twin: List<u8>, start: Save) {
-  files = [("a.dat", start.on_disk() + current), ("a.tmp", twin)]
+  files = [("a.dat", start.on_disk(checked) + current), ("a.tmp", twin)]
   for layout in [checked, plain, loose] {
     expect report.render(survey_of(layout, group_of(layout, files))).contains("Surveyed 1 group")
   }

@@ -1,7 +1,8 @@
 // What `ignore` lines leave out of a survey and a restore, and what they leave alone.
 import server/scenarios { CommandResult, run_command, write_file }
+import ../drawn { DrawnFile, Save }
 import ../main { with_tool }
-import ../samples { checked_file, checked_text, wire_file, wire_text, zeros }
+import ../samples { checked, checked_file, checked_text, wire_file, wire_text, zeros }
 import ./machine {
   fail_each_disk_call, files_at, has_out, printed, refused, restore_writing, write_files,
 }
@@ -25,7 +26,7 @@ fn write_editors_layout_ignoring(patterns: Str) {
 // is restored under a name that ends in x.
 const two_names_text = "current *.dax\ntemporary *.tmx\nbackup *.bax\n{checked_text}"
 
-data MaybeStray { is_in_b: Bool, ends_in_x: Bool, file: samples.DrawnFile }
+data MaybeStray { is_in_b: Bool, ends_in_x: Bool, file: DrawnFile }
 
 fn MaybeStray.name(self) -> Text {
   endings = if @ends_in_x { ["bax", "dax", "tmx"] } else { ["bak", "dat", "tmp"] }
@@ -225,20 +226,17 @@ test "a lone backup is ignored by its own name, and not by the one that it would
 
 // Each stray would otherwise be a version in a group `b`, with the same households as `a`.
 test "an ignored stray changes nothing but the count, whatever it holds" (
-  current: samples.DrawnFile,
-  backup: samples.DrawnFile,
-  stray: samples.DrawnFile,
+  current: Save,
+  backup: Save,
+  stray: DrawnFile,
 ) with scenarios {
   with_tool(() => {
     write_file("layout", "{stray.role} *.stray\nignore *y\n{checked_text}")
     write_file("visited", "a\nb\n")
-    write_files([
-      ("a.bak", backup.bytes(samples.checked)),
-      ("a.dat", current.bytes(samples.checked)),
-    ])
+    write_files([("a.bak", backup.on_disk(checked)), ("a.dat", current.on_disk(checked))])
     alone = run_command("checked crew --roster visited --restore alone")
 
-    write_file("crew/b.stray", stray.bytes(samples.checked))
+    write_file("crew/b.stray", stray.save.on_disk(checked))
     report = alone.stdout.replace("Surveyed", "Ignored 1 file.\nSurveyed").replace("alone", "out")
     expect run_command("layout crew --roster visited --restore out")
       == CommandResult { ..alone, stdout: report }
@@ -257,14 +255,14 @@ test "`ignore` only takes whole groups away, and changes nothing of the others" 
     surveyed = files.filter(file => not file.is_ignored_among(files))
     write_file("crew/c.dat", checked_file("C"))
     for file in surveyed {
-      write_files([(file.name(), file.file.bytes(samples.checked))])
+      write_files([(file.name(), file.file.save.on_disk(checked))])
     }
 
     alone = run_command("unaware crew --roster visited --restore alone")
 
     ignored = files.filter(file => file.is_ignored_among(files))
     for file in ignored {
-      write_file("crew/{file.name()}", file.file.bytes(samples.checked))
+      write_file("crew/{file.name()}", file.file.save.on_disk(checked))
     }
 
     write_file("crew/notes.x", "ladder")

@@ -1,7 +1,7 @@
 // What a restore writes to OUT and reports, on a disk that works.
 import server/scenarios { main_host, run_command, write_file }
 import ../main { with_tool }
-import ../samples { checked_file, noted_fields, noted_records, plain, wire_file, wire_text }
+import ../samples { checked_file, noted_fields, noted_records, wire_file, wire_text }
 import ../samples { with_spare_zeros, zeros }
 import ./machine { printed, refused, restore_writing, write_files }
 
