@@ -1,22 +1,16 @@
 #!/usr/bin/env python3
 """Checks that damage doesn't make a survey's time grow faster than its files."""
-import os
 import resource
-import subprocess
-import sys
 import tempfile
 import zlib
 from pathlib import Path
 
-EXAMPLE = Path(__file__).resolve().parent.parent / "example"
-sys.dont_write_bytecode = True
-sys.path.insert(0, str(EXAMPLE))
-from make_crew import installs, record, write, zeroed
+from harness import INSTALLS, installs, record, run, write, zeroed
 
-INSTALLS = (EXAMPLE / "installs.layout").read_text()
+INSTALLS_TEXT = INSTALLS.read_text()
 
 # Zeros fit all but the checksum, so it takes a whole record's work to reject them.
-NOTES = """
+NOTES_TEXT = """
 current    *.dat
 temporary  .*.dat.??????
 backup     *.dat.bak
@@ -36,19 +30,16 @@ def long_record(home):
     return body + zlib.crc32(body).to_bytes(4, "little")
 
 
-def survey(case, layout, files, restore=False):
-    """Takes the files oldest first, and returns the report."""
-    with tempfile.TemporaryDirectory(dir=".") as top:
+def timed(case, layout, files, restore=False):
+    """Checks the time of a run on these files, given oldest first, and returns the report."""
+    with tempfile.TemporaryDirectory(prefix=f"{case} ", dir=".") as top:
         Path(top, "layout").write_text(layout)
         for minute, (name, contents) in enumerate(files):
             write(f"{top}/crew/{name}", minute, contents)
+        out = f"{top}/out" if restore else None
         before = resource.getrusage(resource.RUSAGE_CHILDREN).ru_utime
-        command = [os.environ["PROGRAM"], f"{top}/layout", f"{top}/crew"]
-        if restore:
-            command += ["--restore", f"{top}/out"]
-        done = subprocess.run(command, capture_output=True, text=True, timeout=120)
+        done = run(f"{top}/crew", 1, f"{top}/layout", out, timeout=120)
         seconds = resource.getrusage(resource.RUSAGE_CHILDREN).ru_utime - before
-    assert done.returncode == 1, (case, done.returncode, done.stderr)
     assert seconds < MAX_CPU_SECONDS, f"{case} took {seconds:.1f} s"
     return done.stdout
 
@@ -59,14 +50,14 @@ def twins(contents):
 
 def a_year_of_leftover_twins():
     saved = installs([record(home) for home in range(1000)])
-    report = survey("twins", INSTALLS, twins([saved[:-20]] * 600) + [("a.dat", saved)])
+    report = timed("twins", INSTALLS_TEXT, twins([saved[:-20]] * 600) + [("a.dat", saved)])
     assert "Keep a.dat." in report and "No household's details are known to be lost." in report
 
 
 def very_many_small_twins_of_every_kind():
     saved = installs([record(1)])
     leftovers = twins([saved, installs([]), saved[:-20], b""] * 25_000)
-    assert "Keep a.dat." in survey("small twins", INSTALLS, [("a.dat", saved)] + leftovers)
+    assert "Keep a.dat." in timed("small twins", INSTALLS_TEXT, [("a.dat", saved)] + leftovers)
 
 
 def a_restore_of_very_many_visits_to_one_household():
@@ -74,7 +65,7 @@ def a_restore_of_very_many_visits_to_one_household():
     backup = ("a.dat.bak", installs(visits[:50_000]))
     for title, newer in [("Added:", visits), ("Held back:", visits[:49_999] + visits[50_000:])]:
         files = [backup, ("a.dat", installs(newer + [record(2)])[:-20])]
-        report = survey("visits", INSTALLS, files, restore=True)
+        report = timed("visits", INSTALLS_TEXT, files, restore=True)
         assert report.splitlines()[1] == f"  {title}" and report.count("home=HH-1 ") == 50_000
 
 
@@ -82,20 +73,20 @@ def a_restore_of_very_many_copies_of_one_record():
     copies = [record(1)] * 100_000
     backup = ("a.dat.bak", installs(copies[:50_000]))
     files = [backup, ("a.dat", installs(copies + [record(2)])[:-20])]
-    report = survey("copies", INSTALLS, files, restore=True)
+    report = timed("copies", INSTALLS_TEXT, files, restore=True)
     assert report.startswith("a.dat: restored from a.dat.bak, 100,000 records")
 
 
 def a_restore_from_very_many_twins():
     saved = installs([record(home) for home in range(50_000)])
     leftovers = twins([installs([record(home)]) for home in range(50_000, 90_000)])
-    report = survey("restored twins", INSTALLS, [("a.dat", saved)] + leftovers, restore=True)
+    report = timed("restored twins", INSTALLS_TEXT, [("a.dat", saved)] + leftovers, restore=True)
     assert report.startswith("a.dat: restored from a.dat, 90,000 records")
 
 
 def long_records_that_turn_to_zeros():
     saved = b"".join(long_record(home) for home in range(1000))
-    report = survey("zeros", NOTES, [("a.dat", zeroed(saved, 100 * 8008))])
+    report = timed("zeros", NOTES_TEXT, [("a.dat", zeroed(saved, 100 * 8008))])
     assert "at least 900 records" in report
 
 
@@ -103,9 +94,9 @@ def every_scar_in_every_kind_of_group():
     short = installs([record(home) for home in range(100_000)])
     long = b"".join(long_record(home) for home in range(600))
     layouts = {
-        "short records": (INSTALLS, short),
-        "long records": (NOTES, long),
-        "spare zeros": (NOTES + "spare zeros", long + bytes(len(long))),
+        "short records": (INSTALLS_TEXT, short),
+        "long records": (NOTES_TEXT, long),
+        "spare zeros": (NOTES_TEXT + "spare zeros", long + bytes(len(long))),
     }
     scars = {
         "a cut": lambda saved: saved[: len(saved) // 3 + 20],
@@ -121,7 +112,7 @@ def every_scar_in_every_kind_of_group():
                 "newer twins": [("a.dat", saved)] + leftovers,
             }
             for group, files in groups.items():
-                survey(f"{kind} with {scar} and {group}", layout, files)
+                timed(f"{kind} with {scar} and {group}", layout, files)
 
 
 every_scar_in_every_kind_of_group()

@@ -1,14 +1,8 @@
 #!/usr/bin/env python3
 """Surveys far more than a crew could record: one huge group, and thousands of small ones."""
-import os
-import subprocess
-import sys
 from pathlib import Path
 
-EXAMPLE = Path(__file__).resolve().parent.parent / "example"
-sys.dont_write_bytecode = True
-sys.path.insert(0, str(EXAMPLE))
-from make_crew import installs, record, write, zeroed
+from harness import installs, layout_ignoring, record, run, write, zeroed
 
 # The last tenth of the newer version is new, and the second half of that turned to zeros.
 records = [record(home % 100_000, home // 100_000) for home in range(400_000)]
@@ -21,9 +15,7 @@ for day in range(3_000):
     if day % 3 == 0:
         write(f"crew/village-{day % 50}/day-{day}.dat.tmp", 1, saved[:100])
 
-command = [os.environ["PROGRAM"], EXAMPLE / "installs.layout", "crew"]
-done = subprocess.run(command, capture_output=True, text=True, timeout=120)
-assert done.returncode == 1, done.stderr
+done = run("crew", 1, timeout=120)
 assert done.stdout.count("    all.dat at byte ") == 20_000
 assert done.stdout.endswith(
     """
@@ -37,8 +29,7 @@ Surveyed 3,001 groups of files: 2,000 sound, 1,001 to look at.
 """
 ), done.stdout[-500:]
 
-done = subprocess.run([*command, "--restore", "out"], capture_output=True, text=True, timeout=120)
-assert done.returncode == 1, done.stderr
+done = run("crew", 1, restore="out", timeout=120)
 assert done.stdout.endswith("Restored 3,001 groups to out.\n"), done.stdout[-500:]
 assert Path("out/all.dat").read_bytes() == installs(records[:380_000])
 assert len(list(Path("out").rglob("*.dat"))) == 3_001
@@ -46,10 +37,7 @@ assert len(list(Path("out").rglob("*.dat"))) == 3_001
 # A stray beside every file changes nothing but the count.
 for path in list(Path("crew").rglob("*.dat*")):
     path.with_name(f"._{path.name}").write_bytes(installs(records[:2])[:-20])
-Path("ignoring").write_text("ignore ._*\n" + (EXAMPLE / "installs.layout").read_text())
 Path("out").rename("first-out")
-command = [os.environ["PROGRAM"], "ignoring", "crew", "--restore", "out"]
-again = subprocess.run(command, capture_output=True, text=True, timeout=120)
-assert again.returncode == 1, again.stderr
+again = run("crew", 1, layout_ignoring("._*"), restore="out", timeout=120)
 assert again.stdout == done.stdout.replace("Surveyed", "Ignored 4,002 files.\nSurveyed")
 assert len(list(Path("out").rglob("*.dat"))) == 3_001

@@ -4,26 +4,12 @@ import os
 import resource
 import signal
 import subprocess
-import sys
 import time
 from pathlib import Path
 
-EXAMPLE = Path(__file__).resolve().parent.parent / "example"
-sys.dont_write_bytecode = True
-sys.path.insert(0, str(EXAMPLE))
-from make_crew import installs, make_crew, record, write
+from harness import command, installs, make_crew, record, run, write
 
-COMMAND = [os.environ["PROGRAM"], EXAMPLE / "installs.layout"]
 ONE = installs([record(1)])
-
-
-def restore(folder, out, exit_code, stdout=subprocess.PIPE, **options):
-    command = [*COMMAND, folder, "--restore", out]
-    done = subprocess.run(
-        command, stdout=stdout, stderr=subprocess.PIPE, text=True, timeout=60, **options
-    )
-    assert done.returncode == exit_code, done
-    return done
 
 
 def files_in(folder):
@@ -39,7 +25,7 @@ def stamps(folder):
 def the_example_is_restored_and_left_unchanged():
     make_crew("crew")
     before = (stamps("crew"), files_in("crew"))
-    assert restore("crew", "out/", 1).stdout.endswith("Restored 3 groups to out/.\n")
+    assert run("crew", 1, restore="out/").stdout.endswith("Restored 3 groups to out/.\n")
     assert (stamps("crew"), files_in("crew")) == before
     tuesday = [record(home) for home in range(11, 20)] + [record(20, 6, "roof needs a mast")]
     assert files_in("out") == {
@@ -63,12 +49,12 @@ def links_do_not_hide_where_out_is():
         ("crew", "dangling", "exists"),
         ("crew", "dangling/new", "no parent folder"),
     ]:
-        done = restore(f"linked/{folder}", f"linked/{out}", 2)
+        done = run(f"linked/{folder}", 2, restore=f"linked/{out}")
         assert why in done.stderr and not done.stdout, done
     assert stamps("linked") == before
 
     # A link is fine if it leads elsewhere.
-    restore("linked/top", "linked/top/../out", 0)
+    run("linked/top", 0, restore="linked/top/../out")
     assert files_in("linked/out") == {"east/a.dat": ONE}
 
 
@@ -77,7 +63,7 @@ def odd_names_and_deep_folders_are_kept():
     for name in names:
         write(f"names/{name}", 0, ONE)
     write(b"names/\xfe/\xfd.dat.bak", 0, ONE)
-    restore("names", "names-out", 1)
+    run("names", 1, restore="names-out")
     assert files_in("names-out") == {name: ONE for name in names + [os.fsdecode(b"\xfe/\xfd.dat")]}
 
 
@@ -87,7 +73,7 @@ def a_failed_write_leaves_nothing():
         resource.setrlimit(resource.RLIMIT_FSIZE, (100, 100))
 
     make_crew("limited/crew")
-    done = restore("limited/crew", "limited/out", 3, preexec_fn=limit_file_size)
+    done = run("limited/crew", 3, restore="limited/out", preexec_fn=limit_file_size)
     assert "couldn't restore: " in done.stderr and not done.stdout, done
     assert os.listdir("limited") == ["crew"]
 
@@ -95,25 +81,25 @@ def a_failed_write_leaves_nothing():
 def a_lost_report_leaves_out_complete():
     write("sound/a.dat", 0, ONE)
     with open("/dev/full", "w") as full:
-        restore("sound", "sound-out", 3, stdout=full)
+        run("sound", 3, restore="sound-out", stdout=full)
     assert files_in("sound-out") == {"a.dat": ONE}
 
 
 def a_killed_restore_does_not_get_into_the_next():
     for number in range(3000):
         write(f"killed/crew/{number}.dat", 0, ONE)
-    command = [*COMMAND, "killed/crew", "--restore", "killed/out"]
-    with subprocess.Popen(command, stdout=subprocess.DEVNULL) as run:
-        while run.poll() is None and len(os.listdir("killed")) == 1:
+    restore = command("killed/crew", restore="killed/out")
+    with subprocess.Popen(restore, stdout=subprocess.DEVNULL) as process:
+        while process.poll() is None and len(os.listdir("killed")) == 1:
             time.sleep(0.001)
-        run.kill()
+        process.kill()
 
     # On a busy machine, it may have finished first.
     if os.path.exists("killed/out"):
         assert files_in("killed/out") == files_in("killed/crew")
         return
     write("killed/other/b.dat", 0, ONE)
-    restore("killed/other", "killed/out", 0)
+    run("killed/other", 0, restore="killed/out")
     assert files_in("killed/out") == {"b.dat": ONE}
     assert sorted(os.listdir("killed")) == ["crew", "other", "out"]
 
