@@ -2,23 +2,15 @@
 import io
 import ./layout { Layout }
 import ./names { Role, membership }
+import ./obstacles { Obstacle, is_noted, obstacle }
 import ./strays { find_strays, is_ignored_group, is_stray }
-import ./survey { Group, Obstacle, Survey }
+import ./survey { Group, Survey }
 import ./versions { Version }
+import ./walk { list_files }
 
 data Member { name: Text, role: Role }
 
-data Listing {
-  files: List<Text>,
-  unconfirmed: List<Obstacle>,  // those of the files that couldn't be looked up, so may be folders
-  obstacles: List<Obstacle>,
-}
-
 data StillOpen {}
-
-spec fn is_noted(obstacles: [Obstacle], name: [u8]) -> Bool {
-  any obstacle in obstacles { obstacle.name == name }
-}
 
 spec fn is_judged_or_noted(group: Group, member: Member) -> Bool {
   is_noted(group.obstacles, member.name)
@@ -186,93 +178,6 @@ fn read_groups(layout: Layout, top: io.Folder, members: Map<Text, List<Member>>)
   groups
 }
 
-spec fn path_of(folder: [u8], name: [u8]) -> [u8] {
-  if folder.size == 0 { name } else { folder + ['/'] + name }
-}
-
-spec fn is_among(paths: [Text], path: [u8]) -> Bool {
-  any other in paths { other == path }
-}
-
-// Whether the path is taken as a file, noted as unreadable, or was itself listed as a folder.
-spec fn is_reached(files: [Text], obstacles: [Obstacle], path: [u8]) -> Bool {
-  is_among(files, path)
-    or is_noted(obstacles, path)
-    or any io.Folder.list_names(_, folder) returned _ { folder == path }
-}
-
-spec fn is_no_folder(name: Text) -> Bool {
-  any io.Folder.stat(_, path) returned stat { path == name and stat?.kind != :folder }
-}
-
-// Returns the sorted paths of all that isn't a folder. A power cut can damage a single inode, and
-// `Folder.walk` would then lose the whole folder that it's in, so each name is looked up alone.
-fn list_files(top: io.Folder, layout: Layout) -> Listing {
-  // The walk starts at the top, and no name that any folder lists is dropped.
-  claim if succeeds {
-    (any io.Folder.list_names(_, folder) returned _ { folder.is_empty() })
-      and every io.Folder.list_names(_, folder) returned names {
-        every name in names {
-          is_reached(result.files, result.obstacles, path_of(folder, name))
-        }
-      }
-  }
-
-  claim if succeeds {
-    every io.Folder.list_names(_, folder) failed _ { is_noted(result.obstacles, folder) }
-  }
-
-  // No folder is ignored: a name is taken as a file's only once it's been looked up, or is marked.
-  claim if succeeds {
-    (every name in result.files { is_no_folder(name) or is_noted(result.unconfirmed, name) })
-      and every noted in result.unconfirmed { result.files.has(noted.name) }
-  }
-
-  var files = List<Text>()
-  var unconfirmed = List<Obstacle>(), obstacles = List<Obstacle>()
-  var waiting = paths_below("", top.list_names())
-  while waiting.pop() is some(name) {
-    invariant every io.Folder.list_names(_, folder) returned names {
-      every child in names {
-        is_among(waiting, path_of(folder, child))
-          or is_reached(files, obstacles, path_of(folder, child))
-      }
-    }
-
-    stat = top.stat(name) catch error {
-      // A version is left for its group to report, since the advice there depends on it.
-      if membership(layout.patterns, name) is none {
-        obstacles.push(obstacle(name, error))
-      } else {
-        unconfirmed.push(obstacle(name, error))
-        files.push(name)
-      }
-
-      continue
-    }
-
-    if stat?.kind != :folder {
-      files.push(name)
-      continue
-    }
-
-    children = top.list_names(name) catch error {
-      obstacles.push(obstacle(name, error))
-      continue
-    }
-
-    waiting.append(paths_below(name, children))
-  }
-
-  Listing { files: files.sorted(), unconfirmed, obstacles }
-}
-
-fn paths_below(folder: Str, names: [Text]) -> List<Text> {
-  claim every name in names { is_among(result, path_of(folder, name)) }
-
-  names.map(name => if folder.is_empty() { name } else { "{folder}/{name}" })
-}
-
 // Whether the file with this name was opened, and reading all of it gave these bytes.
 spec fn was_read(name: Text, bytes: [u8]) -> Bool {
   any io.Folder.open(_, path) returned opened {
@@ -323,12 +228,4 @@ fn read_version(layout: Layout, top: io.Folder, member: Member) -> Version {
   if top.is_open_for_writing(member.name) == true { fail StillOpen {} }
   (modified, bytes) = file.fail_if_changed(() => (file.stat().modified, file.read_all()))
   Version.of(layout, member.name, member.role, modified, bytes)
-}
-
-fn obstacle(name: Str, error: io.Error) -> Obstacle {
-  claim result.name == name
-
-  // The library's message starts with the path, which the report gives in its own way.
-  reason = io.Error { ..error, path: "file" }.unquoted()
-  Obstacle { name, reason: reason.trim_prefix("file: ") }
 }

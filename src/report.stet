@@ -6,9 +6,10 @@ import unicode
 import ./examination { Damage }
 import ./extras { Survivor }
 import ./layout { Layout }
+import ./obstacles { Obstacle }
 import ./restoration { Refusal, Restoration, RestoredFile }
 import ./revisits { Revisit, list_revisits }
-import ./survey { Group, Obstacle, Survey }
+import ./survey { Group, Survey }
 import ./versions { Version }
 
 const passed_over_examples = 5

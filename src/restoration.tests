@@ -1,5 +1,5 @@
+import ./obstacles { Obstacle }
 import ./samples { checked, checked_file, layout_of, version, zeroed }
-import ./survey { Obstacle }
 import ./versions { Version }
 
 // Each group's files are given oldest first, and hold the same record.

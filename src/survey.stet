@@ -7,14 +7,12 @@ import ./losses {
   Loss, find_losses, find_suspects, is_suspect, lists_all_losses, lists_only_losses,
 }
 import ./nameless { count_nameless }
+import ./obstacles { Obstacle }
 import ./records { Record, Visit, copies_in, is_among, visits_follow_copies }
 import ./revisits { list_revisits, needs_revisit }
 import ./search { is_readable_at }
 import ./versions { Version, are_fairly_doubted, are_newest_first, as_read, compare }
 import ./versions { counts_as_whole, prefers_most_good_records, prefers_newest_whole, recommend }
-
-// A file or a folder that the survey couldn't judge.
-pub data Obstacle { name: Text, reason: Text }
 
 // The claims hold of every Group there is, so they hold of the ones that are reported.
 pub type Group {
