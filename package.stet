@@ -5,4 +5,4 @@ limits src/main.stet
   may read args
   may edit $--restore
   only src/destination may use files except files.read
-  only src/destination, src/folders, src/main, src/walk may use files.read
+  only src/destination, src/folders, src/main, src/reading, src/walk may use files.read
