@@ -4,9 +4,9 @@ import ./grouping { Member, group_files }
 import ./layout { Layout }
 import ./names { membership }
 import ./reading { is_judged_or_noted, read_groups, was_read }
-import ./strays { find_strays, is_ignored_group, is_stray }
+import ./strays { Selection, is_ignored_group, is_stray, select_files, strays_among }
 import ./survey { Group, Survey }
-import ./walk { list_files }
+import ./walk { FoundFile, list_files }
 
 // Whether the file is judged or noted in its own group, or else fits no pattern and is passed over.
 spec fn accounts_for(survey: Survey, name: Text) -> Bool {
@@ -22,7 +22,7 @@ spec fn is_of_surveyed_group(survey: Survey, name: Text) -> Bool {
 }
 
 // Whether none of the group's files is a stray, be it judged or noted.
-spec fn has_no_stray(layout: Layout, files: [Text], group: Group) -> Bool {
+spec fn has_no_stray(layout: Layout, files: [FoundFile], group: Group) -> Bool {
   (every version in group.versions { not is_stray(layout, files, version.name) })
     and every noted in group.obstacles { not is_stray(layout, files, noted.name) }
 }
@@ -37,8 +37,8 @@ pub fn survey_folder(layout: Layout, roster: [Text], path: Path) -> Survey {
   // No file that was found is dropped unless it's ignored.
   claim if succeeds {
     any list_files(_, _) returned listing {
-      every name in listing.files {
-        is_stray(layout, listing.files, name) or accounts_for(result, name)
+      every file in listing.files {
+        is_stray(layout, listing.files, file.name) or accounts_for(result, file.name)
       }
     }
   }
@@ -48,15 +48,15 @@ pub fn survey_folder(layout: Layout, roster: [Text], path: Path) -> Survey {
     any list_files(_, _) returned listing {
       result.obstacles
         == listing.obstacles
-          + listing.unconfirmed.filter(noted => is_stray(layout, listing.files, noted.name))
+          + strays_among(layout, listing.files).filter_map(file => file.failed_lookup)
     }
   }
 
   // No group is surveyed in part, so the rules on a group's versions hold of all its files.
   claim if succeeds {
     any list_files(_, _) returned listing {
-      every name in listing.files {
-        if is_of_surveyed_group(result, name) { accounts_for(result, name) }
+      every file in listing.files {
+        if is_of_surveyed_group(result, file.name) { accounts_for(result, file.name) }
       }
     }
   }
@@ -74,34 +74,20 @@ pub fn survey_folder(layout: Layout, roster: [Text], path: Path) -> Survey {
       (every group in result.groups { has_no_stray(layout, listing.files, group) })
         and (every name in result.passed_over { not is_stray(layout, listing.files, name) })
         and result.ignored_files
-          == listing.files.count(name => is_stray(layout, listing.files, name))
-            - listing.unconfirmed.count(noted => is_stray(layout, listing.files, noted.name))
+          == strays_among(layout, listing.files).count(file => file.failed_lookup is none)
     }
   }
 
   top = io.Folder.open_to_read(path)
   listing = list_files(top, layout)
-  strays = find_strays(layout, listing.files)
-  files = listing.files.filter(name => not strays.has(name))
-  (members, passed_over) = group_files(layout, files)
+  Selection { to_survey, possible_folders, ignored_files } = select_files(layout, listing.files)
+  (members, passed_over) = group_files(layout, to_survey)
   groups = read_groups(layout, top, members)
-  prove every name in files { not is_stray(layout, listing.files, name) }
   prove every group in groups { has_no_stray(layout, listing.files, group) }
   prove every group in groups { not is_ignored_group(layout, listing.files, group.name) }
-  prove listing.files.size - files.size
-    == listing.files.count(name => is_stray(layout, listing.files, name))
 
-  // A folder is never ignored, so a stray that may be one is noted, and isn't counted.
-  doubtful = listing.unconfirmed.filter(noted => strays.has(noted.name))
-  proof filter_same(
-    listing.unconfirmed,
-    noted => strays.has(noted.name),
-    noted => is_stray(layout, listing.files, noted.name),
-  )
-
-  ignored_files = listing.files.size - files.size - doubtful.size
-  obstacles = listing.obstacles + doubtful
+  obstacles = listing.obstacles + possible_folders
   survey = Survey { layout, roster, groups, obstacles, passed_over, ignored_files }
-  prove every name in files { accounts_for(survey, name) }
+  prove every name in to_survey { accounts_for(survey, name) }
   survey
 }

@@ -4,11 +4,10 @@ import ./layout { Layout }
 import ./names { membership }
 import ./obstacles { Obstacle, is_noted, obstacle }
 
-pub data Listing {
-  files: List<Text>,
-  unconfirmed: List<Obstacle>,  // those of the files that couldn't be looked up, so may be folders
-  obstacles: List<Obstacle>,
-}
+// A name that's taken for a file's. If looking it up failed, it may really be a folder's.
+pub data FoundFile { name: Text, failed_lookup: Obstacle? = none }
+
+pub data Listing { files: List<FoundFile>, obstacles: List<Obstacle> }
 
 spec fn path_of(folder: [u8], name: [u8]) -> [u8] {
   if folder.size == 0 { name } else { folder + ['/'] + name }
@@ -19,8 +18,8 @@ spec fn has_path(paths: [Text], path: [u8]) -> Bool {
 }
 
 // Whether the path is taken as a file, noted as unreadable, or was itself listed as a folder.
-spec fn is_reached(files: [Text], obstacles: [Obstacle], path: [u8]) -> Bool {
-  has_path(files, path)
+spec fn is_reached(files: [FoundFile], obstacles: [Obstacle], path: [u8]) -> Bool {
+  (any file in files { file.name == path })
     or is_noted(obstacles, path)
     or any io.Folder.list_names(_, folder) returned _ { folder == path }
 }
@@ -29,7 +28,7 @@ spec fn is_no_folder(name: Text) -> Bool {
   any io.Folder.stat(_, path) returned stat { path == name and stat?.kind != :folder }
 }
 
-// Returns the sorted paths of all that isn't a folder. A power cut can damage a single inode, and
+// Returns the paths of all that isn't a folder. A power cut can damage a single inode, and
 // `Folder.walk` would then lose the whole folder that it's in, so each name is looked up alone.
 pub fn list_files(top: io.Folder, layout: Layout) -> Listing {
   // The walk starts at the top, and no name that any folder lists is dropped.
@@ -48,12 +47,16 @@ pub fn list_files(top: io.Folder, layout: Layout) -> Listing {
 
   // No folder is ignored: a name is taken as a file's only once it's been looked up, or is marked.
   claim if succeeds {
-    (every name in result.files { is_no_folder(name) or is_noted(result.unconfirmed, name) })
-      and every noted in result.unconfirmed { result.files.has(noted.name) }
+    every file in result.files {
+      if file.failed_lookup is some(noted) {
+        noted.name == file.name
+      } else {
+        is_no_folder(file.name)
+      }
+    }
   }
 
-  var files = List<Text>()
-  var unconfirmed = List<Obstacle>(), obstacles = List<Obstacle>()
+  var files = List<FoundFile>(), obstacles = List<Obstacle>()
   var waiting = paths_below("", top.list_names())
   while waiting.pop() is some(name) {
     invariant every io.Folder.list_names(_, folder) returned names {
@@ -68,15 +71,14 @@ pub fn list_files(top: io.Folder, layout: Layout) -> Listing {
       if membership(layout.patterns, name) is none {
         obstacles.push(obstacle(name, error))
       } else {
-        unconfirmed.push(obstacle(name, error))
-        files.push(name)
+        files.push(FoundFile { name, failed_lookup: obstacle(name, error) })
       }
 
       continue
     }
 
     if stat?.kind != :folder {
-      files.push(name)
+      files.push(FoundFile { name })
       continue
     }
 
@@ -88,7 +90,7 @@ pub fn list_files(top: io.Folder, layout: Layout) -> Listing {
     waiting.append(paths_below(name, children))
   }
 
-  Listing { files: files.sorted(), unconfirmed, obstacles }
+  Listing { files, obstacles }
 }
 
 fn paths_below(folder: Str, names: [Text]) -> List<Text> {
