@@ -3,14 +3,13 @@ import ./extras { Extras, Survivor, all_survivors, find_extras, is_listed, is_ol
 import ./extras { keeps_copies_in_order, kept_records, lists_newer_records, lists_older_records }
 import ./extras { records_in, survivors_of }
 import ./layout { Layout, start_of_record }
-import ./losses {
-  Loss, find_losses, find_suspects, is_suspect, lists_all_losses, lists_only_losses,
-}
+import ./losses { Loss, find_losses, lists_all_losses, lists_only_losses }
 import ./nameless { count_nameless }
 import ./obstacles { Obstacle }
 import ./records { Record, Visit, copies_in, is_among, visits_follow_copies }
 import ./revisits { list_revisits, needs_revisit }
 import ./search { is_readable_at }
+import ./suspects { find_suspects, is_suspect }
 import ./versions { Version, are_fairly_doubted, are_newest_first, as_read, compare }
 import ./versions { counts_as_whole, prefers_most_good_records, prefers_newest_whole, recommend }
 
