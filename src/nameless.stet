@@ -1,6 +1,25 @@
-// Counts the records in a group that are gone without a trace of whose they were.
+// Works out what a group has lost with no trace of the household: how many records, and which files
+// may have held more.
+import ./layout { Layout }
 import ./losses { count_each }
 import ./versions { Version, counts_as_whole }
+
+// A file that may have been meant to go on past `offset`. `version` is its position.
+pub data OpenEnd { version: Size, offset: Size }
+
+// `versions` are newest first, and `kept` is the position of the one to keep. If that one is whole,
+// it no longer matters what an older one should have had.
+pub fn find_open_ends(layout: Layout, versions: [Version], kept: Size?) -> List<OpenEnd> {
+  var ends = List<OpenEnd>()
+  for position, version in versions {
+    is_superseded = kept is some(newer) and newer < position and versions[newer].is_whole()
+    if version.open_end(layout) is some(offset) and not is_superseded {
+      ends.push(OpenEnd { version: position, offset })
+    }
+  }
+
+  ends
+}
 
 // How many records, valid or damaged, the version can put a name to.
 spec fn named_in(version: Version) -> Int {

@@ -172,7 +172,7 @@ fn Page.add_revisits(edit self, survey: Survey) {
 
   var untraced = List<List<Text>>()
   for group in survey.groups {
-    for loss in untraced_losses(survey.layout, group) { untraced.push([group.name, loss]) }
+    for loss in untraced_losses(group) { untraced.push([group.name, loss]) }
   }
 
   if not untraced.is_empty() {
@@ -184,18 +184,16 @@ fn Page.add_revisits(edit self, survey: Survey) {
   }
 }
 
-fn untraced_losses(layout: Layout, group: Group) -> List<Text> {
+fn untraced_losses(group: Group) -> List<Text> {
   var losses = List<Text>()
   if group.nameless_losses > 0 {
     noun = if group.nameless_losses == 1 { "record" } else { "records" }
     losses.push("at least {group.nameless_losses.text().with_commas()} {noun}")
   }
 
-  for position, version in group.versions {
-    is_superseded = group.kept is some(kept) and kept < position and group.versions[kept].is_whole()
-    if version.open_end(layout) is some(end) and not is_superseded {
-      losses.push("anything that {version.name} should have had past byte {end}")
-    }
+  for end in group.open_ends {
+    name = group.versions[end.version].name
+    losses.push("anything that {name} should have had past byte {end.offset}")
   }
 
   losses

@@ -4,7 +4,7 @@ import ./extras { keeps_copies_in_order, kept_records, lists_newer_records, list
 import ./extras { records_in, survivors_of }
 import ./layout { Layout, start_of_record }
 import ./losses { Loss, find_losses, lists_all_losses, lists_only_losses }
-import ./nameless { count_nameless }
+import ./nameless { OpenEnd, count_nameless, find_open_ends }
 import ./obstacles { Obstacle }
 import ./records { Record, Visit, copies_in, is_among, visits_follow_copies }
 import ./revisits { list_revisits, needs_revisit }
@@ -21,6 +21,7 @@ pub type Group {
   pub readonly extras: Extras,
   pub readonly losses: List<Loss>,
   pub readonly nameless_losses: i128,
+  pub readonly open_ends: List<OpenEnd>,
   pub readonly suspects: List<Survivor>,
   pub readonly obstacles: List<Obstacle>,
   pub readonly layout: ProofOnly<Layout>,
@@ -74,6 +75,7 @@ pub fn Group.judge(
   survivors = all_survivors(versions, kept, extras)
   losses = find_losses(versions, survivors)
   nameless_losses = count_nameless(versions)
+  open_ends = find_open_ends(layout, versions, kept)
   suspects = find_suspects(versions, survivors)
   Group {
     name,
@@ -82,6 +84,7 @@ pub fn Group.judge(
     extras,
     losses,
     nameless_losses,
+    open_ends,
     suspects,
     obstacles,
     layout: proof_only(layout),
