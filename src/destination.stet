@@ -4,7 +4,8 @@ import error
 import file_trees
 import io
 import system
-import ./restoration { Restoration, is_leftover }
+import ./restoration { Restoration }
+import ./staging { is_leftover, staging_folder }
 
 // OUT can't be used, and nothing has been written.
 pub data Unusable { reason: Text }
@@ -73,13 +74,11 @@ pub fn save(out: cli.File, restorations: [Restoration]) {
 }
 
 // Removing OUT in place would leave a part of it at a power cut. So it first goes back to the
-// private folder that it was built in. `stet check` warns that this is outside the limits, but they
-// allow it along with OUT.
+// private folder that it was built in.
 fn withdraw(out: cli.File, restorations: [Restoration]) {
   stat = io.stat_no_follow(out.path()) else return
   if not holds_just(out.path(), restorations) { return }
-  name = out.path().name() else panic("a folder that was saved has a name")
-  stage: Path = "{out.setting().parent_folder()}/.partial-tree-of-{name}"
+  stage = staging_folder(out)
   withdrawn: Path = "{stage}/withdrawn-{stat.inode}"  // An earlier one may still be there.
   io.make_private_folders(stage, durable: false)
   io.rename(out.path(), withdrawn, durable: false)

@@ -1,11 +1,11 @@
 // What a restore makes of each group, before any of it is written.
-import file_trees
 import ./extras { Survivor, is_from, kept_records }
 import ./layout { Layout }
 import ./merge { holds_back_fairly, merge }
 import ./names { current_name }
 import ./rebuild { BadHeader, are_valid, is_whole_file_of, rebuild }
 import ./search { is_in_file }
+import ./staging { is_leftover }
 import ./survey { Group, Survey }
 import ./versions { counts_as_whole }
 
@@ -95,11 +95,6 @@ fn restore_group(layout: Layout, group: Group) -> Restoration {
     added: merged.added,
     held_back: merged.held_back,
   })
-}
-
-// Returns whether the path is in what an interrupted restore left behind.
-pub fn is_leftover(path: Str) -> Bool {
-  path.split('/').any(name => file_trees.is_unfinished(name))
 }
 
 fn subfolders(restorations: [Restoration]) -> Set<Text> {
