@@ -2,7 +2,7 @@
 import ./extras { Survivor }
 import ./records { Record, Visit, is_among }
 import ./remnants { Remnant }
-import ./versions { Version, counts_as_whole }
+import ./versions { Version }
 
 // A damaged record that nothing makes up for. `version` is the position of the file that it's in.
 pub data Loss { household: Text, version: Size, offset: Size }

@@ -1,7 +1,7 @@
 // Decides which of the records that a survey lists go into a group's restored file.
 import ./extras { Survivor, is_from, kept_records, name_households_alike, records_in }
-import ./records { Copies, Record, are_copies_of, are_numbered, copies_in, count_copies }
-import ./records { is_among, visits_follow_copies }
+import ./records { Copies, Record, are_numbered, copies_in, count_copies, is_among }
+import ./records { visits_follow_copies }
 import ./survey { Group }
 import ./versions { Version, counts_as_whole }
 

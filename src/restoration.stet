@@ -3,7 +3,7 @@ import ./extras { Survivor, is_from, kept_records }
 import ./layout { Layout }
 import ./merge { holds_back_fairly, merge }
 import ./names { current_name }
-import ./rebuild { BadHeader, are_valid, is_whole_file_of, rebuild }
+import ./rebuild { BadHeader, is_whole_file_of, rebuild }
 import ./search { is_in_file }
 import ./staging { is_leftover }
 import ./survey { Group, Survey }

@@ -1,5 +1,5 @@
 // Gathers every group's losses into the list of households to collect again.
-import ./extras { is_from, survivors_of }
+import ./extras { survivors_of }
 import ./remnants { Remnant }
 import ./survey { Group, Survey, no_household_is_dropped }
 
