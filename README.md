@@ -1,16 +1,42 @@
 # After the Power Cut
 
-`powercut` surveys a field crew's folders for the scars of sudden power loss: files that end in
-zeros, are cut short, or sit beside a half-finished twin. Given the record layout, it finds where
-each file's valid data stops, recommends the version to keep, and lists the households whose details
-must be collected again. It can also restore the crew's files to a new folder. It runs on Linux, and
-never changes the files that it surveys.
+A crew that wires village homes records its work on a laptop that often loses power. Afterward, some
+of its files end in zeros, some are cut short, and some sit beside a half-finished copy.
+
+`powercut` surveys the crew's folder. It says which copy of each file to keep, lists the records
+that can still be read in the others, and names the households whose details must be collected
+again. It can also restore what survives to a new folder. It runs on Linux, and never changes the
+files that it surveys.
+
+    powercut LAYOUT FOLDER [--roster FILE] [--restore OUT]
+
+## The words that it uses
+- A **record** holds the details of one visit to one household. A file is an optional header, and
+  then records of one size. You describe them in a small text file, the **layout**.
+- A **group** is a set of related files in one folder, such as tuesday.dat, tuesday.dat.bak and
+  tuesday.dat.tmp. Each of them is a **version** of the same work.
+- The **current file** is the version that the crew's program normally uses, and a **backup** is a
+  copy of an earlier one. A **twin** is the temporary file that a save writes, and that would have
+  replaced the current file if the save had finished.
+- A file is **damaged** if it's empty or breaks the layout. A record is **torn** if only part of it
+  reached the disk, and **wiped** if none of it did.
+- A file's **good portion** is its header and the valid records after it, up to the first damage. It
+  always ends at a complete record.
+- A version is **whole** if it isn't damaged, and nothing suggests that it stops early. "The finer
+  rules" says what would suggest that.
+- A group is **sound** if it has a current file and no twin, all its versions are whole, and it has
+  no records to list. Any other group needs a look.
+
+## Surveying a folder
+Run these commands from the top of the project. They build the program, make a small folder with
+some damage in it, and survey that folder.
 
     stet build -o tmp/powercut
     python3 example/make_crew.py tmp/crew
     tmp/powercut example/installs.layout tmp/crew
 
-That prints:
+The build warns that "the program uses a path that check can't trace". That's expected, and "Working
+on the program" says why. The survey prints:
 
     east/monday.dat: whole, 2 records
 
@@ -35,55 +61,60 @@ That prints:
 
     Surveyed 3 groups of files: 1 sound, 2 to look at.
 
-A twin is taken as whole only if it has all the records that its header counts, and at least one,
-and no current file beside it is whole. Any other undamaged twin is shown as "a twin that may be
-unfinished". A record that only a twin has is always in the version to keep, or is listed.
+A whole older version is preferred to a damaged newer one. So in east/tuesday the backup is the one
+to keep, and the readable record that it lacks, HH-20's, is listed. HH-21's record is torn, but it
+still shows whose it was, so the crew has to go back there. One more record was wiped.
 
-Within one file, each copy of a record is a visit of its own. Between files, copies match first with
-first and second with second. One that's left over is treated like any other record.
+A wiped record doesn't say whose it was. To name those households too, add `--roster FILE`, where
+the file lists the households that were visited, one on each line. Any of them that has no readable
+record in any group is then put on the list to collect again.
 
-A record that's wiped out completely doesn't say whose it was. To name those households too, add
-`--roster FILE`, a list of the ones that were visited, with one on each line.
+Versions are ordered by their modification times, so if you copy a crew's folder, use `cp -a`.
 
-The exit code is 0 if all is sound, 1 if something needs a look, 2 if the survey couldn't start, and
-3 if it's incomplete: a file couldn't be read or is still being written, or the report was lost. A
-closed pipe, as with `| head`, ends it with 141, and running out of memory with 102.
+| Exit code | What it means |
+|-|-|
+| 0 | Every group is sound, and no household is to be collected again. |
+| 1 | Something needs a look. |
+| 2 | The survey couldn't start. |
+| 3 | A file couldn't be read or is still being written, or the report couldn't be printed. |
+| 102 | The program ran out of memory. |
+| 141 | The report's pipe was closed, as `head` does. |
 
-## Restoring
+## Restoring a folder
+`--restore OUT` writes one whole file for each group to a new folder, OUT. Without it, the program
+only reads. After the commands above, run this:
+
     tmp/powercut example/installs.layout tmp/crew --restore tmp/out
 
-`--restore OUT` writes one whole file for each group to a new folder. Without it, the program only
-reads. A file has its group's subfolder, and the name of its newest current file, or else the one
-that the first `current` pattern gives. Other files aren't copied.
+It prints:
 
-1. It starts with the good records of the version to keep, if any.
-2. The survey's newer records are then taken in the order listed, and after them its older ones.
-3. Each is added at the end, unless the file already has a record of that household which this
-   record's own file doesn't have intact, or has fewer copies of. So a second visit is added, but a
-   change, which may be stale, is held back for you to judge.
-4. If the version to keep is whole, every older record is held back.
-5. The header is the kept version's, or else the newest valid one, with its count and checksums made
-   right. If there's none, one is made, if it needs only markers, a count and checksums.
-6. With `spare zeros`, it's padded to the kept version's length, unless that would make up a record.
-   A whole version with nothing added is copied exactly.
-
-The report shows a restored group like this, with any records that are held back or to be checked:
-
+    east/monday.dat: restored from east/monday.dat, 2 records
     east/tuesday.dat: restored from east/tuesday.dat.bak, 10 records
       Added:
         east/tuesday.dat at byte 431:  home=HH-20  date=20270105  sockets=6  meter=M-00000020  notes=roof needs a mast
+    west/tuesday.dat: restored from west/tuesday.dat, 2 records
 
-A group isn't restored if one of its files couldn't be judged, if it has neither a whole version nor
-a readable record, or if no valid header, count or name can be given to it. It's then shown as in a
-survey, with a line "Not restored:" and why. The other groups still are.
+    Collect again from 2 households:
+      HH-21  damaged in east/tuesday.dat at byte 478
+      HH-33  damaged in west/tuesday.dat.tmp at byte 102
+
+    Lost with no trace of the household:
+      east/tuesday  at least 1 record
+
+    Surveyed 3 groups of files: 1 sound, 2 to look at.
+    Restored 3 groups to tmp/out.
+
+Each file starts from the version to keep, and the records that the survey lists are added to it. A
+record that may be stale is shown as "Held back" instead, for you to judge. Files that are in no
+group aren't copied. To run the example again, remove tmp/out first.
 
 OUT appears complete or not at all, and is on the disk before the report is printed. The exit code
 is the survey's, but it's 2 if OUT exists, is inside the surveyed folder or has no parent folder,
-and 3 if a write fails, which leaves no OUT. An interrupted restore may leave a hidden folder beside
-OUT, which the next restore to OUT removes.
+and 3 if a write fails, which leaves no OUT. An interrupted restore may leave a hidden folder,
+`.partial-tree-of-NAME`, beside OUT. The next restore to OUT removes it.
 
 ## The layout
-A file is an optional header, and then records of one size. This is example/installs.layout:
+This is example/installs.layout:
 
     current    *.dat
     temporary  *.dat.tmp .*.dat.??????
@@ -100,9 +131,10 @@ A file is an optional header, and then records of one size. This is example/inst
       notes     text 20 zero-padded optional
       check     crc32le
 
-The first lines say which files are related. In a pattern, `*` is the name that they share, and `?`
-is any one character. Only `current` is required. Then each field has a name and a type, in order
-and with no gaps. A word that starts with `#` begins a comment.
+The first lines give the names of the current files, the twins and the backups. In a pattern, `*` is
+the name that a group's files share, and `?` is any one character. Only `current` is required. Then
+each field has a name and a type, in order and with no gaps. A word that starts with `#` begins a
+comment.
 
 | Type | Allows |
 |-|-|
@@ -112,8 +144,11 @@ and with no gaps. A word that starts with `#` begins a comment.
 | `crc32le`, `crc32be` | The CRC-32 (zlib's) of all that's before it in the header or record |
 | `bytes N` | Anything |
 
-One field of the record ends with `household`, and one of the header may end with `count`. A line
-`spare zeros` allows zeros after the last record, for files that are made at their full size.
+One field of the record ends with `household`, and says whose the record is. One field of the header
+may end with `count`, if it says how many records follow. A line `spare zeros` allows zeros after
+the last record, for files that are made at their full size.
+
+Damage can only be seen where the layout forbids it, so give the tightest one that's true.
 
 To leave out stray files, such as the `._tue.dat` that a Mac leaves, add one or more lines like this
 anywhere among the first lines:
@@ -121,17 +156,52 @@ anywhere among the first lines:
     ignore     ._* settings.*
 
 Its patterns have the same form as the others: one `*`, which stands for at least one character.
+Keep them narrow, since you're told nothing of the records in an ignored file.
+
+## The finer rules
+### Which versions are whole
+An undamaged twin is whole only if its header counts its records, it has at least one, and no
+current file beside it is whole. Otherwise it's shown as "a twin that may be unfinished".
+
+Any other undamaged file is whole, with one exception. If the layout has no count, a file "stops
+before" an older version that isn't a twin, and that has the same households in order and then more.
+All of the older version's readable records count for that, even those past its damage.
+
+### Repeated records
+Within one file, each copy of a record is a visit of its own. Between files, copies always match one
+for one: first with first, and second with second. One that's left over is treated like any other
+record.
+
+### Which files are ignored
 Only a file's own name is matched, in any subfolder, and case matters. A folder is never ignored.
 
-A group is ignored whole or not at all. It's ignored if all its current files fit or, where it has
-none, if all its files do. Otherwise all its files are surveyed, even those that fit. A file of no
-group is ignored if it fits. An ignored file isn't judged, shown, restored or counted as passed
-over, and the report just says "Ignored 2 files." If nothing is left to survey, the exit code is 2.
+A group's files are ignored together or not at all. They're ignored if all the group's current files
+fit or, where it has none, if all its files do. Otherwise all its files are surveyed, even those
+that fit. A file of no group is ignored if it fits. An ignored file isn't judged, shown, restored or
+counted as passed over, and the report just says "Ignored 2 files." If nothing is left to survey,
+the exit code is 2.
 
-**A lone twin or backup that fits is still ignored.** With `ignore *~`, if a power cut took a.dat
-and left only a.dat~, you're told nothing of its records. So keep the patterns narrow.
+A lone backup or twin that doesn't fit may be restored under a name that does. A survey of OUT then
+ignores it.
 
-Damage can only be seen where the layout forbids it, so give the tightest one that's true.
+### How a restored file is made
+A file has its group's subfolder, and the name of its newest current file, or else the one that the
+first `current` pattern gives.
+
+1. It starts with the good records of the version to keep, if any.
+2. The survey's newer records are then taken in the order listed, and after them its older ones.
+3. Each is added at the end, unless the file already has a record of that household which this
+   record's own file doesn't have intact, or has fewer copies of. So a second visit is added, but a
+   change, which may be stale, is held back for you to judge.
+4. If the version to keep is whole, every older record is held back.
+5. The header is the kept version's, or else the newest valid one, with its count and checksums made
+   right. If there's none, one is made, if it needs only markers, a count and checksums.
+6. With `spare zeros`, it's padded to the kept version's length, unless that would make up a record.
+   A whole version with nothing added is copied exactly.
+
+A group isn't restored if one of its files couldn't be judged, if it has neither a whole version nor
+a readable record, or if no valid header, count or name can be given to it. It's then shown as in a
+survey, with a line "Not restored:" and why. The other groups still are.
 
 ## Limits
 - Records that vary in length, as in CSV, aren't supported.
@@ -188,11 +258,12 @@ rules in NOTES.md are.
    the header's count, or where no valid record follows. A file is called undamaged just if it isn't
    empty, its good portion has the header and every record that it counts, and nothing follows but
    spare zeros that the layout allows.
-3. Each field accepts just the bytes that the table above says, so allowed zeros are accepted. Zeros
-   are blamed only where a field forbids them, or after the last counted record if the layout has no
-   `spare zeros`.
+3. Each field accepts just the bytes that the table of types says, so allowed zeros are accepted.
+   Zeros are blamed only where a field forbids them, or after the last counted record if the layout
+   has no `spare zeros`.
 4. The newest whole version is recommended. If none is whole, it's the one with the most good
-   records. Which version is newer, and which undamaged ones aren't whole, are as NOTES.md says.
+   records. The whole ones are those that "Which versions are whole" describes, and NOTES.md says
+   which version is newer.
 5. Each record that can be read from the recommended version or a newer one is in the good portion
    to keep, or is listed, and never both. "Can be read" means that it's valid, at an offset that
    NOTES.md says is searched. Any other record of an older version is listed too, with one
@@ -221,13 +292,13 @@ rules in NOTES.md are.
     read as a record that the file doesn't already have. A survey finds no damage in it. That the
     header is valid and has the right count is checked on every call.
 11. Each record that the survey lists for a restored group is added or held back. None is added that
-    steps 3 and 4 of "Restoring" hold back. One is held back only by step 4, or if the restored file
-    has a record of its household that its own file lacks, or has fewer copies of. No group with an
-    unjudged file is restored, and none is refused as unjudged, or as having no record, unless
-    that's so.
-12. A file is ignored just if "The layout" says so. An ignored file is counted, isn't passed over,
-    and is in no surveyed group, so no lost household and no restored record comes from it. A name
-    that may be a folder's is noted, and is never just counted.
+    steps 3 and 4 of "How a restored file is made" hold back. One is held back only by step 4, or if
+    the restored file has a record of its household that its own file lacks, or has fewer copies of.
+    No group with an unjudged file is restored, and none is refused as unjudged, or as having no
+    record, unless that's so.
+12. A file is ignored just if "Which files are ignored" says so. An ignored file is counted, isn't
+    passed over, and is in no surveyed group, so no lost household and no restored record comes from
+    it. A name that may be a folder's is noted, and is never just counted.
 13. Every file of a surveyed group is judged, or is noted as not judged, even if it fits an `ignore`
     pattern. So all of the above holds of it.
 
@@ -268,3 +339,27 @@ records of 47 bytes, and 45 times with records of 6. 760,000 records in 37 MB to
 and two with `--restore`. Two things are slower. Each scar in a record of 64 KB can take seconds, as
 every offset in it is tried, and so can spare zeros after such records. And 20,000 torn records of
 one household in one file took two seconds. NOTES.md has the finer rules.
+
+## Working on the program
+A change has to pass `stet prove --thorough`, and then `stet test --thorough --scripts`. NOTES.md
+has the rules that must always hold, and the small ones that this page leaves out.
+
+A run starts in src/main.stet, and goes through the other modules in this order:
+
+| Job | Modules |
+|-|-|
+| Read the layout and the roster | layout_file, layout, fields, names, roster |
+| Find the files, and read each group | folders, walk, strays, grouping, reading, obstacles |
+| See what's left of one file | examination, salvage, search, remnants, records |
+| Judge a group | survey, versions, extras, losses, nameless, suspects |
+| List the households to collect again | revisits |
+| Make the restored files, and write OUT | restoration, merge, rebuild, destination, staging |
+| Put it all into words | report |
+
+The tests in src/end_to_end/ run the whole program on a simulated machine. Tests share the layouts
+in src/samples.tests and the random files in src/drawn.tests, and scripts share test/harness.py.
+
+Every check and build gives one `over-limits` warning, about src/destination.stet, and it's
+expected. If a restore fails at its last step, the program moves OUT back to the hidden folder that
+it was built in. The limits in package.stet allow that folder along with OUT, but the checker can't
+see so. Quieting it would take the right to edit the whole folder above OUT.

@@ -65,7 +65,7 @@ test "with no version to keep, the file starts empty" {
   expect merged([("a.dat", zeroed(checked_file("A B A=2"), 0, 4))]) == ("A=1 B=1 A=2", "")
 }
 
-// Steps 1 to 4 of "Restoring" in README.md, one record at a time.
+// Steps 1 to 4 of "How a restored file is made" in README.md, one record at a time.
 fn slow_merge(group: Group) -> Merge {
   kept = group.kept.map(at => group.versions[at])
   var model = Merge { records: if kept is some(version) { version.good_records() } else { [] } }

@@ -178,7 +178,7 @@ spec fn has_undamaged_current(versions: [Version]) -> Bool {
   }
 }
 
-// Whether the version is in doubt just as NOTES.md says.
+// Whether the version is in doubt just as "Which versions are whole" in README.md says.
 spec fn is_fairly_doubted(layout: Layout, versions: [Version], at: Int) -> Bool {
   0 <= at < versions.size
     and (versions[at].doubt is not none)
