@@ -204,54 +204,115 @@ a readable record, or if no valid header, count or name can be given to it. It's
 survey, with a line "Not restored:" and why. The other groups still are.
 
 ## Limits
-- Records that vary in length, as in CSV, aren't supported.
-- A record that's wiped out completely can be counted, but only a roster can name its household.
+These are grouped by what they cost a crew, with the worst first.
+
+### A loss can go unremarked, with exit code 0
 - Without a count, a file that's cut between two records passes as whole, unless it's a twin or an
   older version's readable records carry on from where it stops.
-- Without a checksum, a record may pass as whole if its end turned to zeros that it's allowed.
-- Versions are ordered by their times, so a clock that's set back can swap "newer" and "older".
-- Where no current file is whole, a clock that's set back can still get a stale twin kept.
-- Where no current file is whole, a twin that has all the records it counts, and at least one, is
-  taken as finished, though the crew's program may have had more to write.
-- A current file that can't be judged isn't taken as whole, though it may be. So a finished twin
-  beside it is recommended "unless a file that wasn't judged is better", and the exit code is 3.
-- A household isn't collected again if an older record agrees with what's left of its torn one,
-  though the part that was lost may have held a change.
-- Nor is it if a later save has a different record of it, unless an older file shows that this
-  record was only carried over.
-- If a record's first copy is damaged, its second is taken for the first. So if the version to keep
-  has just the first, the second isn't listed.
-- Without a checksum, records that were appended after a torn one aren't found, and their bytes may
-  be read as a wrong name.
-- A record that was appended after a torn header isn't found if its first bytes make that header
-  valid, as they may where the header ends in a count. A checksum or a marker there prevents it.
-  Such a header's false count can make the number "lost with no trace" absurdly large.
-- With a checksum, torn appends in a row before a valid record name only the first household. The
-  rest are counted as wiped records are, and several short ones may count as one, or as none.
-- No checksum vouches for a damaged record's name, so it can still be wrong if:
-  - an append was torn before the end of its household, and another torn one follows;
-  - torn appends in a row end the file, or add up to a whole number of records;
-  - the header is missing or torn, and the first append after it is torn too, or isn't found;
-  - zeros or noise replaced part of the name, and the layout allows what's there.
-- If two torn appends add up to a record's length, and the checksum isn't last, the file can pass as
-  whole.
+- Without a checksum, a record passes as valid if its end turned to zeros that the layout allows.
+- If two torn appends add up to a record's length, and the checksum isn't the last field, the file
+  can pass as whole.
 - With `spare zeros`, no header and no older version, a file of nothing but zeros is whole and has
   no records, unless it's a twin.
-- If zeros fit every field and there's no count, a file's spare zeros are read as records of
-  household 0.
-- A restored file isn't padded where the zeros would be read as a record that it doesn't have. That
-  takes `spare zeros`, no count and a record that zeros fit. It may then be shorter than the version
-  that was kept.
-- A file's size has no limit, so one that doesn't fit in memory ends the whole survey.
+- A second visit that only a whole backup has is neither shown nor restored, if the whole current
+  file has another record of that household. That's so even if the backup has the later time.
+- Two current files can fall into one group, as 01-east.dat and 02-east.dat do with
+  `current ??-*.dat`, or a.dat and a.rec with `current *.dat *.rec`. The older is taken for an
+  earlier version. If both are whole and have the same households, it's neither mentioned nor
+  restored.
+- A subfolder that's a link is left out of the survey and of OUT. The report only counts it among
+  the files that no pattern fits.
+- A lone twin or backup that fits an `ignore` pattern is ignored. With `ignore *~`, if a power cut
+  took a.dat and left only a.dat~, you're told nothing of its records.
+- A roster that a power cut left empty is accepted without a word.
+
+### A record can be lost without being named, though its group needs a look
+- A torn change can be lost unseen. A household isn't collected again if an older record agrees with
+  what's left of its torn one, though the part that was lost may have held a change.
+- A torn record's household isn't collected again if a later save has a different record of it,
+  unless an older file shows that this record was only carried over.
+- Only a roster can name a wiped record's household, and the record may not even be counted. If the
+  crew has corrected a household's name or deleted a record since the backup, the backup's old
+  record is taken for the wiped one, and the report may say that nothing is known to be lost.
+- A clock that's set back can swap "newer" and "older". Where no current file is whole, that can get
+  a stale twin kept and restored. A later change that the whole backup has to one of the twin's
+  records is then neither shown nor held back.
+- Where no current file is whole, a twin that has all the records it counts, and at least one, is
+  taken as finished, though the crew's program may have had more to write.
+- If a record's first copy is damaged, its second is taken for the first. So if the version to keep
+  has just the first, the second isn't listed.
+- Without a checksum, records that were appended after a torn one aren't found.
+- Records aren't sought inside a header that looks valid. So one that was appended after a torn
+  header isn't found if its first bytes make that header valid, as they may where the header ends in
+  a count. A checksum or a marker there prevents it. Such a header's false count can also make the
+  number "lost with no trace" absurdly large: over 800 million, with the example's layout.
+- With a checksum, torn appends in a row before a valid record name only the first household. The
+  rest are counted as wiped records are, and several short ones may count as one, or as none.
+
+### A restored file can hold the wrong records
+- Without a checksum, the bytes after a torn append can be misread as records. They're restored with
+  no warning to check them, and OUT then surveys as sound.
+- Without a checksum, and with no whole version, a torn record can be restored in place of its
+  intact copy. It's listed to be checked, and the intact one is held back.
+- A current file that's only a header with a count of 0 is whole, so it's restored empty, and its
+  backup's records are held back. A program that writes its count last can leave such a file.
+- A household's visits can be restored in the wrong order, with no warning, if a newer version has
+  lost the earlier visit and another version still has it. Its last record isn't then its latest.
+- An `ignore` pattern can miss without a warning, and the stray is then surveyed and restored.
+  `practice*.dat` doesn't fit practice.dat. In `ignore ._* #* settings.*`, the `#` starts a comment,
+  so settings.dat isn't ignored, and its text may be read as records.
+- If zeros fit every field and there's no count, spare zeros are read as records of household 0. If
+  a restored file has such a record, its padding can add more, which the report doesn't count. If it
+  has none, padding that would make one is left off, so it may be shorter than the kept version.
+
+### The crew can be sent to the wrong household, or back for nothing
+- No checksum vouches for a damaged record's name, so the name can be wrong in these cases:
+  - There's no checksum, and the bytes that were appended after a torn record are read as a name.
+  - An append was torn before the end of its household, and another torn one follows.
+  - Torn appends in a row end the file, or add up to a whole number of records.
+  - The header is missing or torn, and the first append after it is torn too, or isn't found.
+  - Zeros or noise replaced some or all of the name, and the layout allows what's there. So if
+    households are numbers, one scar can send the crew to household 0, even with a checksum, and the
+    real loss isn't counted.
+- If a sector is lost from the middle of a long record, its household is collected again, even
+  though another version has the record intact and every byte that's left agrees.
+- "At least 1 record" can be said to be lost when none is. That happens if a wiped record is safe in
+  the backup, and the damaged file has a second visit to that household, which is then held back.
+- If you survey a folder above an interrupted restore's hidden one, its half-written files are taken
+  for the crew's work. They can send the crew back, and their records answer for the roster.
+
+### Private records can become readable by all
+- OUT gets the usual permissions, and not those of the crew's files. With the usual umask, a file of
+  mode 600 in a folder of mode 700 is restored as 644 in 755.
+
+### A run can fail, or leave you something to do
+- Records that vary in length, as in CSV, aren't supported.
+- A current file that can't be read isn't taken as whole, though it may be. So a finished twin
+  beside it is recommended "unless a file that wasn't judged is better", and the exit code is 3.
+- The survey is held in memory. That takes about seven times the size of the files with the
+  example's records of 47 bytes, and 45 times with records of 6. A file's size has no limit, so one
+  that doesn't fit ends the whole survey.
 - A restore can't remove what another user's interrupted one left beside the same OUT, and exits
   with 3.
-- If the very last sync fails, OUT is taken back. Its files may then stay in the hidden folder,
-  which is in no run's way, until you remove it. If OUT can't even be moved, as when the disk is
-  gone or its name has over 238 bytes, it stays, complete, and the message says not to rely on it.
+- If the very last sync to the disk fails, OUT is taken back. Its files may then stay in the hidden
+  folder, which is in no run's way, until you remove it. If OUT can't even be moved, as when the
+  disk is gone or its name has over 238 bytes, it stays, complete, and the message says not to rely
+  on it.
+
+### A run can be slow
+Most runs aren't: 760,000 records in 37 MB took about a second, and two with `--restore`.
+- With a checksum and records of 64 KB, each scar can take seconds, as every offset in it is tried.
+- Spare zeros after such records are slow too, even if nothing is damaged. 100 whole files, each of
+  one record and 64 KB of spare zeros, took over a minute. With records of 8 KB, they take a second.
+- 20,000 torn records of one household in one file took two seconds.
+- If another program holds a write lease on a file, the survey can be held up for 45 seconds.
 
 ## What's proved, and what's only tested
-These are proved of every group in a survey, for any run that doesn't panic. They're numbered as the
-rules in NOTES.md are.
+Stet's compiler proves some rules for every possible input, while a test only tries some inputs.
+
+### Proved
+These hold of every group in a survey, for any run that doesn't panic, which is to stop at a failed
+internal check. They're numbered as the rules in NOTES.md are.
 1. The program only reads, apart from saving OUT. It saves only with `--restore`, to the OUT that
    was named, once its check of OUT has passed.
 2. A good portion is empty, or is a valid header and then complete, valid records. It stops only at
@@ -308,37 +369,33 @@ printing fails, and 2 or 3 if OUT can't be saved.
 Rule 6 has a gap: the name that's read from a damaged record may not be the true one. More records
 may be gone than are counted, even when the report says that none is known to be lost.
 
+### Only tested
 The proofs start at the layout and the roster as they were parsed, and stop before the report is put
-into words. So these are only tested:
-- Reading the layout and the roster.
-- That every subfolder is searched, and not passed over as a file.
-- The name of a file's group, a tie between patterns, and a file's time.
-- That a file is judged whenever it can be read, and isn't while it's open for writing.
-- Which of the kinds of damage a file is said to have, beyond the rule on zeros.
-- Which valid records may be torn at either end, and which files are said to have stopped early.
-- That a group is restored whenever it can be. The proofs allow any group to be refused for its
-  header, count or name, or as an interrupted restore's leftover.
-- A restored file's name, which header it takes, its padding, the order of the added records, and
-  that a whole version is copied exactly.
-- That OUT holds just the files that were made, and is absent or complete whatever fails. Which
-  places are refused as OUT, and that saving it touches nothing else.
-- That the rest of the report, and OUT, are just as they'd be with no `ignore` line and no ignored
-  files.
-- The report's wording, and that it shows all that the survey found.
-- The exit codes 0 and 1, and that a failed write to OUT gives 3 and not 2.
-- That the time grows in step with the files.
-- That the program doesn't panic. Indexes, arithmetic and the shape of a layout are checked at run
-  time, wherever the compiler can't rule out a fault.
+into words. So these things are only tested:
+- The layout and the roster are read correctly.
+- Every subfolder is searched, and isn't passed over as a file.
+- A file gets the right group and time, and a tie between patterns goes as NOTES.md says.
+- A file is judged whenever it can be read, and isn't while it's open for writing.
+- A file is said to have the right kind of damage, beyond the rule on zeros.
+- The right records are marked as possibly torn at either end, and the right files are said to have
+  stopped early.
+- A group is restored whenever it can be. The proofs allow any group to be refused for its header,
+  count or name, or as an interrupted restore's leftover.
+- A restored file has the right name, header and padding, its added records are in the order listed,
+  and a whole version is copied exactly.
+- OUT holds just the files that were made, and is absent or complete whatever fails. The right
+  places are refused as OUT, and saving it touches nothing else.
+- Apart from the count of ignored files, the report and OUT are just as they'd be with no `ignore`
+  line and no ignored files.
+- The report is worded correctly, and shows all that the survey found.
+- The exit codes 0 and 1 are right, and a failed write to OUT gives 3 and not 2.
+- The time grows in step with the files.
+- The program doesn't panic. Indexes, arithmetic and the shape of a layout are checked at run time,
+  wherever the compiler can't rule out a fault.
 
 The tests scar generated files and compare the survey with what was done to them, compare the report
 with the survey, and fail each call to a simulated disk in turn. They kill a restore and cut its
 power at each write, and run two at once. The scripts in test/ use a real disk.
-
-The survey is held in memory. That takes about seven times the size of the files with the example's
-records of 47 bytes, and 45 times with records of 6. 760,000 records in 37 MB took about a second,
-and two with `--restore`. Two things are slower. Each scar in a record of 64 KB can take seconds, as
-every offset in it is tried, and so can spare zeros after such records. And 20,000 torn records of
-one household in one file took two seconds. NOTES.md has the finer rules.
 
 ## Working on the program
 A change has to pass `stet prove --thorough`, and then `stet test --thorough --scripts`. NOTES.md
