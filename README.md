@@ -75,7 +75,7 @@ Versions are ordered by their modification times, so if you copy a crew's folder
 |-|-|
 | 0 | Every group is sound, and no household is to be collected again. |
 | 1 | Something needs a look. |
-| 2 | The survey couldn't start. |
+| 2 | The survey couldn't start, or no file in the folder fits the layout's patterns. |
 | 3 | A file couldn't be read or is still being written, or the report couldn't be printed. |
 | 102 | The program ran out of memory. |
 | 141 | The report's pipe was closed, as `head` does. |
@@ -235,8 +235,8 @@ These are grouped by what they cost a crew, with the worst first.
   crew has corrected a household's name or deleted a record since the backup, the backup's old
   record is taken for the wiped one, and the report may say that nothing is known to be lost.
 - A clock that's set back can swap "newer" and "older". Where no current file is whole, that can get
-  a stale twin kept and restored. A later change that the whole backup has to one of the twin's
-  records is then neither shown nor held back.
+  a stale twin kept and restored. If a whole backup has a later form of one of the twin's records,
+  that form is then neither shown nor held back.
 - Where no current file is whole, a twin that has all the records it counts, and at least one, is
   taken as finished, though the crew's program may have had more to write.
 - If a record's first copy is damaged, its second is taken for the first. So if the version to keep
