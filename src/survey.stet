@@ -1,7 +1,7 @@
 // What a survey found, before it's put into words.
 import ./extras { Extras, Survivor, all_survivors, find_extras, is_listed, is_older }
 import ./extras { keeps_copies_in_order, kept_records, lists_newer_records, lists_older_records }
-import ./extras { records_in, survivors_of }
+import ./extras { name_households_alike, records_in, survivors_of }
 import ./layout { Layout, start_of_record }
 import ./losses { Loss, find_losses, lists_all_losses, lists_only_losses }
 import ./nameless { OpenEnd, count_nameless, find_open_ends }
@@ -163,6 +163,18 @@ pub proof fn no_household_is_dropped(group: Group) {
       }
     }
   }
+
+  // Each record is kept, is listed, or is superseded by one of those, and those all survive.
+  spec survivors = survivors_of(group.versions, group.kept, group.extras)
+  prove every record in kept_records(group.versions, group.kept) {
+    any survivor in survivors { survivor.record == record }
+  }
+
+  prove every survivor in group.extras.newer { survivors.has(survivor) }
+  prove every survivor in group.extras.older { survivors.has(survivor) }
+
+  // A copy in another version is of the same household.
+  prove name_households_alike(group.versions)
 }
 
 // Work that only reached an interrupted save is never hidden, however old that file is.
