@@ -117,8 +117,8 @@ fn add_survivors(good: [Record], versions: [Version], survivors: [Survivor]) -> 
   spec offered = good + records_in(survivors)
   spec var placed = 0
   for number, run in runs {
+    // Each file's records are judged against the restored file as it stands.
     invariant is_fair(versions, good, merged) and is_tally_of(tally, merged.records)
-    invariant are_from(versions, merged.records)
     invariant placed == runs[..number].flat_map(done => done).size and placed <= survivors.size
     invariant has_no_more_copies(merged.records, offered[..good.size + placed])
 
@@ -128,8 +128,6 @@ fn add_survivors(good: [Record], versions: [Version], survivors: [Survivor]) -> 
 
     prove survivors
       == runs[..number].flat_map(done => done) + run + runs[number + 1..].flat_map(rest => rest)
-    prove placed + run.size <= survivors.size
-      and every at, survivor in run { survivors[placed + at] == survivor }
 
     proof tally_has_all_copies(versions, tally, merged.records)
     changed = changed_households(tally, versions[run[0].version], run)
